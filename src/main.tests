@@ -1,0 +1,78 @@
+// These tests run the real main on a simulated network, disk and clock.
+import tasks
+import server/scenarios { checkpoint, power_loss, send_sigterm, start, write_bytes }
+
+with scenarios
+
+fn with_server(scenario: fn()) {
+  scenarios.run(main, settings: ["--listen", "127.0.0.1:8090"], scenario)
+}
+
+// Sends a line on the named connection, which stays open, and returns what arrives within a second.
+fn send(connection: Str, line: Str) -> Text {
+  write_bytes(connection, "{line}\n", 1s).bytes().utf8_lossy().trim_end()
+}
+
+fn receive(connection: Str) -> Text { send(connection, "") }
+
+fn connect(connection: Str) {
+  expect receive(connection).starts_with("Welcome to the Drifting Districts")
+}
+
+// Connects as a new player, and returns the line that signs them in again.
+fn join(name: Str) -> Text {
+  connect(name)
+  reply = send(name, "join {name}")
+  reply.cut_text("to come back with: ").1 else panic("{name} didn't join")
+}
+
+test "a name belongs to whoever joins with it first, even after a power failure" {
+  with_server(() => {
+    _ = join("ann")
+    expect send("ann", "join bo") == "No: you're signed in already."
+
+    power_loss()
+    start([])
+    connect("other")
+    expect send("other", "JOIN Ann") == "No: that name is taken."
+  })
+}
+
+test "when several players ask for one name at once, one gets it" {
+  with_server(() => {
+    for i in 0..3 { connect("client-{i}") }
+    replies = simulate(only: [], () => tasks.map_index(3, i => send("client-{i}", "join ann")))
+    expect replies.count(reply => reply.starts_with("Welcome, ann.")) == 1
+    expect replies.count(reply => reply == "No: that name is taken.") == 2
+  })
+}
+
+test "one address can't take names without end" {
+  with_server(() => {
+    for i in 0..60 { _ = join("player{i}") }
+    connect("late")
+    expect send("late", "join late").starts_with("No: too many players have joined")
+  })
+}
+
+test "a mistake is explained, but a line that's too long ends the connection" {
+  with_server(() => {
+    connect("ann")
+    expect send("ann", "jion ann") == "No: that isn't a command. Try: help"
+    expect send("ann", "join a!") == "No: a name is 1 to 16 letters or digits."
+
+    reply = write_bytes("ann", "{"x".repeat(300)}\njoin ann\n", 1s)
+    expect reply.bytes() == "That line is too long.\n\n"
+    expect reply.is_closed()
+  })
+}
+
+test "a shutdown doesn't wait for an idle player" {
+  with_server(() => {
+    _ = join("ann")
+    since = checkpoint()
+    send_sigterm()
+    expect since.exit_codes() == [0]
+    expect checkpoint().at - since.at < 1000
+  })
+}

@@ -1,0 +1,18 @@
+// A player's name, key and purse.
+import sha256
+
+pub const starting_coins = 150
+
+// Everyone sees a name, so it has nothing in it that could pass for other text.
+pub type Name = Text where is_name(it)
+
+fn is_name(text: Str) -> Bool {
+  1 <= text.size <= 16 and text.bytes.all(c => c is 'a'..='z' | '0'..='9')
+}
+
+pub type Coins = Int where 0 <= it
+
+// The key itself is never saved. It's 16 random bytes, so a fast hash is enough.
+pub data Player { key_hash: [u8; 32], coins: Coins = starting_coins }
+
+pub fn Player.new(key: Str) -> Player { Player { key_hash: sha256.sha256(key) } }

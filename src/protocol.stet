@@ -1,0 +1,16 @@
+// Parses a line that a player typed. Case doesn't matter.
+import ./players { Name }
+import ./refusal { Refusal }
+
+pub type Request = join(Name) | quit
+
+pub fn parse(line: Str) -> Request fails Refusal {
+  lower = line.lower_ascii()
+  match lower.words().list() {
+    ["join", name] => :join(parse_name(name))
+    ["quit"] => :quit
+    else => fail Refusal.unknown_command
+  }
+}
+
+fn parse_name(word: Str) -> Name { Name.of(word) else fail Refusal.bad_name }

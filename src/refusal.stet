@@ -1,0 +1,20 @@
+// Why a command was refused. A refused command changes nothing.
+
+pub type Refusal =
+  | unknown_command
+  | bad_name
+  | name_taken
+  | too_many_players
+  | joining_too_fast
+  | signed_in_already
+
+pub fn Refusal.explain(self) -> Text {
+  match self {
+    :unknown_command => "that isn't a command. Try: help"
+    :bad_name => "a name is 1 to 16 letters or digits."
+    :name_taken => "that name is taken."
+    :too_many_players => "the city has no room for more players."
+    :joining_too_fast => "too many players have joined from your address. Try again later."
+    :signed_in_already => "you're signed in already."
+  }
+}

@@ -1,0 +1,32 @@
+// Everything that's saved, and the rules that every change to it has to follow.
+import server/saved_state
+import server/store
+import ./players { Name, Player }
+import ./refusal { Refusal }
+
+const max_players = 100_000
+
+pub type State {
+  pub readonly players: store.Table<Name, Player> = store.Table(max_rows: max_players),
+}
+
+pub State is store.Tables
+
+pub const database = saved_state.Database<State>.new()
+
+pub State is saved_state.Stored {
+  // This runs after every change, and nothing is saved if a rule is broken.
+  fn rules(before: State, after: State, edit tx: saved_state.Tx) {
+    keys_are_kept = after.players.all_changes(before.players, (_, was, now) => {
+      was is none or was?.key_hash == now?.key_hash
+    })
+
+    tx.guard_rule("a player is never removed or given another key", keys_are_kept)
+  }
+}
+
+pub fn State.join(edit self, name: Name, key: Str) {
+  if @players.has(name) { fail Refusal.name_taken }
+  if @players.size() >= max_players { fail Refusal.too_many_players }
+  @players.insert(name, Player(key))
+}

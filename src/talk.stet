@@ -1,0 +1,93 @@
+// Handles one connection. Each reply is one or more lines, and then an empty line. A change gets
+// its reply only once it's on disk.
+import codec
+import error
+import net
+import server/listener
+import server/rate
+import server/rules
+import ./players { Name }
+import ./protocol
+import ./refusal { Refusal }
+import ./state { database }
+
+const max_line_size = 256
+const join_rate = rate.Rate { name: "joins", n: 60, per: 1h }
+
+pub const options: listener.Options = listener.Options {
+  idle_timeout: 1h,
+  shutdown_timeout: 4s,
+  files_per_connection: 0,
+}
+
+const greeting = """
+  Welcome to the Drifting Districts, a city built on rafts.
+  Type "join NAME" to start.
+  """
+
+// What a connection remembers between lines.
+type Session { player: Name? = none, is_over: Bool = false }
+
+pub fn handle_connection(edit connection: listener.Connection) {
+  var session = Session {}
+  send(edit connection, greeting)
+  while not session.is_over {
+    connection.mark_idle()  // A shutdown doesn't wait for a connection that is between requests.
+    line = connection.read_line(max_line_size).utf8_lossy()
+    if line.is_blank() { continue }
+    send(edit connection, session.reply_to(line, connection.source()))
+  }
+}
+
+fn send(edit connection: listener.Connection, message: Str) {
+  connection.send("{message.trim_end()}\n\n")
+}
+
+// A typing mistake doesn't end the connection, since the clients are people.
+fn Session.reply_to(edit self, line: Str, source: u64) -> Text {
+  @run(protocol.parse(line), source) catch e {
+    match e {
+      Refusal(refusal) => "No: {refusal.explain()}"
+      error.Error(failure) => {
+        Log.line("can't save a change: {failure}")
+        if failure.had_no_effect() {
+          "Trouble: that couldn't be saved, and nothing has changed."
+        } else {
+          "Trouble: that may or may not have been saved. Check before you try again."
+        }
+      }
+    }
+  }
+}
+
+fn Session.run(edit self, request: protocol.Request, source: u64) -> Text {
+  match request {
+    :join(name) => @join(name, source)
+    :quit => {
+      @is_over = true
+      "Fair winds."
+    }
+  }
+}
+
+fn Session.join(edit self, name: Name, source: u64) -> Text {
+  if @player is not none { fail Refusal.signed_in_already }
+  if not rate.spend(join_rate, "{source}", 1) { fail Refusal.joining_too_fast }
+  key = codec.hex(Random.bytes(16))
+  database.change(rules.no_caller(), (state, _) => state.join(name, key))
+  @player = name
+  "Welcome, {name}. You have {players.starting_coins} coins.\n"
+    + "Keep this line, to come back with: login {name} {key}"
+}
+
+pub fn send_goodbye(socket: net.Conn, reason: listener.EndReason) {
+  message = match reason {
+    :full => "The harbor is full. Try again later."
+    :draining => "The server is shutting down."
+    :idle => "You've been quiet for too long."
+    :too_long => "That line is too long."
+    :stopped(_) | :closed | :aborted => return
+  }
+
+  _ = Net.write(socket, "{message}\n\n")
+}
