@@ -38,6 +38,25 @@ test "a name belongs to whoever joins with it first, even after a power failure"
   })
 }
 
+test "only a player's own key signs them in, and a wrong one ends the connection" {
+  with_server(() => {
+    login = join("ann")
+    bos_key = join("bo").cut_last(' ').1 else panic("a login ends with its key")
+    power_loss()
+    start([])
+
+    for attempt in ["login ann {bos_key}", "login ann 0", "login nobody {bos_key}"] {
+      connect(attempt)
+      reply = write_bytes(attempt, "{attempt}\n{login}\n", 1s)
+      expect reply.bytes() == "No: that name and key don't match.\n\n"
+      expect reply.is_closed()
+    }
+
+    connect("again")
+    expect send("again", login) == "Welcome back, ann. You have 150 coins."
+  })
+}
+
 test "when several players ask for one name at once, one gets it" {
   with_server(() => {
     for i in 0..3 { connect("client-{i}") }

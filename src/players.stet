@@ -16,3 +16,7 @@ pub type Coins = Int where 0 <= it
 pub data Player { key_hash: [u8; 32], coins: Coins = starting_coins }
 
 pub fn Player.new(key: Str) -> Player { Player { key_hash: sha256.sha256(key) } }
+
+pub fn Player.has_key(self, key: Str) -> Bool {
+  sha256.constant_time_eq(@key_hash, sha256.sha256(key))
+}

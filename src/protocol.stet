@@ -2,12 +2,13 @@
 import ./players { Name }
 import ./refusal { Refusal }
 
-pub type Request = join(Name) | quit
+pub type Request = join(Name) | login(Name, key: Text) | quit
 
 pub fn parse(line: Str) -> Request fails Refusal {
   lower = line.lower_ascii()
   match lower.words().list() {
     ["join", name] => :join(parse_name(name))
+    ["login", name, key] => :login(parse_name(name), key)
     ["quit"] => :quit
     else => fail Refusal.unknown_command
   }

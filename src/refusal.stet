@@ -7,6 +7,7 @@ pub type Refusal =
   | too_many_players
   | joining_too_fast
   | signed_in_already
+  | wrong_key
 
 pub fn Refusal.explain(self) -> Text {
   match self {
@@ -16,5 +17,6 @@ pub fn Refusal.explain(self) -> Text {
     :too_many_players => "the city has no room for more players."
     :joining_too_fast => "too many players have joined from your address. Try again later."
     :signed_in_already => "you're signed in already."
+    :wrong_key => "that name and key don't match."
   }
 }

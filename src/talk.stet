@@ -22,7 +22,7 @@ pub const options: listener.Options = listener.Options {
 
 const greeting = """
   Welcome to the Drifting Districts, a city built on rafts.
-  Type "join NAME" to start.
+  Type "join NAME" to start, or "login NAME KEY" to come back.
   """
 
 // What a connection remembers between lines.
@@ -63,6 +63,7 @@ fn Session.reply_to(edit self, line: Str, source: u64) -> Text {
 fn Session.run(edit self, request: protocol.Request, source: u64) -> Text {
   match request {
     :join(name) => @join(name, source)
+    :login(name, key) => @login(name, key)
     :quit => {
       @is_over = true
       "Fair winds."
@@ -78,6 +79,17 @@ fn Session.join(edit self, name: Name, source: u64) -> Text {
   @player = name
   "Welcome, {name}. You have {players.starting_coins} coins.\n"
     + "Keep this line, to come back with: login {name} {key}"
+}
+
+fn Session.login(edit self, name: Name, key: Str) -> Text {
+  if @player is not none { fail Refusal.signed_in_already }
+  if database.state().players.get(name) is some(player) and player.has_key(key) {
+    @player = name
+    return "Welcome back, {name}. You have {player.coins.with_noun("coin", "coins")}."
+  }
+
+  @is_over = true
+  fail Refusal.wrong_key
 }
 
 pub fn send_goodbye(socket: net.Conn, reason: listener.EndReason) {
