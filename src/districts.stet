@@ -1,0 +1,60 @@
+// The districts, and the plots that they're made of. Nothing here changes during a game.
+
+pub const district_count = 8
+pub const plots_per_district = 8
+pub const plot_count = district_count * plots_per_district
+
+pub type District = Int where 0 <= it < district_count
+
+// One square of a raft, with one household on it. District A has plots 0 to 7, shown as A1 to A8.
+pub type Plot = Int where 0 <= it < plot_count
+
+// A square of the sea. x grows to the east and y to the south. The range is far more than rafts can
+// drift, and only keeps the arithmetic on a saved city from overflowing.
+pub type Coordinate = Int where -(1 << 60) <= it <= 1 << 60
+pub data Square { x: Coordinate, y: Coordinate }
+
+// A shape lists its rows from north to south. `start` is where its north-west corner is on day 1.
+pub data Charter { name: Text, shape: Text, start: Square }
+
+pub const charters: [Charter; district_count] = [
+  Charter { name: "Amber Quay", shape: "####/####", start: Square { x: 0, y: 0 } },
+  Charter { name: "Bellmoor", shape: "###/###/##.", start: Square { x: 4, y: 1 } },
+  Charter { name: "Coral Row", shape: "#####/.###.", start: Square { x: 7, y: 1 } },
+  Charter { name: "Dredgers", shape: "##/##/##/##", start: Square { x: 9, y: 3 } },
+  Charter { name: "Eel Corner", shape: "##../##../####", start: Square { x: 0, y: 2 } },
+  Charter { name: "Fogbank", shape: ".###/.###/##..", start: Square { x: 0, y: 5 } },
+  Charter { name: "Gull Court", shape: ".#./###/###/.#.", start: Square { x: 4, y: 5 } },
+  Charter { name: "High Tide", shape: "####./.####", start: Square { x: 7, y: 7 } },
+]
+
+pub data Offset { x: u8, y: u8 }
+
+// Where each plot is, from the north-west corner of its district.
+pub const offsets: [Offset; plot_count] = read_shapes()
+
+fn read_shapes() -> [Offset; plot_count] {
+  var found = [Offset { x: 0, y: 0 }; plot_count], plot = 0
+  for charter in charters {
+    for y, row in charter.shape.split('/').list() {
+      for x, mark in row.bytes {
+        if mark != '#' { continue }
+        found[plot] = Offset { x: u8(x), y: u8(y) }
+        plot += 1
+      }
+    }
+  }
+
+  found
+}
+
+pub fn district_of(plot: Plot) -> District { plot / plots_per_district }
+
+pub fn letter(district: District) -> Text { "{Char(u8('A' + district))}" }
+
+pub fn plot_name(plot: Plot) -> Text {
+  "{letter(district_of(plot))}{plot % plots_per_district + 1}"
+}
+
+expect charters.all(charter => charter.shape.count("#") == plots_per_district)
+expect plot_name(0) == "A1" and plot_name(63) == "H8"
