@@ -14,6 +14,8 @@ pub type Plot = Int where 0 <= it < plot_count
 pub type Coordinate = Int where -(1 << 60) <= it <= 1 << 60
 pub data Square { x: Coordinate, y: Coordinate }
 
+pub fn Square.plus(self, east: Int, south: Int) -> Square { Square { x: @x + east, y: @y + south } }
+
 // A shape lists its rows from north to south. `start` is where its north-west corner is on day 1.
 pub data Charter { name: Text, shape: Text, start: Square }
 

@@ -2,7 +2,8 @@
 import ./players { Name }
 import ./refusal { Refusal }
 
-pub type Request = join(Name) | login(Name, key: Text) | quit
+pub type Query = | map
+pub type Request = join(Name) | login(Name, key: Text) | quit | query(Query)
 
 pub fn parse(line: Str) -> Request fails Refusal {
   lower = line.lower_ascii()
@@ -10,6 +11,7 @@ pub fn parse(line: Str) -> Request fails Refusal {
     ["join", name] => :join(parse_name(name))
     ["login", name, key] => :login(parse_name(name), key)
     ["quit"] => :quit
+    ["map"] => :query(:map)
     else => fail Refusal.unknown_command
   }
 }

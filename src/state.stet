@@ -1,12 +1,14 @@
 // Everything that's saved, and the rules that every change to it has to follow.
 import server/saved_state
 import server/store
+import ./city { City }
 import ./players { Name, Player }
 import ./refusal { Refusal }
 
 const max_players = 100_000
 
 pub type State {
+  pub readonly city: City = City {},
   pub readonly players: store.Table<Name, Player> = store.Table(max_rows: max_players),
 }
 

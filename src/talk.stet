@@ -8,6 +8,7 @@ import server/rate
 import server/rules
 import ./players { Name }
 import ./protocol
+import ./queries
 import ./refusal { Refusal }
 import ./state { database }
 
@@ -64,6 +65,7 @@ fn Session.run(edit self, request: protocol.Request, source: u64) -> Text {
   match request {
     :join(name) => @join(name, source)
     :login(name, key) => @login(name, key)
+    :query(query) => queries.run(database.state(), query)
     :quit => {
       @is_over = true
       "Fair winds."

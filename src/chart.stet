@@ -1,0 +1,62 @@
+// Draws the city in plain ASCII. A square is three characters wide, and between squares there's a
+// column or a row for the edges of rafts.
+import ./city { City }
+import ./districts { District, Square, district_of, plot_count }
+
+// `corner` is the north-west square that's shown.
+type Canvas { corner: Square, columns: Int, rows: Int, lines: List<List<u8>> }
+
+// Makes a blank canvas that just covers some squares.
+fn Canvas.new(squares: [Square]) -> Canvas {
+  xs = squares.map(square => square.x).sorted()
+  ys = squares.map(square => square.y).sorted()
+  columns = xs[xs.size - 1] - xs[0] + 1
+  rows = ys[ys.size - 1] - ys[0] + 1
+  lines = List.filled(2 * rows + 1, List.filled(4 * columns + 1, u8(' ')))
+  Canvas { corner: Square { x: xs[0], y: ys[0] }, columns, rows, lines }
+}
+
+// Writes `east` characters and `south` lines away from the middle of a square.
+fn Canvas.write(edit self, square: Square, east: Int, south: Int, text: Str) {
+  edit line = @lines[2 * (square.y - @corner.y) + 1 + south]
+  for i, byte in text.bytes { line[4 * (square.x - @corner.x) + 2 + east + i] = byte }
+}
+
+fn Canvas.text(self) -> Text {
+  @lines.map(line => "{line.utf8_lossy().trim_end()}\n").join("")
+}
+
+pub fn draw(city: City) -> Text {
+  squares = List.filled_by(plot_count, plot => city.layout.square(plot))
+  var canvas = Canvas(squares)
+  draw_water(edit canvas)
+  draw_edges(edit canvas, city)
+  for plot, square in squares { canvas.write(square, -1, 0, "{districts.plot_name(plot)} ") }
+
+  canvas.text()
+}
+
+fn draw_water(edit canvas: Canvas) {
+  for row in 0..canvas.rows {
+    for column in 0..canvas.columns { canvas.write(canvas.corner.plus(column, row), 0, 0, ".") }
+  }
+}
+
+fn draw_edges(edit canvas: Canvas, city: City) {
+  for plot in 0..plot_count {
+    square = city.layout.square(plot)
+    for side in [-1, 1] {
+      if district_at(city, square.plus(0, side)) != district_of(plot) {
+        canvas.write(square, -2, side, "+---+")
+      }
+
+      if district_at(city, square.plus(side, 0)) != district_of(plot) {
+        for south, mark in ["+", "|", "+"] { canvas.write(square, 2 * side, south - 1, mark) }
+      }
+    }
+  }
+}
+
+fn district_at(city: City, square: Square) -> District? {
+  district_of(try city.layout.plot_at(square))
+}

@@ -1,0 +1,24 @@
+test "the first day's map" {
+  expected = """
+    +---+---+---+---+
+    |A1  A2  A3  A4 | .   .   .   .   .   .   .   .
+    +               +---+---+---+---+---+---+---+---+
+    |A5  A6  A7  A8 |B1  B2  B3 |C1  C2  C3  C4  C5 |
+    +---+---+---+---+           +---+           +---+
+    |E1  E2 | .   . |B4  B5  B6 | . |C6  C7  C8 | .
+    +       +       +       +---+   +---+---+---+
+    |E3  E4 | .   . |B7  B8 | .   .   . |D1  D2 | .
+    +       +---+---+---+---+           +       +
+    |E5  E6  E7  E8 | .   .   .   .   . |D3  D4 | .
+    +---+---+---+---+   +---+           +       +
+      . |F1  F2  F3 | . |G1 | .   .   . |D5  D6 | .
+        +           +---+   +---+       +       +
+      . |F4  F5  F6 |G2  G3  G4 | .   . |D7  D8 | .
+    +---+   +---+---+           +---+---+---+---+
+    |F7  F8 | .   . |G5  G6  G7 |H1  H2  H3  H4 | .
+    +---+---+       +---+   +---+---+           +---+
+      .   .   .   .   . |G8 | .   . |H5  H6  H7  H8 |
+                        +---+       +---+---+---+---+
+    """
+  expect draw(City {}) == "{expected}\n"
+}
