@@ -58,5 +58,19 @@ pub fn plot_name(plot: Plot) -> Text {
   "{letter(district_of(plot))}{plot % plots_per_district + 1}"
 }
 
+// These read what `letter` and `plot_name` write, but in lower case.
+pub fn parse_district(word: Str) -> District? {
+  [byte] = word.bytes else return none
+  District.of(Int(byte) - 'a')
+}
+
+pub fn parse_plot(word: Str) -> Plot? {
+  if word.size != 2 { return none }
+  district = try parse_district(word.first_bytes(1))
+  number = try word.last_bytes(1).to_int()
+  if 1 <= number <= plots_per_district { district * plots_per_district + number - 1 } else { none }
+}
+
+expect parse_plot("h8") == 63 and parse_plot(each("", "a", "a0", "a9", "i1", "a11", "é")) is none
 expect charters.all(charter => charter.shape.count("#") == plots_per_district)
 expect plot_name(0) == "A1" and plot_name(63) == "H8"

@@ -49,6 +49,8 @@ pub fn Layout.plot_at(self, square: Square) -> Plot? {
   none
 }
 
+pub fn Layout.are_adjacent(self, a: Plot, b: Plot) -> Bool { separation(@corners, a, b) == 1 }
+
 fn x_of(corners: Corners, plot: Plot) -> Int {
   corners[district_of(plot)].x + districts.offsets[plot].x
 }

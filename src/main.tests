@@ -86,6 +86,15 @@ test "a mistake is explained, but a line that's too long ends the connection" {
   })
 }
 
+test "a visitor can look around without joining" {
+  with_server(() => {
+    connect("visitor")
+    expect send("visitor", "map").contains("|A5  A6  A7  A8 |B1  B2  B3 |C1")
+    expect send("visitor", "walk a7 B2") == "6 steps: A7 A8 B1 B2"
+    expect send("visitor", "walk A7 B9").starts_with("No: a plot is")
+  })
+}
+
 test "a shutdown doesn't wait for an idle player" {
   with_server(() => {
     _ = join("ann")

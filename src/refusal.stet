@@ -3,6 +3,7 @@
 pub type Refusal =
   | unknown_command
   | bad_name
+  | bad_plot
   | name_taken
   | too_many_players
   | joining_too_fast
@@ -13,6 +14,7 @@ pub fn Refusal.explain(self) -> Text {
   match self {
     :unknown_command => "that isn't a command. Try: help"
     :bad_name => "a name is 1 to 16 letters or digits."
+    :bad_plot => "a plot is a letter from A to H and a number from 1 to 8, such as C3."
     :name_taken => "that name is taken."
     :too_many_players => "the city has no room for more players."
     :joining_too_fast => "too many players have joined from your address. Try again later."

@@ -1,0 +1,42 @@
+// How far it is to walk from one plot to another. Residents choose where to go by this measure, and
+// rafts move by it too.
+import graph
+import ./districts { Plot, district_of, plot_count }
+import ./layout { Layout }
+
+// Going to the next plot takes one step, but climbing to a raft that touches takes this many.
+pub const climbing_steps = 4
+
+// The ways between neighboring plots, each with its length in steps.
+pub type Paths { network: graph.Network, lengths: List<u32> }
+
+pub fn Paths.new(layout: Layout) -> Paths {
+  var edges = List<(Int, Int)>(), lengths = List<u32>()
+  for a in 0..plot_count {
+    for b in 0..a {
+      if not layout.are_adjacent(a, b) { continue }
+      edges.push((a, b))
+      lengths.push(if district_of(a) == district_of(b) { 1 } else { climbing_steps })
+    }
+  }
+
+  network = graph.Network.undirected(plot_count, edges) else panic("each edge joins two plots")
+  Paths { network, lengths }
+}
+
+// The shortest walks from every plot to one place.
+pub type Walks { shortest: graph.ShortestPaths }
+
+pub fn Paths.walks_to(self, place: Plot) -> Walks {
+  Walks { shortest: @network.shortest_paths([place], @lengths) }
+}
+
+pub fn Walks.steps_from(self, home: Plot) -> Int {
+  @shortest.cost(home) else panic("the city is in one piece")
+}
+
+// Returns the plots on the way, including both ends.
+pub fn Walks.route_from(self, home: Plot) -> List<Plot> {
+  path = @shortest.path(home) else panic("the city is in one piece")
+  path.nodes.reversed().map(node => Plot(node))
+}
