@@ -1,5 +1,6 @@
 // Draws the city in plain ASCII. A square is three characters wide, and between squares there's a
 // column or a row for the edges of rafts.
+import ./bridges { Bridge }
 import ./city { City }
 import ./districts { District, Square, district_of, plot_count }
 
@@ -31,6 +32,7 @@ pub fn draw(city: City) -> Text {
   var canvas = Canvas(squares)
   draw_water(edit canvas)
   draw_edges(edit canvas, city)
+  for bridge in city.bridges { draw_bridge(edit canvas, city, bridge) }
   for plot, square in squares { canvas.write(square, -1, 0, "{districts.plot_name(plot)} ") }
 
   canvas.text()
@@ -55,6 +57,16 @@ fn draw_edges(edit canvas: Canvas, city: City) {
       }
     }
   }
+}
+
+// This draws from the middle of one plot to the middle of the other, so the plots are drawn later.
+fn draw_bridge(edit canvas: Canvas, city: City, bridge: Bridge) {
+  start = city.layout.square(bridge.from)
+  end = city.layout.square(bridge.to)
+  east = end.x - start.x
+  south = end.y - start.y
+  for i in 1..4 * east.abs() { canvas.write(start, i * east.sign(), 0, "=") }
+  for i in 1..2 * south.abs() { canvas.write(start, 0, i * south.sign(), "#") }
 }
 
 fn district_at(city: City, square: Square) -> District? {

@@ -1,3 +1,5 @@
+import ./helpers { bridge }
+
 test "the first day's map" {
   expected = """
     +---+---+---+---+
@@ -21,4 +23,12 @@ test "the first day's map" {
                         +---+       +---+---+---+---+
     """
   expect draw(City {}) == "{expected}\n"
+}
+
+test "bridges are drawn over the water and through the rafts' edges" {
+  lines =
+    draw(City { bridges: [bridge("D1", "B8"), bridge("A8", "E8"), bridge("A8", "B1")] }).lines()
+  expect lines[3].starts_with("|A5  A6  A7  A8 =B1 ")
+  expect lines[4].starts_with("+---+---+---+-#-+")
+  expect lines[7] == "|E3  E4 | .   # |B7  B8 =============D1  D2 | ."
 }

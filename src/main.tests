@@ -95,6 +95,31 @@ test "a visitor can look around without joining" {
   })
 }
 
+test "a bridge shortens walks, and only its owner can take it down" {
+  with_server(() => {
+    for name in ["ann", "bo"] { _ = join(name) }
+    connect("visitor")
+    expect send("visitor", "bridge A8 E8") == "No: join or log in first."
+    expect send("ann", "bridge A8 E8")
+      == "You built the bridge A8-E8 for 50 coins, and have 100 left."
+    expect send("bo", "bridge E8 A8") == "No: there's a bridge there already."
+    expect send("bo", "unbridge A8 E8") == "No: you have no bridge there."
+    expect send("bo", "walk E8 A8") == "3 steps: E8 A8"
+    expect send("ann", "unbridge E8 A8") == "You took down the bridge A8-E8."
+    expect send("bo", "walk E8 A8").starts_with("10 steps")
+  })
+}
+
+test "what a player can't pay for isn't built" {
+  with_server(() => {
+    _ = join("ann")
+    for ends in ["B8 D1", "A8 E8"] { expect send("ann", "bridge {ends}").starts_with("You built") }
+    expect send("ann", "bridge A7 E7") == "No: that costs 50 coins, and you have 40."
+    expect send("ann", "unbridge A7 E7") == "No: you have no bridge there."
+    expect send("ann", "bridge F3 G1").ends_with("and have 0 left.")
+  })
+}
+
 test "a shutdown doesn't wait for an idle player" {
   with_server(() => {
     _ = join("ann")

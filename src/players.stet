@@ -1,5 +1,6 @@
 // A player's name, key and purse.
 import sha256
+import ./refusal { Refusal }
 
 pub const starting_coins = 150
 
@@ -12,6 +13,8 @@ fn is_name(text: Str) -> Bool {
 
 pub type Coins = Int where 0 <= it
 
+pub fn coins_text(coins: Coins) -> Text { coins.with_noun("coin", "coins") }
+
 // The key itself is never saved. It's 16 random bytes, so a fast hash is enough.
 pub data Player { key_hash: [u8; 32], coins: Coins = starting_coins }
 
@@ -19,4 +22,12 @@ pub fn Player.new(key: Str) -> Player { Player { key_hash: sha256.sha256(key) } 
 
 pub fn Player.has_key(self, key: Str) -> Bool {
   sha256.constant_time_eq(@key_hash, sha256.sha256(key))
+}
+
+pub fn Player.spend(edit self, price: Coins) {
+  claim succeeds == (price <= old @coins)
+  claim @coins == if succeeds { old @coins - price } else { old @coins }
+
+  if price > @coins { fail Refusal.too_dear(price, @coins) }
+  @coins -= price
 }

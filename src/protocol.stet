@@ -4,7 +4,8 @@ import ./players { Name }
 import ./refusal { Refusal }
 
 pub type Query = map | walk(from: Plot, to: Plot)
-pub type Request = join(Name) | login(Name, key: Text) | quit | query(Query)
+pub type Command = bridge(from: Plot, to: Plot) | unbridge(from: Plot, to: Plot)
+pub type Request = join(Name) | login(Name, key: Text) | quit | query(Query) | command(Command)
 
 pub fn parse(line: Str) -> Request fails Refusal {
   lower = line.lower_ascii()
@@ -14,6 +15,8 @@ pub fn parse(line: Str) -> Request fails Refusal {
     ["quit"] => :quit
     ["map"] => :query(:map)
     ["walk", from, to] => :query(:walk(parse_plot(from), parse_plot(to)))
+    ["bridge", from, to] => :command(:bridge(parse_plot(from), parse_plot(to)))
+    ["unbridge", from, to] => :command(:unbridge(parse_plot(from), parse_plot(to)))
     else => fail Refusal.unknown_command
   }
 }

@@ -4,7 +4,6 @@ import ./city { City }
 import ./districts { Plot, plot_name }
 import ./protocol { Query }
 import ./state { State }
-import ./walking { Paths }
 
 pub fn run(state: State, query: Query) -> Text {
   match query {
@@ -14,7 +13,7 @@ pub fn run(state: State, query: Query) -> Text {
 }
 
 fn describe_walk(city: City, from: Plot, to: Plot) -> Text {
-  walks = Paths(city.layout).walks_to(to)
+  walks = city.paths().walks_to(to)
   route = walks.route_from(from).map(plot => plot_name(plot)).join(" ")
   "{walks.steps_from(from).with_noun("step", "steps")}: {route}"
 }

@@ -1,4 +1,7 @@
 // Why a command was refused. A refused command changes nothing.
+import ./bridges
+import ./city
+import ./players { Coins }
 
 pub type Refusal =
   | unknown_command
@@ -9,6 +12,12 @@ pub type Refusal =
   | joining_too_fast
   | signed_in_already
   | wrong_key
+  | not_signed_in
+  | too_dear(price: Coins, purse: Coins)
+  | cannot_span
+  | bridged_already
+  | too_many_bridges
+  | not_your_bridge
 
 pub fn Refusal.explain(self) -> Text {
   match self {
@@ -20,5 +29,12 @@ pub fn Refusal.explain(self) -> Text {
     :joining_too_fast => "too many players have joined from your address. Try again later."
     :signed_in_already => "you're signed in already."
     :wrong_key => "that name and key don't match."
+    :not_signed_in => "join or log in first."
+    :too_dear(price, purse) => "that costs {price} coins, and you have {purse}."
+    :cannot_span =>
+      "a bridge runs straight between two rafts, over at most {bridges.max_span} squares of water."
+    :bridged_already => "there's a bridge there already."
+    :too_many_bridges => "a player may run {city.max_bridges_each} bridges at most."
+    :not_your_bridge => "you have no bridge there."
   }
 }

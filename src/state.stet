@@ -8,7 +8,7 @@ import ./refusal { Refusal }
 const max_players = 100_000
 
 pub type State {
-  pub readonly city: City = City {},
+  pub city: City = City {},
   pub readonly players: store.Table<Name, Player> = store.Table(max_rows: max_players),
 }
 
@@ -24,6 +24,9 @@ pub State is saved_state.Stored {
     })
 
     tx.guard_rule("a player is never removed or given another key", keys_are_kept)
+
+    bridges_stand = after.city.bridges.all(bridge => bridge.span(after.city.layout) is not none)
+    tx.guard_rule("every bridge reaches both of its ends", bridges_stand)
   }
 }
 
@@ -31,4 +34,9 @@ pub fn State.join(edit self, name: Name, key: Str) {
   if @players.has(name) { fail Refusal.name_taken }
   if @players.size() >= max_players { fail Refusal.too_many_players }
   @players.insert(name, Player(key))
+}
+
+pub fn State.player_to_edit(edit self, name: Name) -> edit Player {
+  edit player = @players.get_to_edit(name) else panic("players are never removed")
+  player
 }

@@ -6,6 +6,7 @@ import net
 import server/listener
 import server/rate
 import server/rules
+import ./commands
 import ./players { Name }
 import ./protocol
 import ./queries
@@ -66,6 +67,10 @@ fn Session.run(edit self, request: protocol.Request, source: u64) -> Text {
     :join(name) => @join(name, source)
     :login(name, key) => @login(name, key)
     :query(query) => queries.run(database.state(), query)
+    :command(command) => {
+      player = @player else fail Refusal.not_signed_in
+      database.change(rules.no_caller(), (state, _) => commands.run(edit state, player, command))
+    }
     :quit => {
       @is_over = true
       "Fair winds."
@@ -87,7 +92,7 @@ fn Session.login(edit self, name: Name, key: Str) -> Text {
   if @player is not none { fail Refusal.signed_in_already }
   if database.state().players.get(name) is some(player) and player.has_key(key) {
     @player = name
-    return "Welcome back, {name}. You have {player.coins.with_noun("coin", "coins")}."
+    return "Welcome back, {name}. You have {players.coins_text(player.coins)}."
   }
 
   @is_over = true

@@ -1,6 +1,7 @@
 // How far it is to walk from one plot to another. Residents choose where to go by this measure, and
 // rafts move by it too.
 import graph
+import ./bridges { Bridge }
 import ./districts { Plot, district_of, plot_count }
 import ./layout { Layout }
 
@@ -10,8 +11,14 @@ pub const climbing_steps = 4
 // The ways between neighboring plots, each with its length in steps.
 pub type Paths { network: graph.Network, lengths: List<u32> }
 
-pub fn Paths.new(layout: Layout) -> Paths {
+pub fn Paths.new(layout: Layout, bridges: [Bridge]) -> Paths {
   var edges = List<(Int, Int)>(), lengths = List<u32>()
+  for bridge in bridges {
+    span = bridge.span(layout) else panic("a bridge that breaks is removed")
+    edges.push((bridge.from, bridge.to))
+    lengths.push(u32(span.size + 1))
+  }
+
   for a in 0..plot_count {
     for b in 0..a {
       if not layout.are_adjacent(a, b) { continue }

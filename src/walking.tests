@@ -1,7 +1,7 @@
-import ./helpers { plot }
+import ./helpers { bridge, plot }
 
-fn steps(from: Str, to: Str) -> Int {
-  Paths(layout.first()).walks_to(plot(to)).steps_from(plot(from))
+fn steps(from: Str, to: Str, bridges: [Bridge] = []) -> Int {
+  Paths(layout.first(), bridges).walks_to(plot(to)).steps_from(plot(from))
 }
 
 test "a plot is one step, and a climb between rafts is four" {
@@ -15,4 +15,10 @@ test "nobody walks on water, or across a corner" {
 
   // Across E, a climb, across A, a climb, and down B.
   expect steps("E8", "B7") == 4 + 4 + 2 + 4 + 2
+}
+
+test "a bridge takes a step for each square, and saves the climb" {
+  expect steps("A8", "B1", [bridge("A8", "B1")]) == 1
+  expect steps("E8", "B7", [bridge("A8", "E8")]) == 3 + 4 + 2
+  expect steps("B7", "E8", [bridge("A8", "E8"), bridge("A8", "B1")]) == 2 + 1 + 3
 }

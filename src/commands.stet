@@ -1,0 +1,28 @@
+// The commands that change something. Each edits a draft of the State, which is discarded if the
+// command is refused, so a command doesn't have to undo its earlier edits.
+import ./bridges { Bridge }
+import ./players { Coins, Name }
+import ./protocol { Command }
+import ./state { State }
+
+// Returns the reply.
+pub fn run(edit state: State, player: Name, command: Command) -> Text {
+  match command {
+    :bridge(from, to) => {
+      bridge = Bridge { from, to, owner: player }
+      price = state.city.add_bridge(bridge)
+      "You built the bridge {bridge.name()} {pay(edit state, player, price)}"
+    }
+    :unbridge(from, to) => {
+      bridge = state.city.remove_bridge(player, from, to)
+      "You took down the bridge {bridge.name()}."
+    }
+  }
+}
+
+// Returns the end of the reply.
+fn pay(edit state: State, name: Name, price: Coins) -> Text {
+  edit player = state.player_to_edit(name)
+  player.spend(price)
+  "for {players.coins_text(price)}, and have {player.coins} left."
+}
