@@ -2,7 +2,7 @@
 // column or a row for the edges of rafts.
 import ./bridges { Bridge }
 import ./city { City }
-import ./districts { District, Square, district_of, plot_count }
+import ./districts { District, Plot, Square, district_of, plot_count }
 
 // `corner` is the north-west square that's shown.
 type Canvas { corner: Square, columns: Int, rows: Int, lines: List<List<u8>> }
@@ -33,9 +33,15 @@ pub fn draw(city: City) -> Text {
   draw_water(edit canvas)
   draw_edges(edit canvas, city)
   for bridge in city.bridges { draw_bridge(edit canvas, city, bridge) }
-  for plot, square in squares { canvas.write(square, -1, 0, "{districts.plot_name(plot)} ") }
+  for plot, square in squares { canvas.write(square, -1, 0, label(city, plot)) }
 
   canvas.text()
+}
+
+// A plot's name, and the first letter of what's sold there.
+fn label(city: City, plot: Plot) -> Text {
+  sign = if city.shop_at(plot) is some(shop) { shop.good.name.first_bytes(1) } else { " " }
+  "{districts.plot_name(plot)}{sign}"
 }
 
 fn draw_water(edit canvas: Canvas) {

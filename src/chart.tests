@@ -5,13 +5,13 @@ test "the first day's map" {
     +---+---+---+---+
     |A1  A2  A3  A4 | .   .   .   .   .   .   .   .
     +               +---+---+---+---+---+---+---+---+
-    |A5  A6  A7  A8 |B1  B2  B3 |C1  C2  C3  C4  C5 |
+    |A5  A6  A7  A8 |B1  B2  B3 |C1  C2  C3  C4  C5s|
     +---+---+---+---+           +---+           +---+
-    |E1  E2 | .   . |B4  B5  B6 | . |C6  C7  C8 | .
+    |E1  E2 | .   . |B4  B5b B6 | . |C6  C7  C8 | .
     +       +       +       +---+   +---+---+---+
     |E3  E4 | .   . |B7  B8 | .   .   . |D1  D2 | .
     +       +---+---+---+---+           +       +
-    |E5  E6  E7  E8 | .   .   .   .   . |D3  D4 | .
+    |E5f E6  E7  E8 | .   .   .   .   . |D3  D4r| .
     +---+---+---+---+   +---+           +       +
       . |F1  F2  F3 | . |G1 | .   .   . |D5  D6 | .
         +           +---+   +---+       +       +
@@ -19,7 +19,7 @@ test "the first day's map" {
     +---+   +---+---+           +---+---+---+---+
     |F7  F8 | .   . |G5  G6  G7 |H1  H2  H3  H4 | .
     +---+---+       +---+   +---+---+           +---+
-      .   .   .   .   . |G8 | .   . |H5  H6  H7  H8 |
+      .   .   .   .   . |G8t| .   . |H5  H6  H7  H8 |
                         +---+       +---+---+---+---+
     """
   expect draw(City {}) == "{expected}\n"

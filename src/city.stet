@@ -1,16 +1,51 @@
 // The city as it stands today, and what players may add to it.
 import ./bridges { Bridge }
-import ./districts { Plot }
+import ./districts { Good, Plot, district_of }
 import ./layout { Layout }
 import ./players { Coins, Name }
 import ./refusal { Refusal }
+import ./shops { Shop }
 import ./walking { Paths }
 
+pub const max_shops_each = 4
 pub const max_bridges_each = 4
 
-pub data City { layout: Layout = layout.first(), bridges: List<Bridge> = [] }
+pub data City {
+  layout: Layout = layout.first(),
+  shops: List<Shop> = shops.town_stalls,  // oldest first
+  bridges: List<Bridge> = [],
+}
 
 pub fn City.paths(self) -> Paths { Paths(@layout, @bridges) }
+
+// ## Shops
+
+pub fn City.shop_at(self, plot: Plot) -> Shop? { @shops.first_where(shop => shop.plot == plot) }
+
+pub fn City.shop_count(self, player: Name) -> Size { @shops.count(shop => shop.owner == player) }
+
+pub fn City.check_site(self, plot: Plot, good: Good) {
+  if @shop_at(plot) is not none { fail Refusal.plot_taken }
+  if not districts.charter_of(plot).trades.has(good) {
+    fail Refusal.not_licensed(district_of(plot))
+  }
+}
+
+pub fn City.add_shop(edit self, player: Name, plot: Plot, good: Good) -> Shop {
+  @check_site(plot, good)
+  if @shop_count(player) >= max_shops_each { fail Refusal.too_many_shops }
+  shop = Shop { plot, good, owner: player }
+  @shops.push(shop)
+  shop
+}
+
+pub fn City.remove_shop(edit self, player: Name, plot: Plot) -> Shop {
+  at = @shops.find_where(shop => shop.plot == plot and shop.owner == player)
+    else fail Refusal.not_your_shop
+  @shops.remove(at)
+}
+
+// ## Bridges
 
 // Returns what the bridge costs.
 pub fn City.add_bridge(edit self, bridge: Bridge) -> Coins {

@@ -3,11 +3,18 @@
 import ./bridges { Bridge }
 import ./players { Coins, Name }
 import ./protocol { Command }
+import ./shops
 import ./state { State }
 
 // Returns the reply.
 pub fn run(edit state: State, player: Name, command: Command) -> Text {
   match command {
+    :open(plot, good) => {
+      price = shops.price(state.player(player).coins, state.city.shop_count(player) > 0)
+      shop = state.city.add_shop(player, plot, good)
+      "You opened {shop.name()} {pay(edit state, player, price)}"
+    }
+    :close(plot) => "You closed {state.city.remove_shop(player, plot).name()}."
     :bridge(from, to) => {
       bridge = Bridge { from, to, owner: player }
       price = state.city.add_bridge(bridge)

@@ -16,18 +16,83 @@ pub data Square { x: Coordinate, y: Coordinate }
 
 pub fn Square.plus(self, east: Int, south: Int) -> Square { Square { x: @x + east, y: @y + south } }
 
-// A shape lists its rows from north to south. `start` is where its north-west corner is on day 1.
-pub data Charter { name: Text, shape: Text, start: Square }
+pub type Good = bread | fish | tea | rope | silk
+pub type Wealth = Int where 1 <= it <= 4
+
+pub data Charter {
+  name: Text,
+  shape: Text,        // its rows, from north to south
+  start: Square,      // where its north-west corner is on day 1
+  wealth: Wealth,     // the coins that a resident spends on each errand
+  trades: [Good; 2],  // what may be sold here, which is never all that its residents want
+  wants: [Good; 4],   // each household's daily errands
+}
 
 pub const charters: [Charter; district_count] = [
-  Charter { name: "Amber Quay", shape: "####/####", start: Square { x: 0, y: 0 } },
-  Charter { name: "Bellmoor", shape: "###/###/##.", start: Square { x: 4, y: 1 } },
-  Charter { name: "Coral Row", shape: "#####/.###.", start: Square { x: 7, y: 1 } },
-  Charter { name: "Dredgers", shape: "##/##/##/##", start: Square { x: 9, y: 3 } },
-  Charter { name: "Eel Corner", shape: "##../##../####", start: Square { x: 0, y: 2 } },
-  Charter { name: "Fogbank", shape: ".###/.###/##..", start: Square { x: 0, y: 5 } },
-  Charter { name: "Gull Court", shape: ".#./###/###/.#.", start: Square { x: 4, y: 5 } },
-  Charter { name: "High Tide", shape: "####./.####", start: Square { x: 7, y: 7 } },
+  Charter {
+    name: "Amber Quay",
+    shape: "####/####",
+    start: Square { x: 0, y: 0 },
+    wealth: 4,
+    trades: [:tea, :silk],
+    wants: [:bread, :fish, :fish, :silk],
+  },
+  Charter {
+    name: "Bellmoor",
+    shape: "###/###/##.",
+    start: Square { x: 4, y: 1 },
+    wealth: 2,
+    trades: [:bread, :rope],
+    wants: [:bread, :fish, :tea, :tea],
+  },
+  Charter {
+    name: "Coral Row",
+    shape: "#####/.###.",
+    start: Square { x: 7, y: 1 },
+    wealth: 3,
+    trades: [:fish, :silk],
+    wants: [:bread, :tea, :rope, :silk],
+  },
+  Charter {
+    name: "Dredgers",
+    shape: "##/##/##/##",
+    start: Square { x: 9, y: 3 },
+    wealth: 1,
+    trades: [:bread, :rope],
+    wants: [:fish, :fish, :tea, :rope],
+  },
+  Charter {
+    name: "Eel Corner",
+    shape: "##../##../####",
+    start: Square { x: 0, y: 2 },
+    wealth: 1,
+    trades: [:fish, :rope],
+    wants: [:bread, :bread, :tea, :rope],
+  },
+  Charter {
+    name: "Fogbank",
+    shape: ".###/.###/##..",
+    start: Square { x: 0, y: 5 },
+    wealth: 2,
+    trades: [:fish, :tea],
+    wants: [:bread, :rope, :rope, :silk],
+  },
+  Charter {
+    name: "Gull Court",
+    shape: ".#./###/###/.#.",
+    start: Square { x: 4, y: 5 },
+    wealth: 2,
+    trades: [:bread, :tea],
+    wants: [:fish, :rope, :silk, :silk],
+  },
+  Charter {
+    name: "High Tide",
+    shape: "####./.####",
+    start: Square { x: 7, y: 7 },
+    wealth: 4,
+    trades: [:rope, :silk],
+    wants: [:bread, :fish, :tea, :tea],
+  },
 ]
 
 pub data Offset { x: u8, y: u8 }
@@ -52,6 +117,8 @@ fn read_shapes() -> [Offset; plot_count] {
 
 pub fn district_of(plot: Plot) -> District { plot / plots_per_district }
 
+pub fn charter_of(plot: Plot) -> read Charter { charters[district_of(plot)] }
+
 pub fn letter(district: District) -> Text { "{Char(u8('A' + district))}" }
 
 pub fn plot_name(plot: Plot) -> Text {
@@ -72,5 +139,6 @@ pub fn parse_plot(word: Str) -> Plot? {
 }
 
 expect parse_plot("h8") == 63 and parse_plot(each("", "a", "a0", "a9", "i1", "a11", "é")) is none
+expect charters.all(charter => not charter.wants.all(good => charter.trades.has(good)))
 expect charters.all(charter => charter.shape.count("#") == plots_per_district)
 expect plot_name(0) == "A1" and plot_name(63) == "H8"

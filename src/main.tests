@@ -120,6 +120,21 @@ test "what a player can't pay for isn't built" {
   })
 }
 
+test "when two players want one plot at once, one gets it, and only that one pays" {
+  with_server(() => {
+    names = ["ann", "bo"]
+    for name in names { _ = join(name) }
+    replies = simulate(only: [], () => tasks.map(names, name => send(name, "open A1 tea")))
+    expect replies.sorted() == [
+      "No: there's a shop there already.",
+      "You opened tea at A1 for 60 coins, and have 90 left.",
+    ]
+
+    loser = if replies[0].starts_with("No") { "ann" } else { "bo" }
+    expect send(loser, "open A2 tea").ends_with("have 90 left.")
+  })
+}
+
 test "a shutdown doesn't wait for an idle player" {
   with_server(() => {
     _ = join("ann")

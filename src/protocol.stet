@@ -1,10 +1,16 @@
 // Parses a line that a player typed. Case doesn't matter.
-import ./districts { Plot }
+import ./districts { Good, Plot }
 import ./players { Name }
 import ./refusal { Refusal }
 
-pub type Query = map | walk(from: Plot, to: Plot)
-pub type Command = bridge(from: Plot, to: Plot) | unbridge(from: Plot, to: Plot)
+pub type Query = map | districts | walk(from: Plot, to: Plot)
+
+pub type Command =
+  | open(Plot, Good)
+  | close(Plot)
+  | bridge(from: Plot, to: Plot)
+  | unbridge(from: Plot, to: Plot)
+
 pub type Request = join(Name) | login(Name, key: Text) | quit | query(Query) | command(Command)
 
 pub fn parse(line: Str) -> Request fails Refusal {
@@ -14,7 +20,10 @@ pub fn parse(line: Str) -> Request fails Refusal {
     ["login", name, key] => :login(parse_name(name), key)
     ["quit"] => :quit
     ["map"] => :query(:map)
+    ["districts"] => :query(:districts)
     ["walk", from, to] => :query(:walk(parse_plot(from), parse_plot(to)))
+    ["open", plot, good] => :command(:open(parse_plot(plot), parse_good(good)))
+    ["close", plot] => :command(:close(parse_plot(plot)))
     ["bridge", from, to] => :command(:bridge(parse_plot(from), parse_plot(to)))
     ["unbridge", from, to] => :command(:unbridge(parse_plot(from), parse_plot(to)))
     else => fail Refusal.unknown_command
@@ -24,3 +33,5 @@ pub fn parse(line: Str) -> Request fails Refusal {
 fn parse_name(word: Str) -> Name { Name.of(word) else fail Refusal.bad_name }
 
 fn parse_plot(word: Str) -> Plot { districts.parse_plot(word) else fail Refusal.bad_plot }
+
+fn parse_good(word: Str) -> Good { Good.from_name(word) else fail Refusal.bad_good }

@@ -1,12 +1,14 @@
 // Why a command was refused. A refused command changes nothing.
 import ./bridges
 import ./city
+import ./districts { District, Good }
 import ./players { Coins }
 
 pub type Refusal =
   | unknown_command
   | bad_name
   | bad_plot
+  | bad_good
   | name_taken
   | too_many_players
   | joining_too_fast
@@ -14,6 +16,10 @@ pub type Refusal =
   | wrong_key
   | not_signed_in
   | too_dear(price: Coins, purse: Coins)
+  | plot_taken
+  | not_licensed(District)
+  | too_many_shops
+  | not_your_shop
   | cannot_span
   | bridged_already
   | too_many_bridges
@@ -24,6 +30,7 @@ pub fn Refusal.explain(self) -> Text {
     :unknown_command => "that isn't a command. Try: help"
     :bad_name => "a name is 1 to 16 letters or digits."
     :bad_plot => "a plot is a letter from A to H and a number from 1 to 8, such as C3."
+    :bad_good => "the goods are {Good.all.map(good => good.name).join(", ")}."
     :name_taken => "that name is taken."
     :too_many_players => "the city has no room for more players."
     :joining_too_fast => "too many players have joined from your address. Try again later."
@@ -31,6 +38,13 @@ pub fn Refusal.explain(self) -> Text {
     :wrong_key => "that name and key don't match."
     :not_signed_in => "join or log in first."
     :too_dear(price, purse) => "that costs {price} coins, and you have {purse}."
+    :plot_taken => "there's a shop there already."
+    :not_licensed(district) => {
+      charter = districts.charters[district]
+      "{charter.name} only allows {charter.trades[0].name} and {charter.trades[1].name} shops."
+    }
+    :too_many_shops => "a player may keep {city.max_shops_each} shops at most."
+    :not_your_shop => "you have no shop there."
     :cannot_span =>
       "a bridge runs straight between two rafts, over at most {bridges.max_span} squares of water."
     :bridged_already => "there's a bridge there already."

@@ -14,6 +14,8 @@ pub type State {
 
 pub State is store.Tables
 
+pub fn State.new() -> State { State {} }
+
 pub const database = saved_state.Database<State>.new()
 
 pub State is saved_state.Stored {
@@ -34,6 +36,10 @@ pub fn State.join(edit self, name: Name, key: Str) {
   if @players.has(name) { fail Refusal.name_taken }
   if @players.size() >= max_players { fail Refusal.too_many_players }
   @players.insert(name, Player(key))
+}
+
+pub fn State.player(self, name: Name) -> Player {
+  @players.get(name) else panic("players are never removed")
 }
 
 pub fn State.player_to_edit(edit self, name: Name) -> edit Player {

@@ -1,0 +1,51 @@
+import ./refusal { Refusal }
+
+fn new_state() -> State {
+  var state = State.new()
+  for name in ["ann", "bo"] { state.join(Name(name), "key") }
+  state
+}
+
+// Runs a line as the server does, keeping its edits only if it isn't refused.
+fn play(edit state: State, player: Name, line: Str) -> Text {
+  :command(command) = protocol.parse(line) else panic("{line} isn't a command")
+  var draft = copy state
+  reply = run(edit draft, player, command) catch Refusal(refusal) { return refusal.explain() }
+  state = draft
+  reply
+}
+
+test "a shop needs a free plot, in a district that allows its trade" {
+  var state = new_state()
+  expect play(edit state, "ann", "open A1 fish") == "Amber Quay only allows tea and silk shops."
+  expect play(edit state, "ann", "open B5 rope") == "there's a shop there already."
+  expect play(edit state, "ann", "open A1 tea")
+    == "You opened tea at A1 for 60 coins, and have 90 left."
+  expect play(edit state, "bo", "open A1 silk") == "there's a shop there already."
+}
+
+test "only its owner can close a shop" {
+  var state = new_state()
+  _ = play(edit state, "ann", "open A1 tea")
+  expect play(edit state, "bo", "close {each("A1", "B5", "A2")}") == "you have no shop there."
+  expect play(edit state, "ann", "close A1") == "You closed tea at A1."
+  expect state.city.shops == shops.town_stalls
+}
+
+test "a player with no shop can always afford one, but not two" {
+  var state = new_state()
+  state.player_to_edit("ann").coins = 7
+  expect play(edit state, "ann", "open A1 tea").ends_with("for 7 coins, and have 0 left.")
+  expect play(edit state, "ann", "open A2 tea") == "that costs 60 coins, and you have 0."
+}
+
+test "a player may have four shops and four bridges" {
+  var state = new_state()
+  state.player_to_edit("ann").coins = 1000
+  for plot in ["A1", "A2", "A3", "A4"] { _ = play(edit state, "ann", "open {plot} tea") }
+  for ends in ["A5 E1", "A6 E2", "A7 E7", "A8 E8"] { _ = play(edit state, "ann", "bridge {ends}") }
+  expect state.player("ann").coins == 1000 - 4 * 60 - 2 * 30 - 2 * 50
+  expect play(edit state, "ann", "open A5 tea") == "a player may keep 4 shops at most."
+  expect play(edit state, "ann", "bridge A8 B1") == "a player may run 4 bridges at most."
+  expect play(edit state, "bo", "bridge A8 B1").starts_with("You built")
+}

@@ -1,0 +1,30 @@
+// Shops, and what they cost to open and to keep.
+import ./districts { Good, Plot }
+import ./players { Coins, Name }
+
+pub const full_price = 60
+pub const rent = 10  // each night
+
+// A shop with no owner is one of the town's stalls, which pay no rent and never close.
+pub data Shop { plot: Plot, good: Good, owner: Name? = none }
+
+pub fn Shop.name(self) -> Text { "{@good.name} at {districts.plot_name(@plot)}" }
+
+pub fn Shop.keeper(self) -> Text { @owner else "(town)" }
+
+// One for each good, so that residents have somewhere to go before any player arrives.
+pub const town_stalls: List<Shop> = [
+  Shop { plot: 12, good: :bread },  // B5
+  Shop { plot: 36, good: :fish },   // E5
+  Shop { plot: 55, good: :tea },    // G8
+  Shop { plot: 27, good: :rope },   // D4
+  Shop { plot: 20, good: :silk },   // C5
+]
+
+// A player with no shop pays what they can, so that nobody is ever out of the game.
+pub fn price(purse: Coins, has_shop: Bool) -> Coins {
+  if has_shop { full_price } else { min(purse, full_price) }
+}
+
+expect town_stalls.map(stall => stall.good) == Good.all
+expect town_stalls.all(stall => districts.charter_of(stall.plot).trades.has(stall.good))
