@@ -135,6 +135,17 @@ test "when two players want one plot at once, one gets it, and only that one pay
   })
 }
 
+test "a shop that's opened takes what the scout said it would" {
+  with_server(() => {
+    _ = join("ann")
+    expect send("ann", "scout A8 silk")
+      == "Today silk at A8 would take 60 coins. Customers: A 8, F 8, G 6."
+    expect send("ann", "scout A8 rope").starts_with("No: Amber Quay only allows")
+    _ = send("ann", "open A8 silk")
+    expect send("ann", "shops").contains("silk at A8   ann        60  A 8, F 8, G 6")
+  })
+}
+
 test "a shutdown doesn't wait for an idle player" {
   with_server(() => {
     _ = join("ann")

@@ -3,7 +3,7 @@ import ./districts { Good, Plot }
 import ./players { Name }
 import ./refusal { Refusal }
 
-pub type Query = map | districts | walk(from: Plot, to: Plot)
+pub type Query = map | districts | shops | bridges | scout(Plot, Good) | walk(from: Plot, to: Plot)
 
 pub type Command =
   | open(Plot, Good)
@@ -21,6 +21,9 @@ pub fn parse(line: Str) -> Request fails Refusal {
     ["quit"] => :quit
     ["map"] => :query(:map)
     ["districts"] => :query(:districts)
+    ["shops"] => :query(:shops)
+    ["bridges"] => :query(:bridges)
+    ["scout", plot, good] => :query(:scout(parse_plot(plot), parse_good(good)))
     ["walk", from, to] => :query(:walk(parse_plot(from), parse_plot(to)))
     ["open", plot, good] => :command(:open(parse_plot(plot), parse_good(good)))
     ["close", plot] => :command(:close(parse_plot(plot)))

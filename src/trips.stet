@@ -1,0 +1,74 @@
+// The trips that residents make in a day. Sales, tolls and the night's pull are all read from this
+// one list.
+import ./city { City }
+import ./districts { Good, Plot, plot_count }
+import ./walking { Walks }
+
+// A household goes without a good if its nearest shop is more steps away than this.
+pub const patience = 20
+
+pub type Times = Int where 1 <= it <= 100
+
+// A walk that a household completes `times` times in the day. The way home isn't another trip.
+pub data Trip { home: Plot, place: Plot, good: Good, times: Times, route: List<Plot> }
+
+// A shop as one household sees it.
+data Choice { good: Good, steps: Int }
+
+// Returns the position of the shop that a household goes to, if it goes at all.
+fn choose(choices: [Choice], good: Good) -> Size? {
+  claim (result is not none)
+    == choices.any(choice => choice.good == good and choice.steps <= patience)
+  claim if result is some(at) { at < choices.size and choices[at].good == good }
+
+  // No shop with that good is nearer, and no older one is as near.
+  claim if result is some(at) {
+    every i, other in choices {
+      if other.good == good {
+        choices[at].steps < other.steps or (choices[at].steps == other.steps and at <= i)
+      }
+    }
+  }
+
+  var best: Size? = none, limit = patience + 1
+  for at, choice in choices {
+    invariant limit <= patience + 1 and (best is none) == (limit == patience + 1)
+    invariant if best is some(i) { i < at and choices[i] == Choice { good, steps: limit } }
+    invariant every i in 0..at {
+      if choices[i].good == good {
+        limit < choices[i].steps or (limit == choices[i].steps and (best else 0) <= i)
+      }
+    }
+
+    if choice.good == good and choice.steps < limit {
+      best = at
+      limit = choice.steps
+    }
+  }
+
+  best
+}
+
+// Returns the trips that are made if the city stays as it is until dusk.
+pub fn of_day(city: City) -> List<Trip> {
+  paths = city.paths()
+  walks = city.shops.map(shop => paths.walks_to(shop.plot))
+  var trips = List<Trip>()
+  for home in 0..plot_count { trips.append(errands(city, walks, home)) }
+
+  trips
+}
+
+// `walks` has an entry for each of the city's shops.
+fn errands(city: City, walks: [Walks], home: Plot) -> List<Trip> {
+  choices = List.filled_by(city.shops.size, at => Choice {
+    good: city.shops[at].good,
+    steps: walks[at].steps_from(home),
+  })
+
+  Good.all.filter_map(good => {
+    times = try Times.of(districts.charter_of(home).wants.count(want => want == good))
+    at = try choose(choices, good)
+    Trip { home, place: city.shops[at].plot, good, times, route: walks[at].route_from(home) }
+  })
+}
