@@ -51,6 +51,21 @@ pub fn Layout.plot_at(self, square: Square) -> Plot? {
 
 pub fn Layout.are_adjacent(self, a: Plot, b: Plot) -> Bool { separation(@corners, a, b) == 1 }
 
+// Returns none if the raft would then overlap another, or the city would be in pieces.
+pub fn Layout.shifted(self, district: District, east: Int, south: Int) -> Layout? {
+  Layout.of(shift(@corners, district, east, south))
+}
+
+// Whether the raft would be clear of the others, even if it no longer touched them.
+pub fn Layout.has_room(self, district: District, east: Int, south: Int) -> Bool {
+  has_no_overlap(shift(@corners, district, east, south))
+}
+
+fn shift(take corners: Corners, district: District, east: Int, south: Int) -> Corners {
+  corners[district] = corners[district].plus(east, south)
+  corners
+}
+
 fn x_of(corners: Corners, plot: Plot) -> Int {
   corners[district_of(plot)].x + districts.offsets[plot].x
 }

@@ -1,0 +1,42 @@
+// The places that one raft can slide to in a night. It goes a square at a time, and the city is
+// whole after every one of them.
+import ./bridges { Bridge }
+import ./districts { District }
+import ./layout { Layout }
+
+pub const reach = 4  // squares in a night
+
+// The straight ones come first, so that a raft only goes diagonally where that's shorter.
+const headings = [(0, -1), (1, 0), (0, 1), (-1, 0), (1, -1), (1, 1), (-1, 1), (-1, -1)]
+
+// Where the rafts are, and the bridges that are still standing.
+pub data Position { layout: Layout, bridges: List<Bridge> }
+
+// Returns the nearest first, and leaves out where the raft is now.
+pub fn options(start: Position, district: District) -> List<Position> {
+  var found: List<Position> = [start], explored = 0
+  for _ in 0..reach {
+    frontier = copy found[explored..]
+    explored = found.size
+    for position in frontier {
+      for (east, south) in headings {
+        corner = position.layout.corners[district].plus(east, south)
+        if found.any(other => other.layout.corners[district] == corner) { continue }
+        if step(position, district, east, south) is some(next) { found.push(next) }
+      }
+    }
+  }
+
+  found.split_off(1)
+}
+
+// A bridge breaks as soon as it can't stand, even if its ends come to face each other again.
+fn step(from: Position, district: District, east: Int, south: Int) -> Position? {
+  // A raft can round a corner, but can't squeeze between two.
+  if not from.layout.has_room(district, east, 0) and not from.layout.has_room(district, 0, south) {
+    return none
+  }
+
+  layout = try from.layout.shifted(district, east, south)
+  Position { layout, bridges: from.bridges.filter(bridge => bridge.span(layout) is not none) }
+}

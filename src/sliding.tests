@@ -1,0 +1,34 @@
+import ./districts { Square }
+import ./helpers { bridge }
+
+// Returns the position in which a raft's corner is on that square, if it can get there.
+fn slide(bridges: [Bridge], district: District, x: Int, y: Int) -> Position? {
+  options(Position { layout: layout.first(), bridges }, district)
+    .first_where(position => position.layout.corners[district] == Square { x, y })
+}
+
+test "a raft slides up to four squares along its neighbors, and can round a corner" {
+  expect slide([], 0, 0, 0) is none
+  expect slide([], 0, -3, 0) is not none
+  expect slide([], 0, 4, -1) is not none
+  expect slide([], 0, 5, -1) is none
+  expect slide([], 0, -4, 1) is not none
+}
+
+test "a raft that holds the city together can't leave" {
+  // With A moved away from B, the ring is a chain, and G is in the middle of it.
+  chain = layout.first().shifted(0, -1, 0) else panic("A still touches E")
+  for position in options(Position { layout: chain, bridges: [] }, 6) {
+    expect (position.layout.corners[6].y - 5).abs() <= 1 and position.layout.corners[6].x == 4
+  }
+}
+
+test "a bridge stretches with its raft, but breaks if it's pulled sideways" {
+  bridges = [bridge("A8", "B1"), bridge("A8", "E8"), bridge("F3", "G1")]
+  expect slide(bridges, 0, -2, 0)?.bridges == [bridge("A8", "B1"), bridge("F3", "G1")]
+}
+
+test "a raft breaks a bridge that it runs into" {
+  expect slide([bridge("B8", "G1")], 4, 1, 2)?.bridges == [bridge("B8", "G1")]
+  expect slide([bridge("B8", "G1")], 4, 2, 2)?.bridges == []
+}
