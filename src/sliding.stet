@@ -4,7 +4,9 @@ import ./bridges { Bridge }
 import ./districts { District }
 import ./layout { Layout }
 
-pub const reach = 4  // squares in a night
+// The squares that a raft may go in a night. With much less, it can't get around its neighbors, and
+// the city jams.
+pub const reach = 12
 
 // The straight ones come first, so that a raft only goes diagonally where that's shorter.
 const headings = [(0, -1), (1, 0), (0, 1), (-1, 0), (1, -1), (1, 1), (-1, 1), (-1, -1)]

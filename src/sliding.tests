@@ -7,11 +7,13 @@ fn slide(bridges: [Bridge], district: District, x: Int, y: Int) -> Position? {
     .first_where(position => position.layout.corners[district] == Square { x, y })
 }
 
-test "a raft slides up to four squares along its neighbors, and can round a corner" {
+test "a raft slides up to twelve squares along its neighbors, and can round a corner" {
   expect slide([], 0, 0, 0) is none
   expect slide([], 0, -3, 0) is not none
   expect slide([], 0, 4, -1) is not none
-  expect slide([], 0, 5, -1) is none
+  expect slide([], 0, 11, -1) is not none
+  expect slide([], 0, 12, 0) is not none
+  expect slide([], 0, 12, 1) is none
   expect slide([], 0, -4, 1) is not none
 }
 
