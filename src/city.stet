@@ -10,7 +10,10 @@ import ./walking { Paths }
 pub const max_shops_each = 4
 pub const max_bridges_each = 4
 
+pub type Day = Int where 1 <= it
+
 pub data City {
+  day: Day = 1,
   layout: Layout = layout.first(),
   shops: List<Shop> = shops.town_stalls,  // oldest first
   bridges: List<Bridge> = [],

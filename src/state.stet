@@ -2,6 +2,7 @@
 import server/saved_state
 import server/store
 import ./city { City }
+import ./dawn { Dawn }
 import ./players { Name, Player }
 import ./refusal { Refusal }
 
@@ -9,6 +10,7 @@ const max_players = 100_000
 
 pub type State {
   pub city: City = City {},
+  pub dawn: Dawn? = none,  // none on the first day
   pub readonly players: store.Table<Name, Player> = store.Table(max_rows: max_players),
 }
 
@@ -29,6 +31,13 @@ pub State is saved_state.Stored {
 
     bridges_stand = after.city.bridges.all(bridge => bridge.span(after.city.layout) is not none)
     tx.guard_rule("every bridge reaches both of its ends", bridges_stand)
+
+    nights = after.city.day - before.city.day
+    tx.guard_rule("no day is repeated or skipped", nights is 0 | 1)
+    tx.guard_rule(
+      "rafts only move at night",
+      nights == 1 or after.city.layout == before.city.layout,
+    )
   }
 }
 

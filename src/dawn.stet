@@ -1,0 +1,63 @@
+// The record of a day and its night, which is saved so that players can read it afterward.
+import ./bridges { Bridge }
+import ./districts { District, Plot }
+import ./drift { Hindrance, Turn }
+import ./layout { Layout }
+import ./players { Name }
+import ./sliding { Position }
+import ./takings { Takings }
+import ./trips { Trip }
+
+pub data Dawn {
+  dusk_layout: Layout,
+  trips: Int,
+  rafts: List<Raft>,  // in the order of their turns
+  receipts: List<Receipt>,
+}
+
+pub data Raft { district: District, outcome: Outcome }
+pub type Outcome = moved(Move) | stayed(Hindrance)
+
+pub data Move {
+  east: Int,
+  south: Int,
+  steps_before: Int,  // for all of the day's trips
+  steps_after: Int,
+  pulls: List<Pull>,  // the strongest first
+  broken: List<Bridge>,
+}
+
+// The trips from a district to one place, and the steps that its move saves on them, which may be
+// fewer than none.
+pub data Pull { place: Plot, purpose: Text, trips: Int, saving: Int }
+
+// What one of a player's shops or bridges made.
+pub data Receipt { owner: Name, source: Text, takings: Takings, rent: Rent }
+pub type Rent = not_due | paid | unpaid
+
+pub fn explain(turn: Turn, trips: [Trip]) -> Raft {
+  outcome: Outcome = match turn.choice {
+    :move(after) => :moved(explain_move(turn.district, turn.before, after, trips))
+    :stay(hindrance) => :stayed(hindrance)
+  }
+
+  Raft { district: turn.district, outcome }
+}
+
+fn explain_move(district: District, before: Position, after: Position, trips: [Trip]) -> Move {
+  var pulls = List<Pull>()
+  for (place, good), group in drift.outings(trips, district)
+      .group_by(trip => (trip.place, trip.good)) {
+    saving = drift.total_steps(before, group) - drift.total_steps(after, group)
+    pulls.push(Pull { place, purpose: good.name, trips: group.sum(trip => trip.times), saving })
+  }
+
+  Move {
+    east: after.layout.corners[district].x - before.layout.corners[district].x,
+    south: after.layout.corners[district].y - before.layout.corners[district].y,
+    steps_before: drift.total_steps(before, trips),
+    steps_after: drift.total_steps(after, trips),
+    pulls: pulls.sorted_by(pull => -pull.saving),
+    broken: before.bridges.filter(bridge => not after.bridges.has(bridge)),
+  }
+}
