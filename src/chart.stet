@@ -2,7 +2,8 @@
 // column or a row for the edges of rafts.
 import ./bridges { Bridge }
 import ./city { City }
-import ./districts { District, Plot, Square, district_of, plot_count }
+import ./districts { District, Square, district_of, plot_count }
+import ./layout { Layout }
 
 // `corner` is the north-west square that's shown.
 type Canvas { corner: Square, columns: Int, rows: Int, lines: List<List<u8>> }
@@ -27,21 +28,36 @@ fn Canvas.text(self) -> Text {
   @lines.map(line => "{line.utf8_lossy().trim_end()}\n").join("")
 }
 
-pub fn draw(city: City) -> Text {
+// Given the layout at dusk, it also shows how the rafts have moved since.
+pub fn draw(city: City, at_dusk: Layout? = none) -> Text {
+  earlier = at_dusk else city.layout
   squares = List.filled_by(plot_count, plot => city.layout.square(plot))
-  var canvas = Canvas(squares)
+  wakes = List.filled_by(plot_count, plot => earlier.square(plot))
+  var canvas = Canvas(squares + wakes)
   draw_water(edit canvas)
+  for plot in 0..plot_count {
+    canvas.write(wakes[plot], -1, 0, "~{districts.letter(district_of(plot)).lower_ascii()}~")
+  }
+
   draw_edges(edit canvas, city)
   for bridge in city.bridges { draw_bridge(edit canvas, city, bridge) }
-  for plot, square in squares { canvas.write(square, -1, 0, label(city, plot)) }
+  for plot in 0..plot_count {
+    sign = city.shop_at(plot)?.good.name.first_bytes(1) else arrow(wakes[plot], squares[plot])
+    canvas.write(squares[plot], -1, 0, "{districts.plot_name(plot)}{sign}")
+  }
 
   canvas.text()
 }
 
-// A plot's name, and the first letter of what's sold there.
-fn label(city: City, plot: Plot) -> Text {
-  sign = if city.shop_at(plot) is some(shop) { shop.good.name.first_bytes(1) } else { " " }
-  "{districts.plot_name(plot)}{sign}"
+fn arrow(from: Square, to: Square) -> Str {
+  east = to.x - from.x
+  south = to.y - from.y
+  if from == to { return " " }
+  if east.abs() >= south.abs() {
+    return if east > 0 { ">" } else { "<" }
+  }
+
+  if south > 0 { "v" } else { "^" }
 }
 
 fn draw_water(edit canvas: Canvas) {

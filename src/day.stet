@@ -2,6 +2,7 @@
 // crash can't count a trip twice, or count it for one purpose and not another.
 import ./city { Day }
 import ./dawn { Dawn, Receipt }
+import ./districts
 import ./drift
 import ./shops
 import ./sliding { Position }
@@ -67,7 +68,7 @@ fn settle_shops(edit state: State, today: [Trip]) -> List<Receipt> {
 
     receipts.push(Receipt {
       owner,
-      source: shop.name(),
+      source: "{shop.good.name} shop at {districts.plot_name(shop.plot)}",
       takings: takings.of_shop(today, shop),
       rent: if can_pay { :paid } else { :unpaid },
     })

@@ -121,6 +121,8 @@ pub fn charter_of(plot: Plot) -> read Charter { charters[district_of(plot)] }
 
 pub fn letter(district: District) -> Text { "{Char(u8('A' + district))}" }
 
+pub fn title(district: District) -> Text { "{letter(district)} {charters[district].name}" }
+
 pub fn plot_name(plot: Plot) -> Text {
   "{letter(district_of(plot))}{plot % plots_per_district + 1}"
 }

@@ -3,7 +3,14 @@ import ./districts { Good, Plot }
 import ./players { Name }
 import ./refusal { Refusal }
 
-pub type Query = map | districts | shops | bridges | scout(Plot, Good) | walk(from: Plot, to: Plot)
+pub type Query =
+  | map
+  | dawn
+  | districts
+  | shops
+  | bridges
+  | scout(Plot, Good)
+  | walk(from: Plot, to: Plot)
 
 pub type Command =
   | open(Plot, Good)
@@ -21,6 +28,7 @@ pub fn parse(line: Str) -> Request fails Refusal {
     ["quit"] => :quit
     ["map"] => :query(:map)
     ["districts"] => :query(:districts)
+    ["dawn"] => :query(:dawn)
     ["shops"] => :query(:shops)
     ["bridges"] => :query(:bridges)
     ["scout", plot, good] => :query(:scout(parse_plot(plot), parse_good(good)))

@@ -3,16 +3,18 @@ import unicode
 import ./chart
 import ./city { City }
 import ./districts { Good, Plot, plot_name }
-import ./players
+import ./gazette
+import ./players { Name }
 import ./protocol { Query }
 import ./shops { Shop }
 import ./state { State }
 import ./takings
 import ./trips
 
-pub fn run(state: State, query: Query) -> Text {
+pub fn run(state: State, reader: Name?, query: Query) -> Text {
   match query {
     :map => chart.draw(state.city)
+    :dawn => gazette.report(state, reader)
     :districts => list_districts()
     :shops => list_shops(state.city)
     :bridges => list_bridges(state.city)
@@ -30,7 +32,7 @@ fn describe_walk(city: City, from: Plot, to: Plot) -> Text {
 fn list_districts() -> Text {
   var rows: List<List<Text>> = [["district", "pays", "allows", "each household's daily errands"]]
   for district, charter in districts.charters {
-    title = "{districts.letter(district)} {charter.name}"
+    title = districts.title(district)
     rows.push([title, "{charter.wealth}", goods_text(charter.trades), goods_text(charter.wants)])
   }
 

@@ -66,7 +66,7 @@ fn Session.run(edit self, request: protocol.Request, source: u64) -> Text {
   match request {
     :join(name) => @join(name, source)
     :login(name, key) => @login(name, key)
-    :query(query) => queries.run(database.state(), query)
+    :query(query) => queries.run(database.state(), @player, query)
     :command(command) => {
       player = @player else fail Refusal.not_signed_in
       database.change(rules.no_caller(), (state, _) => commands.run(edit state, player, command))
