@@ -1,11 +1,13 @@
 // These tests run the real main on a simulated network, disk and clock.
 import tasks
-import server/scenarios { checkpoint, power_loss, send_sigterm, start, write_bytes }
+import server/scenarios {
+  checkpoint, close, power_loss, send_sigterm, set_disk_fault, start, wait, write_bytes,
+}
 
 with scenarios
 
 fn with_server(scenario: fn()) {
-  scenarios.run(main, settings: ["--listen", "127.0.0.1:8090"], scenario)
+  scenarios.run(main, settings: ["--listen", "127.0.0.1:8090", "--day", "5m"], scenario)
 }
 
 // Sends a line on the named connection, which stays open, and returns what arrives within a second.
@@ -153,5 +155,106 @@ test "a shutdown doesn't wait for an idle player" {
     send_sigterm()
     expect since.exit_codes() == [0]
     expect checkpoint().at - since.at < 1000
+  })
+}
+
+// ## Days and nights
+
+test "night falls on time, and everyone who's connected gets the dawn map once" {
+  with_server(() => {
+    _ = join("ann")
+    _ = send("ann", "open A8 silk")
+    connect("visitor")
+    wait(290s)
+    expect receive("ann") == ""
+
+    wait(10s)
+    news = receive("ann")
+    expect news.starts_with("Dawn of day 2.") and news.count("Dawn") == 1
+    expect news.ends_with("Your silk shop at A8 took 60 coins from 22 trips, and paid 10 in rent.")
+    expect send("ann", "dawn") == news
+    expect receive("visitor").starts_with("Dawn of day 2.")
+  })
+}
+
+test "a day ends early once everyone sleeps or leaves, and they're all awake for the next" {
+  with_server(() => {
+    for name in ["ann", "bo", "cy"] { _ = join(name) }
+    expect send("ann", "sleep").ends_with("seconds, or when 2 more players sleep.")
+    expect send("bo", "sleep").ends_with("seconds, or when 1 more player sleeps.")
+    expect receive("ann") == ""
+
+    close("cy")
+    expect receive("ann").starts_with("Dawn of day 2.")
+    expect receive("bo").starts_with("Dawn of day 2.")
+    expect send("bo", "sleep").ends_with("seconds, or when 1 more player sleeps.")
+  })
+}
+
+test "players who sleep at once end just one day" {
+  with_server(() => {
+    names = ["ann", "bo", "cy"]
+    for name in names { _ = join(name) }
+    _ = simulate(only: [], () => tasks.map(names, name => send(name, "sleep")))
+    wait(10s)
+    connect("visitor")
+    expect send("visitor", "dawn").starts_with("Dawn of day 2.")
+  })
+}
+
+test "a player with two connections stays in the game until both have closed" {
+  with_server(() => {
+    login = join("ann")
+    _ = join("bo")
+    connect("second")
+    _ = send("second", login)
+    close("ann")
+    expect send("bo", "sleep").ends_with("or when 1 more player sleeps.")
+  })
+}
+
+test "no days pass while no player is signed in" {
+  with_server(() => {
+    _ = join("ann")
+    expect send("ann", "quit") == "Fair winds."
+    connect("visitor")
+    wait(20m)
+    expect send("visitor", "dawn") == "It's the first day, and no night has passed yet."
+  })
+}
+
+test "a night that can't be saved isn't announced, and is tried again" {
+  with_server(() => {
+    _ = join("ann")
+    set_disk_fault(:full)
+    expect send("ann", "open A8 silk")
+      == "Trouble: that couldn't be saved, and nothing has changed."
+    expect send("ann", "sleep") == "You turn in. Night is falling."
+    wait(5s)
+    expect receive("ann") == ""
+
+    set_disk_fault(:ok)
+    wait(5s)
+    news = receive("ann")
+    expect news.starts_with("Dawn of day 2.") and news.count("Dawn") == 1
+  })
+}
+
+// This runs many times, with a crash, a power loss or a bad disk at each step of the night.
+test "whatever fails, a day is paid once or is still going on, and a dawn that was seen is kept" {
+  with_server(() => {
+    login = join("ann")
+    _ = send("ann", "open A8 silk")
+    wait(2s)
+    seen = simulate(() => send("ann", "sleep") + receive("ann"))
+    power_loss()
+    start([])
+
+    connect("again")
+    welcome = send("again", login)
+    news = send("again", "dawn")
+    has_ended = news.starts_with("Dawn of day 2.") and welcome.ends_with("have 140 coins.")
+    goes_on = news.starts_with("It's the first day") and welcome.ends_with("have 90 coins.")
+    expect has_ended or (goes_on and not seen.contains("Dawn"))
   })
 }

@@ -18,13 +18,20 @@ pub type Command =
   | bridge(from: Plot, to: Plot)
   | unbridge(from: Plot, to: Plot)
 
-pub type Request = join(Name) | login(Name, key: Text) | quit | query(Query) | command(Command)
+pub type Request =
+  | join(Name)
+  | login(Name, key: Text)
+  | sleep
+  | quit
+  | query(Query)
+  | command(Command)
 
 pub fn parse(line: Str) -> Request fails Refusal {
   lower = line.lower_ascii()
   match lower.words().list() {
     ["join", name] => :join(parse_name(name))
     ["login", name, key] => :login(parse_name(name), key)
+    ["sleep"] => :sleep
     ["quit"] => :quit
     ["map"] => :query(:map)
     ["districts"] => :query(:districts)

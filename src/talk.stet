@@ -6,7 +6,9 @@ import net
 import server/listener
 import server/rate
 import server/rules
+import ./clock { Hall, Seat }
 import ./commands
+import ./gazette
 import ./players { Name }
 import ./protocol
 import ./queries
@@ -28,14 +30,27 @@ const greeting = """
   """
 
 // What a connection remembers between lines.
-type Session { player: Name? = none, is_over: Bool = false }
+type Session { seat: Seat? = none, is_over: Bool = false }
+
+fn Session.player(self) -> Name? { @seat?.player }
 
 pub fn handle_connection(edit connection: listener.Connection) {
-  var session = Session {}
+  var session = Session {}, day_shown = database.state().city.day
   send(edit connection, greeting)
   while not session.is_over {
+    // A client that reads too slowly for the days skips to the latest dawn, so it needs no queue.
+    if database.state().city.day != day_shown {
+      day_shown = database.state().city.day
+      send(edit connection, gazette.report(database.state(), session.player()))
+    }
+
     connection.mark_idle()  // A shutdown doesn't wait for a connection that is between requests.
-    line = connection.read_line(max_line_size).utf8_lossy()
+    bytes = connection.read_line_or(
+      max_line_size,
+      clock.day_ended,
+      () => database.state().city.day != day_shown,
+    ) else continue
+    line = bytes.utf8_lossy()
     if line.is_blank() { continue }
     send(edit connection, session.reply_to(line, connection.source()))
   }
@@ -66,10 +81,15 @@ fn Session.run(edit self, request: protocol.Request, source: u64) -> Text {
   match request {
     :join(name) => @join(name, source)
     :login(name, key) => @login(name, key)
-    :query(query) => queries.run(database.state(), @player, query)
+    :query(query) => queries.run(database.state(), @player(), query)
     :command(command) => {
-      player = @player else fail Refusal.not_signed_in
+      player = @player() else fail Refusal.not_signed_in
       database.change(rules.no_caller(), (state, _) => commands.run(edit state, player, command))
+    }
+    :sleep => {
+      today = database.state().city.day
+      Hall.sleep(@player() else fail Refusal.not_signed_in, today)
+      "You turn in. {clock.describe(today)}"
     }
     :quit => {
       @is_over = true
@@ -79,19 +99,19 @@ fn Session.run(edit self, request: protocol.Request, source: u64) -> Text {
 }
 
 fn Session.join(edit self, name: Name, source: u64) -> Text {
-  if @player is not none { fail Refusal.signed_in_already }
+  if @seat is not none { fail Refusal.signed_in_already }
   if not rate.spend(join_rate, "{source}", 1) { fail Refusal.joining_too_fast }
   key = codec.hex(Random.bytes(16))
   database.change(rules.no_caller(), (state, _) => state.join(name, key))
-  @player = name
+  @seat = Hall.enter(name)
   "Welcome, {name}. You have {players.starting_coins} coins.\n"
     + "Keep this line, to come back with: login {name} {key}"
 }
 
 fn Session.login(edit self, name: Name, key: Str) -> Text {
-  if @player is not none { fail Refusal.signed_in_already }
+  if @seat is not none { fail Refusal.signed_in_already }
   if database.state().players.get(name) is some(player) and player.has_key(key) {
-    @player = name
+    @seat = Hall.enter(name)
     return "Welcome back, {name}. You have {players.coins_text(player.coins)}."
   }
 
