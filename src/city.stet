@@ -1,6 +1,6 @@
 // The city as it stands today, and what players may add to it.
 import ./bridges { Bridge }
-import ./districts { Good, Plot, district_of }
+import ./districts { District, Good, Plot, district_of }
 import ./layout { Layout }
 import ./players { Coins, Name }
 import ./refusal { Refusal }
@@ -9,14 +9,19 @@ import ./walking { Paths }
 
 pub const max_shops_each = 4
 pub const max_bridges_each = 4
+pub const festival_price = 50
 
 pub type Day = Int where 1 <= it
+
+// Every household of the invited district walks to the plot several times today.
+pub data Festival { plot: Plot, guests: District, host: Name }
 
 pub data City {
   day: Day = 1,
   layout: Layout = layout.first(),
   shops: List<Shop> = shops.town_stalls,  // oldest first
   bridges: List<Bridge> = [],
+  festivals: List<Festival> = [],
 }
 
 pub fn City.paths(self) -> Paths { Paths(@layout, @bridges) }
@@ -66,4 +71,13 @@ pub fn City.remove_bridge(edit self, player: Name, from: Plot, to: Plot) -> Brid
   at = @bridges.find_where(bridge => bridge.joins(from, to) and bridge.owner == player)
     else fail Refusal.not_your_bridge
   @bridges.remove(at)
+}
+
+// ## Festivals
+
+pub fn City.add_festival(edit self, festival: Festival) {
+  if @shop_at(festival.plot)?.owner != festival.host { fail Refusal.not_your_shop }
+  if festival.guests == district_of(festival.plot) { fail Refusal.guests_live_here }
+  if @festivals.any(other => other.plot == festival.plot) { fail Refusal.festival_already }
+  @festivals.push(festival)
 }

@@ -1,6 +1,8 @@
 // The commands that change something. Each edits a draft of the State, which is discarded if the
 // command is refused, so a command doesn't have to undo its earlier edits.
 import ./bridges { Bridge }
+import ./city { Festival }
+import ./districts
 import ./players { Coins, Name }
 import ./protocol { Command }
 import ./shops
@@ -23,6 +25,11 @@ pub fn run(edit state: State, player: Name, command: Command) -> Text {
     :unbridge(from, to) => {
       bridge = state.city.remove_bridge(player, from, to)
       "You took down the bridge {bridge.name()}."
+    }
+    :festival(plot, guests) => {
+      state.city.add_festival(Festival { plot, guests, host: player })
+      "You invited {districts.charters[guests].name} to a festival at {districts.plot_name(plot)} "
+        + pay(edit state, player, city.festival_price)
     }
   }
 }

@@ -49,3 +49,13 @@ test "a player may have four shops and four bridges" {
   expect play(edit state, "ann", "bridge A8 B1") == "a player may run 4 bridges at most."
   expect play(edit state, "bo", "bridge A8 B1").starts_with("You built")
 }
+
+test "a festival is held at your own shop, once a day, for another district" {
+  var state = new_state()
+  _ = play(edit state, "ann", "open A1 tea")
+  expect play(edit state, "bo", "festival {each("A1", "B5", "A2")} H") == "you have no shop there."
+  expect play(edit state, "ann", "festival A1 A").starts_with("a raft can't be tugged")
+  expect play(edit state, "ann", "festival A1 H")
+    == "You invited High Tide to a festival at A1 for 50 coins, and have 40 left."
+  expect play(edit state, "ann", "festival A1 C") == "there's a festival there today already."
+}

@@ -6,7 +6,7 @@ import ./layout { Layout }
 import ./players { Name }
 import ./sliding { Position }
 import ./takings { Takings }
-import ./trips { Trip }
+import ./trips { Purpose, Trip }
 
 pub data Dawn {
   dusk_layout: Layout,
@@ -29,7 +29,7 @@ pub data Move {
 
 // The trips from a district to one place, and the steps that its move saves on them, which may be
 // fewer than none.
-pub data Pull { place: Plot, purpose: Text, trips: Int, saving: Int }
+pub data Pull { place: Plot, purpose: Purpose, trips: Int, saving: Int }
 
 // What one of a player's shops or bridges made.
 pub data Receipt { owner: Name, source: Text, takings: Takings, rent: Rent }
@@ -46,10 +46,10 @@ pub fn explain(turn: Turn, trips: [Trip]) -> Raft {
 
 fn explain_move(district: District, before: Position, after: Position, trips: [Trip]) -> Move {
   var pulls = List<Pull>()
-  for (place, good), group in drift.outings(trips, district)
-      .group_by(trip => (trip.place, trip.good)) {
+  for (place, purpose), group in drift.outings(trips, district)
+      .group_by(trip => (trip.place, trip.purpose)) {
     saving = drift.total_steps(before, group) - drift.total_steps(after, group)
-    pulls.push(Pull { place, purpose: good.name, trips: group.sum(trip => trip.times), saving })
+    pulls.push(Pull { place, purpose, trips: group.sum(trip => trip.times), saving })
   }
 
   Move {

@@ -24,6 +24,7 @@ pub fn end(edit state: State, day: Day) {
   morning = turns[turns.size - 1].after()
   state.city.layout = morning.layout
   state.city.bridges = morning.bridges
+  state.city.festivals.clear()
   state.city.day += 1
   state.dawn = Dawn {
     dusk_layout: dusk.layout,

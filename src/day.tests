@@ -44,3 +44,26 @@ test "the town's stalls stay open, and the rafts move, with no players at all" {
   expect state.city.shops == shops.town_stalls
   expect state.city.layout != layout.first()
 }
+
+test "a festival tugs a wealthy district closer, and wins its custom" {
+  has_festival = each(false, true)
+  var state = state_with_ann(0)
+  shop = state.city.add_shop("ann", plot("C1"), :fish)
+  end(edit state, 1)
+  if has_festival {
+    state.city.add_festival(city.Festival { plot: shop.plot, guests: 0, host: "ann" })
+  }
+
+  end(edit state, 2)
+  expect state.city.festivals.is_empty()
+  expect takings.describe_customers(trips.of_day(state.city), shop).starts_with("A 16")
+    == has_festival
+}
+
+test "a festival's guests buy nothing" {
+  var state = state_with_ann(0)
+  shop = state.city.add_shop("ann", plot("A8"), :silk)
+  state.city.add_festival(city.Festival { plot: shop.plot, guests: 7, host: "ann" })
+  end(edit state, 1)
+  expect state.player("ann").coins == 60 - 10
+}

@@ -2,7 +2,7 @@ import ./layout
 import ./helpers { bridge, plot }
 
 fn trip(home: Str, place: Str, times: trips.Times) -> Trip {
-  Trip { home: plot(home), place: plot(place), good: :tea, times, route: [] }
+  Trip { home: plot(home), place: plot(place), purpose: :errand(:tea), times, route: [] }
 }
 
 fn start(bridges: [Bridge] = []) -> Position { Position { layout: layout.first(), bridges } }

@@ -39,7 +39,7 @@ fn describe_move(move: Move) -> Text {
     if pull.saving == 0 { continue }
     place = districts.plot_name(pull.place)
     text.add(
-      "    its {trips_text(pull.trips)} for {pull.purpose} at {place}: {change(pull.saving)}\n"
+      "    its {trips_text(pull.trips)} for {pull.purpose.text()} at {place}: {change(pull.saving)}\n"
     )
   }
 

@@ -1,5 +1,5 @@
 // Parses a line that a player typed. Case doesn't matter.
-import ./districts { Good, Plot }
+import ./districts { District, Good, Plot }
 import ./players { Name }
 import ./refusal { Refusal }
 
@@ -17,6 +17,7 @@ pub type Command =
   | close(Plot)
   | bridge(from: Plot, to: Plot)
   | unbridge(from: Plot, to: Plot)
+  | festival(Plot, guests: District)
 
 pub type Request =
   | join(Name)
@@ -44,6 +45,7 @@ pub fn parse(line: Str) -> Request fails Refusal {
     ["close", plot] => :command(:close(parse_plot(plot)))
     ["bridge", from, to] => :command(:bridge(parse_plot(from), parse_plot(to)))
     ["unbridge", from, to] => :command(:unbridge(parse_plot(from), parse_plot(to)))
+    ["festival", plot, guests] => :command(:festival(parse_plot(plot), parse_district(guests)))
     else => fail Refusal.unknown_command
   }
 }
@@ -53,3 +55,7 @@ fn parse_name(word: Str) -> Name { Name.of(word) else fail Refusal.bad_name }
 fn parse_plot(word: Str) -> Plot { districts.parse_plot(word) else fail Refusal.bad_plot }
 
 fn parse_good(word: Str) -> Good { Good.from_name(word) else fail Refusal.bad_good }
+
+fn parse_district(word: Str) -> District {
+  districts.parse_district(word) else fail Refusal.bad_district
+}

@@ -7,6 +7,7 @@ import ./players { Coins }
 pub type Refusal =
   | unknown_command
   | bad_name
+  | bad_district
   | bad_plot
   | bad_good
   | name_taken
@@ -24,11 +25,14 @@ pub type Refusal =
   | bridged_already
   | too_many_bridges
   | not_your_bridge
+  | guests_live_here
+  | festival_already
 
 pub fn Refusal.explain(self) -> Text {
   match self {
     :unknown_command => "that isn't a command. Try: help"
     :bad_name => "a name is 1 to 16 letters or digits."
+    :bad_district => "a district is a letter from A to H."
     :bad_plot => "a plot is a letter from A to H and a number from 1 to 8, such as C3."
     :bad_good => "the goods are {Good.all.map(good => good.name).join(", ")}."
     :name_taken => "that name is taken."
@@ -50,5 +54,7 @@ pub fn Refusal.explain(self) -> Text {
     :bridged_already => "there's a bridge there already."
     :too_many_bridges => "a player may run {city.max_bridges_each} bridges at most."
     :not_your_bridge => "you have no bridge there."
+    :guests_live_here => "a raft can't be tugged toward itself. Invite another district."
+    :festival_already => "there's a festival there today already."
   }
 }

@@ -9,11 +9,16 @@ pub const toll = 1
 pub data Takings { trips: Int, coins: Int }
 
 pub fn of_shop(trips: [Trip], shop: Shop) -> Takings {
-  visits = trips.filter(trip => trip.place == shop.plot)
+  visits = trips.filter(trip => buys_at(trip, shop))
   Takings {
     trips: visits.sum(trip => trip.times),
     coins: visits.sum(trip => trip.times * districts.charter_of(trip.home).wealth),
   }
+}
+
+// A festival's guests buy nothing.
+fn buys_at(trip: Trip, shop: Shop) -> Bool {
+  trip.place == shop.plot and trip.purpose is :errand(_)
 }
 
 pub fn of_bridge(trips: [Trip], bridge: Bridge) -> Takings {
@@ -30,7 +35,7 @@ fn crosses(trip: Trip, bridge: Bridge) -> Bool {
 pub fn describe_customers(trips: [Trip], shop: Shop) -> Text {
   var counts = [0; district_count]
   for trip in trips {
-    if trip.place == shop.plot { counts[district_of(trip.home)] += trip.times }
+    if buys_at(trip, shop) { counts[district_of(trip.home)] += trip.times }
   }
 
   var parts = List<Text>()

@@ -11,10 +11,10 @@ test "a shop takes each customer's spending once for each trip" {
 
 test "a bridge takes a toll from those who cross it either way, and not from those who pass by" {
   trips = [
-    Trip { home: 7, place: 8, good: :tea, times: 2, route: [plot("A8"), plot("B1")] },
-    Trip { home: 8, place: 7, good: :tea, times: 3, route: [plot("B1"), plot("A8")] },
-    Trip { home: 8, place: 9, good: :tea, times: 9, route: [plot("B1"), plot("B2")] },
-    Trip { home: 8, place: 8, good: :tea, times: 9, route: [plot("B1")] },
+    Trip { home: 7, place: 8, purpose: :errand(:tea), times: 2, route: [plot("A8"), plot("B1")] },
+    Trip { home: 8, place: 7, purpose: :errand(:tea), times: 3, route: [plot("B1"), plot("A8")] },
+    Trip { home: 8, place: 9, purpose: :errand(:tea), times: 9, route: [plot("B1"), plot("B2")] },
+    Trip { home: 8, place: 8, purpose: :errand(:tea), times: 9, route: [plot("B1")] },
   ]
   expect of_bridge(trips, bridge("A8", "B1")) == Takings { trips: 5, coins: 5 }
 }

@@ -1,16 +1,28 @@
 // The trips that residents make in a day. Sales, tolls and the night's pull are all read from this
 // one list.
-import ./city { City }
+import ./city { City, Festival }
 import ./districts { Good, Plot, plot_count }
 import ./walking { Walks }
 
 // A household goes without a good if its nearest shop is more steps away than this.
 pub const patience = 20
 
+// The trips that each invited household makes to a festival, however far away it is.
+pub const festival_visits = 6
+
+pub type Purpose = errand(Good) | festival
+
+pub fn Purpose.text(self) -> Text {
+  match self {
+    :errand(good) => good.name
+    :festival => "the festival"
+  }
+}
+
 pub type Times = Int where 1 <= it <= 100
 
 // A walk that a household completes `times` times in the day. The way home isn't another trip.
-pub data Trip { home: Plot, place: Plot, good: Good, times: Times, route: List<Plot> }
+pub data Trip { home: Plot, place: Plot, purpose: Purpose, times: Times, route: List<Plot> }
 
 // A shop as one household sees it.
 data Choice { good: Good, steps: Int }
@@ -55,6 +67,9 @@ pub fn of_day(city: City) -> List<Trip> {
   walks = city.shops.map(shop => paths.walks_to(shop.plot))
   var trips = List<Trip>()
   for home in 0..plot_count { trips.append(errands(city, walks, home)) }
+  for festival in city.festivals {
+    trips.append(visits(festival, paths.walks_to(festival.plot)))
+  }
 
   trips
 }
@@ -69,6 +84,20 @@ fn errands(city: City, walks: [Walks], home: Plot) -> List<Trip> {
   Good.all.filter_map(good => {
     times = try Times.of(districts.charter_of(home).wants.count(want => want == good))
     at = try choose(choices, good)
-    Trip { home, place: city.shops[at].plot, good, times, route: walks[at].route_from(home) }
+    Trip {
+      home,
+      place: city.shops[at].plot,
+      purpose: :errand(good),
+      times,
+      route: walks[at].route_from(home),
+    }
+  })
+}
+
+fn visits(festival: Festival, walks: Walks) -> List<Trip> {
+  List.filled_by(districts.plots_per_district, number => {
+    home = festival.guests * districts.plots_per_district + number
+    route = walks.route_from(home)
+    Trip { home, place: festival.plot, purpose: :festival, times: festival_visits, route }
   })
 }

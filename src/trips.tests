@@ -1,7 +1,8 @@
 import ./helpers { bridge, plot }
 
 fn destination(city: City, home: Str, good: Good) -> Text? {
-  trip = try of_day(city).first_where(trip => trip.home == plot(home) and trip.good == good)
+  trip =
+    try of_day(city).first_where(trip => trip.home == plot(home) and trip.purpose == :errand(good))
   districts.plot_name(trip.place)
 }
 
@@ -32,5 +33,15 @@ test "twenty steps is near enough, and twenty-one isn't" {
 
 test "a household makes a trip as often as it wants the good" {
   trips = of_day(City {}).filter(trip => trip.home == plot("A5"))
-  expect trips.map(trip => "{trip.good.name} {trip.times}") == ["bread 1", "fish 2", "silk 1"]
+  expect trips.map(trip => "{trip.purpose.text()} {trip.times}") == ["bread 1", "fish 2", "silk 1"]
+}
+
+test "a festival adds six trips for each invited household, however far, and changes no errand" {
+  festival = Festival { plot: plot("A1"), guests: 7, host: "ann" }
+  trips = of_day(City { festivals: [festival] })
+  expect trips.filter(trip => trip.purpose is :errand(_)) == of_day(City {})
+  expect trips
+      .filter(trip => trip.purpose is :festival)
+      .map(trip => (Int(trip.home), Int(trip.times)))
+    == List.filled_by(8, number => (plot("H1") + number, 6))
 }
