@@ -1,4 +1,5 @@
 // The city as it stands today, and what players may add to it.
+import random
 import ./bridges { Bridge }
 import ./districts { District, Good, Plot, district_of }
 import ./layout { Layout }
@@ -10,11 +11,13 @@ import ./walking { Paths }
 pub const max_shops_each = 4
 pub const max_bridges_each = 4
 pub const festival_price = 50
+const town_festivals_each_day = 2
 
 pub type Day = Int where 1 <= it
 
 // Every household of the invited district walks to the plot several times today.
-pub data Festival { plot: Plot, guests: District, host: Name }
+// One with no host is the town's own.
+pub data Festival { plot: Plot, guests: District, host: Name? = none }
 
 pub data City {
   day: Day = 1,
@@ -76,8 +79,22 @@ pub fn City.remove_bridge(edit self, player: Name, from: Plot, to: Plot) -> Brid
 // ## Festivals
 
 pub fn City.add_festival(edit self, festival: Festival) {
-  if @shop_at(festival.plot)?.owner != festival.host { fail Refusal.not_your_shop }
+  host = festival.host else panic("the town's festivals are set at dawn")
+  if @shop_at(festival.plot)?.owner != host { fail Refusal.not_your_shop }
   if festival.guests == district_of(festival.plot) { fail Refusal.guests_live_here }
   if @festivals.any(other => other.plot == festival.plot) { fail Refusal.festival_already }
   @festivals.push(festival)
+}
+
+// The town holds its own festivals, so that the pulls keep changing and the city never settles for
+// good. They depend only on the day.
+pub fn town_festivals(day: Day) -> List<Festival> {
+  var rng = random.new(day)
+  all_districts = List.filled_by(districts.district_count, district => District(district))
+  rng.sample(all_districts, town_festivals_each_day).map(guests => {
+    host_district =
+      (guests + rng.between(1, districts.district_count - 1)) % districts.district_count
+    plot = host_district * districts.plots_per_district + rng.below(districts.plots_per_district)
+    Festival { plot, guests }
+  })
 }

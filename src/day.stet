@@ -24,8 +24,8 @@ pub fn end(edit state: State, day: Day) {
   morning = turns[turns.size - 1].after()
   state.city.layout = morning.layout
   state.city.bridges = morning.bridges
-  state.city.festivals.clear()
   state.city.day += 1
+  state.city.festivals = city.town_festivals(state.city.day)
   state.dawn = Dawn {
     dusk_layout: dusk.layout,
     trips: today.sum(trip => trip.times),

@@ -50,12 +50,13 @@ test "a festival tugs a wealthy district closer, and wins its custom" {
   var state = state_with_ann(0)
   shop = state.city.add_shop("ann", plot("C1"), :fish)
   end(edit state, 1)
+  state.city.festivals.clear()  // The town's own would pull too.
   if has_festival {
     state.city.add_festival(city.Festival { plot: shop.plot, guests: 0, host: "ann" })
   }
 
   end(edit state, 2)
-  expect state.city.festivals.is_empty()
+  expect state.city.festivals.all(festival => festival.host is none)
   expect takings.describe_customers(trips.of_day(state.city), shop).starts_with("A 16")
     == has_festival
 }
@@ -66,4 +67,13 @@ test "a festival's guests buy nothing" {
   state.city.add_festival(city.Festival { plot: shop.plot, guests: 7, host: "ann" })
   end(edit state, 1)
   expect state.player("ann").coins == 60 - 10
+}
+
+test "the town's festivals keep the city moving" {
+  var state = State.new()
+  for today in 1..=10 { end(edit state, today) }
+  settled = state.city.layout
+  for today in 11..=15 { end(edit state, today) }
+
+  expect state.city.layout != settled
 }

@@ -1,5 +1,6 @@
 // Puts the dawn into words: the map, why each raft moved or stayed, and the reader's own takings.
 import ./chart
+import ./city { City }
 import ./dawn { Move, Raft, Receipt }
 import ./districts
 import ./drift { Hindrance }
@@ -17,6 +18,7 @@ pub fn report(state: State, reader: Name?) -> Text {
 
   // Those that moved come first, and stay in the order that they moved in.
   for raft in dawn.rafts.sorted_by(raft => raft.outcome is :stayed(_)) { text.add(describe(raft)) }
+  text.add(list_festivals(state.city))
   for receipt in dawn.receipts {
     if receipt.owner == reader { text.add(describe_receipt(receipt)) }
   }
@@ -77,6 +79,16 @@ fn describe_hindrance(hindrance: Hindrance) -> Text {
     :outweighed(saving, cost) =>
       "moving would save its residents {steps_text(saving)}, but cost others {cost}"
   }
+}
+
+pub fn list_festivals(city: City) -> Text {
+  city.festivals
+    .map(festival => {
+      guests = districts.title(festival.guests)
+      host = festival.host else "the town"
+      "Today {guests} goes to {host}'s festival at {districts.plot_name(festival.plot)}.\n"
+    })
+    .join("")
 }
 
 fn describe_receipt(receipt: Receipt) -> Text {

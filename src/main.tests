@@ -258,3 +258,16 @@ test "whatever fails, a day is paid once or is still going on, and a dawn that w
     expect has_ended or (goes_on and not seen.contains("Dawn"))
   })
 }
+
+test "everyone can see the time and today's festivals" {
+  with_server(() => {
+    connect("visitor")
+    expect send("visitor", "today") == "Day 1. The day's clock starts when a player signs in."
+    _ = join("ann")
+    for line in ["open C1 fish", "festival C1 A"] { _ = send("ann", line) }
+
+    [time, festival] = send("visitor", "today").lines() else panic("there should be two lines")
+    expect time.starts_with("Day 1. Night falls in 29")
+    expect festival == "Today A Amber Quay goes to ann's festival at C1."
+  })
+}

@@ -4,6 +4,7 @@ import ./players { Name }
 import ./refusal { Refusal }
 
 pub type Query =
+  | today
   | map
   | dawn
   | districts
@@ -34,6 +35,7 @@ pub fn parse(line: Str) -> Request fails Refusal {
     ["login", name, key] => :login(parse_name(name), key)
     ["sleep"] => :sleep
     ["quit"] => :quit
+    ["today"] => :query(:today)
     ["map"] => :query(:map)
     ["districts"] => :query(:districts)
     ["dawn"] => :query(:dawn)

@@ -2,6 +2,7 @@
 import unicode
 import ./chart
 import ./city { City }
+import ./clock
 import ./districts { Good, Plot, plot_name }
 import ./gazette
 import ./players { Name }
@@ -13,6 +14,8 @@ import ./trips
 
 pub fn run(state: State, reader: Name?, query: Query) -> Text {
   match query {
+    :today =>
+      "Day {state.city.day}. {clock.describe(state.city.day)}\n{gazette.list_festivals(state.city)}"
     :map => chart.draw(state.city)
     :dawn => gazette.report(state, reader)
     :districts => list_districts()
