@@ -148,6 +148,19 @@ test "a shop that's opened takes what the scout said it would" {
   })
 }
 
+test "players can see what they own, and who's richest" {
+  with_server(() => {
+    for name in ["ann", "bo", "cy"] { _ = join(name) }
+    expect send("cy", "top") == "Nobody keeps a shop or a bridge yet."
+    for line in ["open C1 fish", "bridge B8 G1"] { _ = send("ann", line) }
+    _ = send("bo", "bridge A8 B1")
+
+    expect send("ann", "me") == "ann has 50 coins, and keeps fish at C1, bridge B8-G1."
+    expect send("cy", "me") == "cy has 150 coins, and keeps nothing yet."
+    expect send("cy", "top") == "bo   120\nann   50"
+  })
+}
+
 test "a shutdown doesn't wait for an idle player" {
   with_server(() => {
     _ = join("ann")

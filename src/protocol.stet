@@ -1,9 +1,14 @@
 // Parses a line that a player typed. Case doesn't matter.
 import ./districts { District, Good, Plot }
+import ./help
 import ./players { Name }
 import ./refusal { Refusal }
 
 pub type Query =
+  | help
+  | rules
+  | me
+  | top
   | today
   | map
   | dawn
@@ -35,6 +40,10 @@ pub fn parse(line: Str) -> Request fails Refusal {
     ["login", name, key] => :login(parse_name(name), key)
     ["sleep"] => :sleep
     ["quit"] => :quit
+    ["help", ..] => :query(:help)
+    ["rules"] => :query(:rules)
+    ["me"] => :query(:me)
+    ["top"] => :query(:top)
     ["today"] => :query(:today)
     ["map"] => :query(:map)
     ["districts"] => :query(:districts)
@@ -48,6 +57,7 @@ pub fn parse(line: Str) -> Request fails Refusal {
     ["bridge", from, to] => :command(:bridge(parse_plot(from), parse_plot(to)))
     ["unbridge", from, to] => :command(:unbridge(parse_plot(from), parse_plot(to)))
     ["festival", plot, guests] => :command(:festival(parse_plot(plot), parse_district(guests)))
+    [word, ..] if help.usage(word) is some(form) => fail Refusal.usage(form)
     else => fail Refusal.unknown_command
   }
 }

@@ -5,15 +5,23 @@ import ./city { City }
 import ./clock
 import ./districts { Good, Plot, plot_name }
 import ./gazette
+import ./help
 import ./players { Name }
 import ./protocol { Query }
+import ./refusal { Refusal }
 import ./shops { Shop }
 import ./state { State }
 import ./takings
 import ./trips
 
+const top_size = 10
+
 pub fn run(state: State, reader: Name?, query: Query) -> Text {
   match query {
+    :help => help.commands()
+    :rules => help.rules()
+    :me => describe_player(state, reader else fail Refusal.not_signed_in)
+    :top => list_richest(state)
     :today =>
       "Day {state.city.day}. {clock.describe(state.city.day)}\n{gazette.list_festivals(state.city)}"
     :map => chart.draw(state.city)
@@ -24,6 +32,25 @@ pub fn run(state: State, reader: Name?, query: Query) -> Text {
     :scout(plot, good) => scout(state.city, Shop { plot, good })
     :walk(from, to) => describe_walk(state.city, from, to)
   }
+}
+
+fn describe_player(state: State, name: Name) -> Text {
+  owned = state.city.shops.filter(shop => shop.owner == name).map(shop => shop.name())
+    + state.city.bridges.filter(it => it.owner == name).map(it => "bridge {it.name()}")
+  "{name} has {players.coins_text(state.player(name).coins)}, and keeps "
+    + if owned.is_empty() { "nothing yet." } else { "{owned.join(", ")}." }
+}
+
+// Only those who keep a shop or a bridge are ranked.
+fn list_richest(state: State) -> Text {
+  keepers = Set.of(
+    state.city.shops.filter_map(shop => shop.owner) + state.city.bridges.map(bridge => bridge.owner)
+  )
+  if keepers.is_empty() { return "Nobody keeps a shop or a bridge yet." }
+  ranked = keepers.keys().sorted_by(name => (-state.player(name).coins, name[..]))
+  rows: List<List<Text>> =
+    ranked.first_items(top_size).map(name => [name, "{state.player(name).coins}"])
+  unicode.format_table(rows, [:left, :right])
 }
 
 fn describe_walk(city: City, from: Plot, to: Plot) -> Text {

@@ -6,6 +6,7 @@ import ./players { Coins }
 
 pub type Refusal =
   | unknown_command
+  | usage(Text)
   | bad_name
   | bad_district
   | bad_plot
@@ -31,6 +32,7 @@ pub type Refusal =
 pub fn Refusal.explain(self) -> Text {
   match self {
     :unknown_command => "that isn't a command. Try: help"
+    :usage(form) => "it's written like this: {form}"
     :bad_name => "a name is 1 to 16 letters or digits."
     :bad_district => "a district is a letter from A to H."
     :bad_plot => "a plot is a letter from A to H and a number from 1 to 8, such as C3."

@@ -27,6 +27,7 @@ pub const options: listener.Options = listener.Options {
 const greeting = """
   Welcome to the Drifting Districts, a city built on rafts.
   Type "join NAME" to start, or "login NAME KEY" to come back.
+  "help" lists the commands, and "rules" says how the city works.
   """
 
 // What a connection remembers between lines.
@@ -104,7 +105,7 @@ fn Session.join(edit self, name: Name, source: u64) -> Text {
   key = codec.hex(Random.bytes(16))
   database.change(rules.no_caller(), (state, _) => state.join(name, key))
   @seat = Hall.enter(name)
-  "Welcome, {name}. You have {players.starting_coins} coins.\n"
+  "Welcome, {name}. You have {players.starting_coins} coins. Try: map, districts, scout C1 fish\n"
     + "Keep this line, to come back with: login {name} {key}"
 }
 

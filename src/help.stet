@@ -1,0 +1,61 @@
+// What a player is told about the commands and the rules.
+import unicode
+import ./bridges
+import ./city
+import ./shops
+import ./sliding
+import ./takings
+import ./trips
+import ./walking
+
+const usages: List<(Text, Text)> = [
+  ("join NAME", "become a player"),
+  ("login NAME KEY", "come back"),
+  ("rules", "how the city works"),
+  ("map", "the rafts, shops and bridges"),
+  ("districts", "what each district wants, pays and allows"),
+  ("shops", "every shop, and its customers"),
+  ("bridges", "every bridge, and its tolls"),
+  ("today", "the time, and today's festivals"),
+  ("dawn", "last night's moves, and why"),
+  ("me", "your coins and what you own"),
+  ("top", "the richest keepers"),
+  ("walk PLOT PLOT", "the shortest way, as in: walk A1 H8"),
+  ("scout PLOT GOOD", "what a shop would take, as in: scout C1 fish"),
+  ("open PLOT GOOD", "open a shop"),
+  ("close PLOT", "close it"),
+  ("bridge PLOT PLOT", "build a footbridge, as in: bridge B8 G1"),
+  ("unbridge PLOT PLOT", "take it down"),
+  ("festival PLOT DISTRICT", "invite a district to your shop, as in: festival C1 A"),
+  ("sleep", "night falls as soon as everyone sleeps"),
+  ("quit", "leave, though your shops stay open"),
+]
+
+pub fn commands() -> Text {
+  unicode.format_table(usages.map(((form, use)) => [form, use]), [])
+}
+
+// Returns the form of the command that begins with this word.
+pub fn usage(word: Str) -> Text? {
+  usages.first_where(((form, _)) => form.cut(' ').0 == word)?.0
+}
+
+pub fn rules() -> Text {
+  """
+    Eight rafts, A to H, have eight plots each, with a household on every plot.
+    WALKING    The next plot is 1 step. Climbing to a raft that touches is {walking.climbing_steps}.
+    ERRANDS    Each household walks to the nearest shop for each thing it wants,
+               if there's one within {trips.patience} steps. In a tie, the older shop wins.
+    SHOPS      A shop costs {shops.full_price} coins, or what you can pay if you have no other.
+               It's paid at dusk, and closes if you can't pay {shops.rent} in rent.
+               You may keep {city.max_shops_each}.
+    BRIDGES    A bridge runs straight between two rafts, and is walked like a row
+               of plots. It costs {bridges.price(0)} coins, or up to {bridges.price(bridges.max_span)} over {bridges.max_span} squares of water,
+               and takes {takings.toll} from each trip. It breaks if its ends stop facing each
+               other, or a raft runs into it. You may run {city.max_bridges_each}.
+    FESTIVALS  For {city.festival_price} coins, each household of a district makes {trips.festival_visits} trips to your
+               shop today. They buy nothing, but they pay tolls and pull their raft.
+    NIGHT      A raft slides up to {sliding.reach} squares, if that shortens its own residents'
+               trips and also the whole day's. Those on the edge move most easily.
+    """
+}

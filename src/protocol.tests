@@ -1,0 +1,28 @@
+test "a command with the wrong number of words gets its usage" {
+  expect parse("OPEN a1") fails :usage("open PLOT GOOD")
+  expect parse("map please") fails :usage("map")
+  expect parse("ope a1") fails :unknown_command
+}
+
+fn is_understood(line: Str) -> Bool {
+  _ = parse(line) catch _ { return false }
+  true
+}
+
+test "every command in the help, and every example, is understood" {
+  for line in help.commands().lines() {
+    form =
+      line.cut_text("  ").0.replace("PLOT", "a1").replace("GOOD", "tea").replace("DISTRICT", "b")
+    expect is_understood(form)
+    if line.cut_text("as in: ").1 is some(example) { expect is_understood(example) }
+  }
+}
+
+test "any line is understood or refused" (verb: Text, first: Text, second: Text) {
+  for line in [verb, "{verb} {first}", "{verb} {first} {second}", "festival {first} {second}"] {
+    _ = parse(line) catch refusal {
+      expect not refusal.explain().contains("\n")
+      continue
+    }
+  }
+}
