@@ -78,11 +78,15 @@ pub fn City.remove_bridge(edit self, player: Name, from: Plot, to: Plot) -> Brid
 
 // ## Festivals
 
+pub fn City.check_festival(self, festival: Festival) {
+  if festival.guests == district_of(festival.plot) { fail Refusal.guests_live_here }
+  if @festivals.any(other => other.plot == festival.plot) { fail Refusal.festival_already }
+}
+
 pub fn City.add_festival(edit self, festival: Festival) {
   host = festival.host else panic("the town's festivals are set at dawn")
   if @shop_at(festival.plot)?.owner != host { fail Refusal.not_your_shop }
-  if festival.guests == district_of(festival.plot) { fail Refusal.guests_live_here }
-  if @festivals.any(other => other.plot == festival.plot) { fail Refusal.festival_already }
+  @check_festival(festival)
   @festivals.push(festival)
 }
 

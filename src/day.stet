@@ -21,7 +21,7 @@ pub fn end(edit state: State, day: Day) {
 
   dusk = Position { layout: state.city.layout, bridges: state.city.bridges }
   turns = drift.night(dusk, today)
-  morning = turns[turns.size - 1].after()
+  morning = drift.morning(turns)
   state.city.layout = morning.layout
   state.city.bridges = morning.bridges
   state.city.day += 1

@@ -1,6 +1,11 @@
+import random
+import ./bridges { Bridge }
+import ./commands
 import ./helpers { bridge, plot }
 import ./layout
+import ./plain
 import ./players
+import ./protocol
 
 fn state_with_ann(coins: players.Coins) -> State {
   var state = State.new()
@@ -76,4 +81,98 @@ test "the town's festivals keep the city moving" {
   for today in 11..=15 { end(edit state, today) }
 
   expect state.city.layout != settled
+}
+
+// ## Against the plain model
+
+// Has three players try things at random, many of which are refused.
+fn play_at_random(edit state: State, edit rng: random.Rng) {
+  for _ in 0..rng.below(12) {
+    player = players.Name("p{rng.below(3)}")
+    site = districts.Plot(rng.below(64))
+    own_site = rng.choice(state.city.shops.filter(shop => shop.owner == player))?.plot else site
+    command: protocol.Command = match rng.below(7) {
+      0 | 1 => :open(site, districts.charter_of(site).trades[rng.below(2)])
+      2 => :close(own_site)
+      3 | 4 => :festival(own_site, rng.below(8))
+      else => {
+        ends = List
+          .filled_by(64, to => Bridge { from: site, to, owner: player })
+          .filter(bridge => bridge.span(state.city.layout) is not none)
+        :bridge(site, rng.choice(ends)?.to else site)
+      }
+    }
+
+    var draft = copy state
+    _ = commands.run(edit draft, player, command) catch _ { continue }
+    state = draft
+  }
+}
+
+// Replays the dawn's account of the night, and measures each move again.
+fn expect_honest_night(dusk: city.City, dawn: Dawn, morning: city.City) {
+  walks = plain.walks_of_day(dusk)
+  expect dawn.trips == walks.size
+  expect dawn.rafts.map(raft => Int(raft.district)).sorted() == [0, 1, 2, 3, 4, 5, 6, 7]
+
+  var positions = dusk.layout, standing = copy dusk.bridges
+  for raft in dawn.rafts {
+    :moved(move) = raft.outcome else continue
+    before = plain.Distances(positions, standing)
+    positions = positions.shifted(raft.district, move.east, move.south) else panic("a bad move")
+    standing.retain(bridge => not move.broken.has(bridge))
+    after = plain.Distances(positions, standing)
+
+    expect plain.is_one_city(positions)
+    expect move.steps_before == before.total(walks) and move.steps_after == after.total(walks)
+    expect move.steps_after < move.steps_before
+
+    outings =
+      walks.filter(walk => walk.home / 8 == raft.district and walk.place / 8 != raft.district)
+    expect after.total(outings) < before.total(outings)
+    expect move.pulls.sum(pull => pull.trips) == outings.size
+    expect move.pulls.sum(pull => pull.saving) == before.total(outings) - after.total(outings)
+  }
+
+  expect positions == morning.layout and standing == morning.bridges
+}
+
+fn expect_honest_takings(dusk: State, dawn: Dawn, morning: State, player: players.Name) {
+  walks = plain.walks_of_day(dusk.city)
+  var purse = Int(dusk.player(player).coins)
+  for bridge in dusk.city.bridges.filter(bridge => bridge.owner == player) {
+    [receipt] =
+      dawn.receipts.filter(it => it.source == "bridge {bridge.name()}") else panic("no receipt")
+    (have_to, could) = plain.crossings(dusk.city, walks, bridge)
+    expect have_to <= receipt.takings.coins <= could
+    purse += receipt.takings.coins
+  }
+
+  own_shops = dusk.city.shops.filter(shop => shop.owner == player)
+  purse += walks.sum(walk => if own_shops.any(shop => shop.plot == walk.place) {
+    walk.spending
+  } else {
+    0
+  })
+
+  kept = min(own_shops.size, purse / 10)
+  expect morning.player(player).coins == purse - 10 * kept
+  expect morning.city.shops.filter(shop => shop.owner == player) == own_shops[..kept]
+}
+
+test "random games agree with a plain model" {
+  set_time_limit(120s)
+  var state = State.new(), rng = random.new(each(0..8))
+  for i in 0..3 { state.join(players.Name("p{i}"), "key") }
+  for today in 1..=10 {
+    play_at_random(edit state, edit rng)
+    dusk = copy state
+    end(edit state, today)
+
+    dawn = state.dawn else panic("no dawn")
+    expect_honest_night(dusk.city, dawn, state.city)
+    for i in 0..3 {
+      expect_honest_takings(dusk, dawn, state, players.Name("p{i}"))
+    }
+  }
 }

@@ -117,6 +117,10 @@ fn read_shapes() -> [Offset; plot_count] {
 
 pub fn district_of(plot: Plot) -> District { plot / plots_per_district }
 
+pub fn plots_of(district: District) -> List<Plot> {
+  List.filled_by(plots_per_district, number => Plot(district * plots_per_district + number))
+}
+
 pub fn charter_of(plot: Plot) -> read Charter { charters[district_of(plot)] }
 
 pub fn letter(district: District) -> Text { "{Char(u8('A' + district))}" }

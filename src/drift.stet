@@ -86,3 +86,6 @@ pub fn night(dusk: Position, trips: [Trip]) -> List<Turn> {
 
   turns
 }
+
+// Returns where a night leaves the rafts.
+pub fn morning(turns: [Turn]) -> Position { turns[turns.size - 1].after() }

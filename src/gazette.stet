@@ -71,7 +71,7 @@ fn change(saving: Int) -> Text {
   "{steps_text(saving.abs())} {if saving > 0 { "shorter" } else { "longer" }}"
 }
 
-fn describe_hindrance(hindrance: Hindrance) -> Text {
+pub fn describe_hindrance(hindrance: Hindrance) -> Text {
   match hindrance {
     :no_pull => "its residents didn't leave it"
     :wedged => "it's wedged in, or is holding the city together"

@@ -21,12 +21,13 @@ const usages: List<(Text, Text)> = [
   ("me", "your coins and what you own"),
   ("top", "the richest keepers"),
   ("walk PLOT PLOT", "the shortest way, as in: walk A1 H8"),
-  ("scout PLOT GOOD", "what a shop would take, as in: scout C1 fish"),
+  ("scout PLOT GOOD", "what a shop would take, as in: scout A1 tea"),
   ("open PLOT GOOD", "open a shop"),
   ("close PLOT", "close it"),
   ("bridge PLOT PLOT", "build a footbridge, as in: bridge B8 G1"),
   ("unbridge PLOT PLOT", "take it down"),
-  ("festival PLOT DISTRICT", "invite a district to your shop, as in: festival C1 A"),
+  ("forecast PLOT DISTRICT", "how near a festival would bring it, as in: forecast A1 C"),
+  ("festival PLOT DISTRICT", "invite a district to your shop, as in: festival A1 C"),
   ("sleep", "night falls as soon as everyone sleeps"),
   ("quit", "leave, though your shops stay open"),
 ]

@@ -284,3 +284,22 @@ test "everyone can see the time and today's festivals" {
     expect festival == "Today A Amber Quay goes to ann's festival at C1."
   })
 }
+
+test "a forecast comes true if nobody else acts" {
+  with_server(() => {
+    _ = join("ann")
+    _ = send("ann", "open A1 tea")
+    expect send("ann", "forecast A1 A").starts_with("No: a raft can't be tugged toward itself.")
+    expect send("ann", "forecast A1 H").contains("\nIt wouldn't move: ")
+    promise = send("ann", "forecast A1 C")
+    _ = send("ann", "festival A1 C")
+    news = send("ann", "sleep") + receive("ann")
+    expect news.contains("its 48 trips for the festival at A1: ")
+
+    steps = List.filled_by(
+      8,
+      i => send("ann", "walk C{i + 1} A1").cut(' ').0.to_int() else panic("no walk"),
+    )
+    expect promise.contains("would wake {(F64(steps.sum()) / 8.0).to_fixed(1)} steps from A1 with")
+  })
+}

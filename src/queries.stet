@@ -1,9 +1,11 @@
 // The commands that only look. Anyone may use them.
+import cores
 import unicode
 import ./chart
-import ./city { City }
+import ./city { City, Festival }
 import ./clock
 import ./districts { Good, Plot, plot_name }
+import ./forecast
 import ./gazette
 import ./help
 import ./players { Name }
@@ -30,6 +32,11 @@ pub fn run(state: State, reader: Name?, query: Query) -> Text {
     :shops => list_shops(state.city)
     :bridges => list_bridges(state.city)
     :scout(plot, good) => scout(state.city, Shop { plot, good })
+    :forecast(plot, guests) => {
+      // This plays out two nights, so it mustn't hold up the other players.
+      city = copy state.city
+      cores.compute(() => forecast.describe(city, Festival { plot, guests })) else fail Refusal.busy
+    }
     :walk(from, to) => describe_walk(state.city, from, to)
   }
 }

@@ -17,6 +17,7 @@ pub type Refusal =
   | signed_in_already
   | wrong_key
   | not_signed_in
+  | busy
   | too_dear(price: Coins, purse: Coins)
   | plot_taken
   | not_licensed(District)
@@ -43,6 +44,7 @@ pub fn Refusal.explain(self) -> Text {
     :signed_in_already => "you're signed in already."
     :wrong_key => "that name and key don't match."
     :not_signed_in => "join or log in first."
+    :busy => "the server is too busy for that. Try again."
     :too_dear(price, purse) => "that costs {price} coins, and you have {purse}."
     :plot_taken => "there's a shop there already."
     :not_licensed(district) => {

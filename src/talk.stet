@@ -105,7 +105,7 @@ fn Session.join(edit self, name: Name, source: u64) -> Text {
   key = codec.hex(Random.bytes(16))
   database.change(rules.no_caller(), (state, _) => state.join(name, key))
   @seat = Hall.enter(name)
-  "Welcome, {name}. You have {players.starting_coins} coins. Try: map, districts, scout C1 fish\n"
+  "Welcome, {name}. You have {players.starting_coins} coins. Try: map, districts, scout A1 tea\n"
     + "Keep this line, to come back with: login {name} {key}"
 }
 

@@ -95,8 +95,7 @@ fn errands(city: City, walks: [Walks], home: Plot) -> List<Trip> {
 }
 
 fn visits(festival: Festival, walks: Walks) -> List<Trip> {
-  List.filled_by(districts.plots_per_district, number => {
-    home = festival.guests * districts.plots_per_district + number
+  districts.plots_of(festival.guests).map(home => {
     route = walks.route_from(home)
     Trip { home, place: festival.plot, purpose: :festival, times: festival_visits, route }
   })
