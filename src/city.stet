@@ -51,6 +51,9 @@ pub fn City.add_shop(edit self, player: Name, plot: Plot, good: Good) -> Shop {
 }
 
 pub fn City.remove_shop(edit self, player: Name, plot: Plot) -> Shop {
+  claim succeeds == (old @shops).any(shop => shop.plot == plot and shop.owner == player)
+  claim every shop in old @shops { shop.owner == player or @shops.has(shop) }
+
   at = @shops.find_where(shop => shop.plot == plot and shop.owner == player)
     else fail Refusal.not_your_shop
   @shops.remove(at)
@@ -71,6 +74,9 @@ pub fn City.add_bridge(edit self, bridge: Bridge) -> Coins {
 }
 
 pub fn City.remove_bridge(edit self, player: Name, from: Plot, to: Plot) -> Bridge {
+  claim succeeds == (old @bridges).any(bridge => bridge.joins(from, to) and bridge.owner == player)
+  claim every bridge in old @bridges { bridge.owner == player or @bridges.has(bridge) }
+
   at = @bridges.find_where(bridge => bridge.joins(from, to) and bridge.owner == player)
     else fail Refusal.not_your_bridge
   @bridges.remove(at)

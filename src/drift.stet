@@ -2,6 +2,7 @@
 // been shorter.
 import ./bridges { Bridge }
 import ./districts { District, Plot, district_count, district_of, plot_count }
+import ./layout { moves_only }
 import ./sliding { Position }
 import ./trips { Trip }
 import ./walking { Paths }
@@ -41,6 +42,7 @@ pub type Hindrance =
 pub type Choice = move(Position) | stay(Hindrance)
 
 pub fn choose(position: Position, trips: [Trip], district: District) -> Choice {
+  claim if result is :move(next) { moves_only(position.layout, next.layout, district) }
   claim if result is :move(next) { total_steps(next, trips) < total_steps(position, trips) }
   claim if result is :move(next) {
     total_steps(next, outings(trips, district)) < total_steps(position, outings(trips, district))
@@ -72,8 +74,25 @@ pub fn Turn.after(self) -> Position {
   }
 }
 
+// Only the raft whose turn it is moves, and only if that shortens the day's trips.
+spec fn is_fair(turn: Turn, trips: [Trip]) -> Bool {
+  if turn.choice is :move(next) {
+    moves_only(turn.before.layout, next.layout, turn.district)
+      and total_steps(next, trips) < total_steps(turn.before, trips)
+  } else {
+    true
+  }
+}
+
 // The rafts with the most outings go first, and each finds the city as the last one left it.
 pub fn night(dusk: Position, trips: [Trip]) -> List<Turn> {
+  claim result.size == district_count and result[0].before == dusk
+  claim every i in 1..result.size { result[i].before == result[i - 1].after() }
+  claim every turn in result { is_fair(turn, trips) }
+
+  // Whatever the order of the turns, the city never wakes up changed and no better off.
+  claim morning(result) == dusk or total_steps(morning(result), trips) < total_steps(dusk, trips)
+
   order = List
     .filled_by(district_count, district => District(district))
     .sorted_by(district => -outings(trips, district).sum(trip => trip.times))

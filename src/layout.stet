@@ -53,7 +53,15 @@ pub fn Layout.are_adjacent(self, a: Plot, b: Plot) -> Bool { separation(@corners
 
 // Returns none if the raft would then overlap another, or the city would be in pieces.
 pub fn Layout.shifted(self, district: District, east: Int, south: Int) -> Layout? {
+  claim if result is some(after) { moves_only(self, after, district) }
+
   Layout.of(shift(@corners, district, east, south))
+}
+
+pub spec fn moves_only(before: Layout, after: Layout, district: District) -> Bool {
+  every other in 0..district_count {
+    other == district or after.corners[other] == before.corners[other]
+  }
 }
 
 // Whether the raft would be clear of the others, even if it no longer touched them.

@@ -2,7 +2,7 @@
 // whole after every one of them.
 import ./bridges { Bridge }
 import ./districts { District }
-import ./layout { Layout }
+import ./layout { Layout, moves_only }
 
 // The squares that a raft may go in a night. With much less, it can't get around its neighbors, and
 // the city jams.
@@ -16,6 +16,8 @@ pub data Position { layout: Layout, bridges: List<Bridge> }
 
 // Returns the nearest first, and leaves out where the raft is now.
 pub fn options(start: Position, district: District) -> List<Position> {
+  claim every option in result { moves_only(start.layout, option.layout, district) }
+
   var found: List<Position> = [start], explored = 0
   for _ in 0..reach {
     frontier = copy found[explored..]

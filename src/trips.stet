@@ -61,8 +61,17 @@ fn choose(choices: [Choice], good: Good) -> Size? {
   best
 }
 
+spec fn is_same_errand(a: Trip, b: Trip) -> Bool {
+  a.purpose is :errand(_) and a.purpose == b.purpose and a.home == b.home
+}
+
 // Returns the trips that are made if the city stays as it is until dusk.
 pub fn of_day(city: City) -> List<Trip> {
+  // No household's errand for a good is listed twice.
+  claim every i in 0..result.size {
+    every j in 0..i { not is_same_errand(result[i], result[j]) }
+  }
+
   paths = city.paths()
   walks = city.shops.map(shop => paths.walks_to(shop.plot))
   var trips = List<Trip>()
@@ -76,6 +85,11 @@ pub fn of_day(city: City) -> List<Trip> {
 
 // `walks` has an entry for each of the city's shops.
 fn errands(city: City, walks: [Walks], home: Plot) -> List<Trip> {
+  claim every trip in result { trip.home == home }
+  claim every i in 0..result.size {
+    every j in 0..i { result[i].purpose != result[j].purpose }
+  }
+
   choices = List.filled_by(city.shops.size, at => Choice {
     good: city.shops[at].good,
     steps: walks[at].steps_from(home),
@@ -95,6 +109,8 @@ fn errands(city: City, walks: [Walks], home: Plot) -> List<Trip> {
 }
 
 fn visits(festival: Festival, walks: Walks) -> List<Trip> {
+  claim every trip in result { trip.purpose is :festival }
+
   districts.plots_of(festival.guests).map(home => {
     route = walks.route_from(home)
     Trip { home, place: festival.plot, purpose: :festival, times: festival_visits, route }
