@@ -1,0 +1,103 @@
+#!/usr/bin/env python3
+"""Plays the built server at its largest: a shop on every plot, bridges and festivals, and hundreds
+of onlookers. Then it checks a kill, a web page's POST and a clean stop."""
+import os
+import re
+import socket
+import subprocess
+import time
+from concurrent.futures import ThreadPoolExecutor
+
+PROGRAM, PORT = os.environ["PROGRAM"], int(os.environ["PORT"])
+PLOTS = [f"{district}{number}" for district in "ABCDEFGH" for number in range(1, 9)]
+servers = []
+
+
+def start():
+    command = [PROGRAM, "--listen", f"127.0.0.1:{PORT}", "--data", "data", "--day", "1h"]
+    servers.append(subprocess.Popen(command, stdout=subprocess.PIPE, text=True))
+    assert servers[-1].stdout.readline().startswith("listening on")
+    return servers[-1]
+
+
+class Client:
+    def __init__(self):
+        self.stream = socket.create_connection(("127.0.0.1", PORT), timeout=60).makefile("rw")
+        assert self.read().startswith("Welcome")
+
+    def read(self):
+        message = ""
+        while (line := self.stream.readline()) not in ("\n", ""):
+            message += line
+        return message
+
+    def send(self, line):
+        self.stream.write(line + "\r\n")
+        self.stream.flush()
+        return self.read()
+
+
+def fill_city(players):
+    """Gives each free plot's shop to a player of its own, who also tries a bridge and a festival."""
+    trades = dict(re.findall(r"^(\w) [\w ]+? +\d  (\w+),", players[0].send("districts"), re.M))
+    taken = re.findall(r" at (\w\d) ", players[0].send("shops"))
+    for number, (player, plot) in enumerate(zip(players, [p for p in PLOTS if p not in taken])):
+        assert player.send(f"open {plot} {trades[plot[0]]}").startswith("You opened")
+        guests = "ABCDEFGH".replace(plot[0], "")[number % 7]
+        assert player.send(f"festival {plot} {guests}").startswith("You invited")
+        any(player.send(f"bridge {plot} {other}").startswith("You built") for other in PLOTS)
+
+
+def check_dawn(report, day):
+    assert report.startswith(f"Dawn of day {day}."), report
+    chart = "".join(line for line in report.splitlines() if "|" in line)
+    assert sorted(re.findall(r"[A-H][1-8]", chart)) == PLOTS, report
+    for before, after in re.findall(r"from (\d+) steps to (\d+)", report):
+        assert int(after) < int(before), report
+
+
+def main():
+    server = start()
+    players = [Client() for _ in range(59)]
+    logins = [p.send(f"join p{i}").split("with: ")[1].strip() for i, p in enumerate(players)]
+    onlookers = [Client() for _ in range(300)]
+    fill_city(players)
+    assert len(players[0].send("shops").splitlines()) == 1 + 64
+
+    with ThreadPoolExecutor(20) as pool:
+        for query in ["map", "shops", "bridges", "top", "walk A1 H8", "forecast B5 H"]:
+            began = time.monotonic()
+            replies = set(pool.map(lambda client: client.send(query), onlookers[:40]))
+            assert len(replies) == 1 and not replies.pop().startswith("No:"), query
+            print(f"40 of {query}: {time.monotonic() - began:.2f}s")
+
+    for day in range(2, 6):
+        for player in players:
+            assert player.send("sleep").startswith("You turn in.")
+        for client in players + onlookers:
+            check_dawn(client.read(), day)
+
+    saved = [players[0].send(query) for query in ["me", "dawn", "shops"]]
+    server.kill()
+    server.wait()
+    server = start()
+    player = Client()
+    assert player.send(logins[0]).startswith("Welcome back")
+    assert [player.send(query) for query in ["me", "dawn", "shops"]] == saved
+
+    try:
+        assert Client().send("POST / HTTP/1.1\r\nHost: a\r\n\r\njoin page") == ""
+    except ConnectionResetError:
+        pass  # The server closes the connection without reading all of it.
+    assert Client().send("join page").startswith("Welcome, page.")
+
+    server.terminate()
+    assert player.read() == "The server is shutting down.\n"
+    assert server.wait(10) == 0
+
+
+try:
+    main()
+finally:
+    for process in servers:
+        process.kill()
