@@ -24,8 +24,10 @@ fn Canvas.write(edit self, square: Square, east: Int, south: Int, text: Str) {
   for i, byte in text.bytes { line[4 * (square.x - @corner.x) + 2 + east + i] = byte }
 }
 
+// An empty line would end the reply, so those beside a wake in open water are left out.
 fn Canvas.text(self) -> Text {
-  @lines.map(line => "{line.utf8_lossy().trim_end()}\n").join("")
+  lines = @lines.map(line => "{line.utf8_lossy().trim_end()}\n")
+  lines.filter(line => not line.is_blank()).join("")
 }
 
 // Given the layout at dusk, it also shows how the rafts have moved since.

@@ -32,3 +32,8 @@ test "bridges are drawn over the water and through the rafts' edges" {
   expect lines[4].starts_with("+---+---+---+-#-+")
   expect lines[7] == "|E3  E4 | .   # |B7  B8 =============D1  D2 | ."
 }
+
+test "a wake beyond the city leaves no empty line, which would end the reply early" {
+  at_dusk = layout.first().shifted(7, -1, 1) else panic("H still touches G")
+  expect draw(City {}, at_dusk).lines().all(line => not line.is_blank())
+}

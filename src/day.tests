@@ -1,6 +1,7 @@
 import random
 import ./bridges { Bridge }
 import ./commands
+import ./gazette
 import ./helpers { bridge, plot }
 import ./layout
 import ./plain
@@ -170,6 +171,7 @@ test "random games agree with a plain model" {
     end(edit state, today)
 
     dawn = state.dawn else panic("no dawn")
+    expect not gazette.report(state, "p0").contains("\n\n")
     expect_honest_night(dusk.city, dawn, state.city)
     for i in 0..3 {
       expect_honest_takings(dusk, dawn, state, players.Name("p{i}"))

@@ -74,7 +74,7 @@ fn change(saving: Int) -> Text {
 pub fn describe_hindrance(hindrance: Hindrance) -> Text {
   match hindrance {
     :no_pull => "its residents didn't leave it"
-    :wedged => "it's wedged in, or is holding the city together"
+    :wedged => "at its turn it's wedged in, or is holding the city together"
     :near_enough => "nowhere that it can reach is better for its residents"
     :outweighed(saving, cost) =>
       "moving would save its residents {steps_text(saving)}, but cost others {cost}"
