@@ -255,6 +255,7 @@ test "a night that can't be saved isn't announced, and is tried again" {
 
 // This runs many times, with a crash, a power loss or a bad disk at each step of the night.
 test "whatever fails, a day is paid once or is still going on, and a dawn that was seen is kept" {
+  set_time_limit(300s)
   with_server(() => {
     login = join("ann")
     _ = send("ann", "open A8 silk")
