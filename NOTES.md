@@ -10,6 +10,8 @@
   that no player can cut the city in two by closing a bridge.
 - **Is there a winner?** The spec names none, so the city goes on for good, and players are ranked
   by their coins.
+- **May one person have several names?** Nothing stops it but a limit on how fast an address can
+  join, so a public server would need a way to admit players.
 
 ## Rules that must always hold
 1. Every district keeps its shape, and no two districts ever overlap.
@@ -22,3 +24,31 @@
 5. Residents walk to the nearest place that meets their need.
 6. Nobody else can spend my coins or close what I own, and a refused command costs me nothing.
 7. What the server has confirmed is still there after a crash.
+
+## Other rules that a player would notice
+- A day's trips are all worked out at dusk, in the city as it then stands. So a shop or a bridge
+  counts for the whole day however late it opened, and for nothing if it closed before dusk.
+- A trip is the way there. The way home adds no sale, toll or pull.
+- Tolls don't put anyone off. Where two ways are equally short, residents take one of them.
+- A raft goes a square at a time, straight or diagonally, and the city is whole after each square.
+  It never turns, pushes another raft or squeezes between two corners.
+- Each raft has one turn a night, and those whose residents made the most trips to other districts
+  go first, with ties in the order of the alphabet. A raft takes the place with the lowest total for
+  the city, and the nearest such place in a tie. The dawn's reasons are about the city at its turn.
+- A bridge stretches or shrinks with its rafts, up to three squares. It breaks at the first square of
+  a slide where it can't stand. Bridges have no upkeep, and may pass over one another.
+- Nothing is refunded for a shop that closes or a bridge that's lost. A festival goes on even if its
+  shop closes.
+- Takings come in before rent is due. If the purse runs short, the newest shops close.
+- Guests go to a festival however far it is. A plot has one festival a day at most, though the
+  town may invite two districts to the same one.
+- The town's five stalls pay no rent and never close. Its festivals begin on day 2.
+- Shops earn and pay rent while their keepers are away, if somebody else is playing.
+- A day lasts at least a second. Its clock starts over after a restart, or when everyone has left.
+- `sleep` lasts until the next dawn or until the player leaves, and doesn't stop them from acting.
+- A client that falls behind gets only the latest dawn, and only the latest is kept.
+- `top` ranks only those who keep a shop or a bridge.
+- A name is 1 to 16 letters or digits, and is never freed. A lost key can't be replaced.
+- There's room for 100,000 names, and an address may try to join 60 times an hour.
+- A wrong key, a line over 256 bytes or an hour's silence ends a connection. A typing mistake
+  doesn't.
