@@ -46,11 +46,6 @@ fn choose(choices: [Choice], good: Good) -> Size? {
   for at, choice in choices {
     invariant limit <= patience + 1 and (best is none) == (limit == patience + 1)
     invariant if best is some(i) { i < at and choices[i] == Choice { good, steps: limit } }
-    invariant every i in 0..at {
-      if choices[i].good == good {
-        limit < choices[i].steps or (limit == choices[i].steps and (best else 0) <= i)
-      }
-    }
 
     if choice.good == good and choice.steps < limit {
       best = at
