@@ -74,11 +74,14 @@ pub fn Turn.after(self) -> Position {
   }
 }
 
-// Only the raft whose turn it is moves, and only if that shortens the day's trips.
+// Only the raft whose turn it is moves, and only if that shortens the day's trips, and also its
+// own residents'.
 spec fn is_fair(turn: Turn, trips: [Trip]) -> Bool {
   if turn.choice is :move(next) {
+    own_trips = outings(trips, turn.district)
     moves_only(turn.before.layout, next.layout, turn.district)
       and total_steps(next, trips) < total_steps(turn.before, trips)
+      and total_steps(next, own_trips) < total_steps(turn.before, own_trips)
   } else {
     true
   }
