@@ -1,6 +1,5 @@
 // Where the rafts are. A Layout holds one position for each raft and nothing about its shape, so
 // no move can change a shape. Only this module can make one.
-import arrays
 import server/store
 import ./districts { District, Plot, Square, district_count, district_of, plot_count }
 
@@ -21,8 +20,10 @@ pub fn Layout.of(corners: Corners) -> Layout? {
 }
 
 pub fn first() -> Layout {
-  Layout.of(arrays.map(districts.charters, charter => charter.start))
-    else panic("the charters describe a whole city")
+  var corners: Corners = [Square { x: 0, y: 0 }; district_count]
+  for district, charter in districts.charters { corners[district] = charter.start }
+
+  Layout.of(corners) else panic("the charters describe a whole city")
 }
 
 pub fn Layout.square(self, plot: Plot) -> Square {
