@@ -37,3 +37,32 @@ test "a wake beyond the city leaves no empty line, which would end the reply ear
   at_dusk = layout.first().shifted(7, -1, 1) else panic("H still touches G")
   expect draw(City {}, at_dusk).lines().all(line => not line.is_blank())
 }
+
+fn arrow_for(east: Int, south: Int) -> Text {
+  from = Square { x: 3, y: -7 }
+  arrow(from, from.plus(east, south))
+}
+
+// An arrow points the way that a raft mostly went, and east or west in a tie.
+test arrow_for {
+  0, 0  => " "
+  0, -1 => "^"
+  0, 1  => "v"
+  1, 0  => ">"
+  -1, 0 => "<"
+  1, -2 => "^"
+  -1, 2 => "v"
+  2, -2 => ">"
+  -3, 2 => "<"
+}
+
+test "a raft that went down the page points down, and one that went up points up" {
+  lowered = layout.first().shifted(5, 0, 1) else panic("F still touches G")
+  going_down = draw(City { layout: lowered }, layout.first()).lines()
+  expect going_down[11].starts_with("  .  ~f~ ~f~ ~f~")
+  expect going_down[13].starts_with("  . |F1v F2v F3v|")
+
+  going_up = draw(City {}, lowered).lines()
+  expect going_up[11].starts_with("  . |F1^ F2^ F3^|")
+  expect going_up[17].starts_with(" ~f~ ~f~")
+}

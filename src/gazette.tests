@@ -1,5 +1,7 @@
+import ./dawn { Pull }
 import ./day
 import ./helpers { bridge, plot }
+import ./takings { Takings }
 
 fn second_day() -> State {
   var state = State.new()
@@ -35,4 +37,80 @@ test "every raft is explained, and readers get only their own takings" {
 
   expect text.ends_with("Your silk shop at A8 took 80 coins from 32 trips, and paid 10 in rent.\n")
   expect not report(second_day(), each(none, some("bo"))).contains("Your")
+}
+
+fn describe_slide(east: Int, south: Int, pulls: [Pull] = []) -> Text {
+  move = Move { east, south, steps_before: 100, steps_after: 90, pulls, broken: [] }
+  describe(Raft { district: 0, outcome: :moved(move) })
+}
+
+fn course_text(east: Int, south: Int) -> Text { describe_slide(east, south).cut(',').0 }
+
+test course_text {
+  0, -1  => "A Amber Quay slid 1 north"
+  0, 1   => "A Amber Quay slid 1 south"
+  1, 0   => "A Amber Quay slid 1 east"
+  -1, 0  => "A Amber Quay slid 1 west"
+  2, -3  => "A Amber Quay slid 2 east and 3 north"
+  -11, 2 => "A Amber Quay slid 11 west and 2 south"
+}
+
+test "trips that got longer are called longer, and those that didn't change aren't listed" {
+  pulls = [
+    Pull { place: plot("C1"), purpose: :festival, trips: 48, saving: 30 },
+    Pull { place: plot("G8"), purpose: :errand(:tea), trips: 8, saving: 0 },
+    Pull { place: plot("B5"), purpose: :errand(:bread), trips: 1, saving: -1 },
+  ]
+  expected = """
+    A Amber Quay slid 1 east, which cuts the day's trips from 100 steps to 90.
+        its 48 trips for the festival at C1: 30 steps shorter
+        its 1 trip for bread at B5: 1 step longer
+        all other trips: 19 steps longer
+    """
+  expect describe_slide(1, 0, pulls) == "{expected}\n"
+}
+
+test "other trips aren't mentioned if the raft's own account for the whole saving" {
+  pull = Pull { place: plot("C1"), purpose: :festival, trips: 48, saving: 10 }
+  expect describe_slide(1, 0, [pull]).ends_with("at C1: 10 steps shorter\n")
+}
+
+fn describe_stay(hindrance: Hindrance) -> Text {
+  describe(Raft { district: 1, outcome: :stayed(hindrance) })
+}
+
+test "a raft that stayed is given its own reason" {
+  expect describe_stay(:no_pull) == "B Bellmoor stayed: its residents didn't leave it.\n"
+  expect describe_stay(:wedged)
+    == "B Bellmoor stayed: at its turn it's wedged in, or is holding the city together.\n"
+  expect describe_stay(:near_enough)
+    == "B Bellmoor stayed: nowhere that it can reach is better for its residents.\n"
+  expect describe_stay(:outweighed(saving: 7, cost: 39))
+    == "B Bellmoor stayed: moving would save its residents 7 steps, but cost others 39.\n"
+}
+
+test "a receipt says whether rent was due, and whether it was paid" {
+  receipt = Receipt {
+    owner: "ann",
+    source: "shop",
+    takings: Takings { trips: 1, coins: 4 },
+    rent: :paid,
+  }
+
+  expect describe_receipt(receipt) == "Your shop took 4 coins from 1 trip, and paid 10 in rent.\n"
+  expect describe_receipt(Receipt { ..receipt, rent: :unpaid })
+    == "Your shop took 4 coins from 1 trip, and has closed, since you couldn't pay the rent.\n"
+  expect describe_receipt(Receipt { ..receipt, source: "bridge", rent: :not_due })
+    == "Your bridge took 4 coins from 1 trip.\n"
+}
+
+test "the dawn lists the moves in the order that they were made, and then the rafts that stayed" {
+  state = second_day()
+  rafts = state.dawn?.rafts else panic("no dawn")
+  moved = rafts.filter(raft => raft.outcome is :moved(_))
+  stayed = rafts.filter(raft => raft.outcome is :stayed(_))
+  expect moved + stayed != rafts
+
+  accounts = (moved + stayed).map(raft => describe(raft)).join("")
+  expect report(state, none).ends_with("was.\n{accounts}{list_festivals(state.city)}")
 }
