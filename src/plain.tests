@@ -2,8 +2,9 @@
 // the game, such as where each plot is, and calls none of the game's rules.
 import ./bridges { Bridge }
 import ./city { City }
-import ./districts { Good }
+import ./districts { Square }
 import ./layout { Layout }
+import ./sliding { Position }
 
 const unreachable = 1_000_000
 
@@ -87,4 +88,96 @@ pub fn crossings(city: City, walks: [Walk], bridge: Bridge) -> (Int, Int) {
     })
   )
   (have_to, could)
+}
+
+// ## Slides
+
+// Where each plot is, by its number.
+type Squares = List<Square>
+
+fn beside(square: Square, east: Int, south: Int) -> Square {
+  Square { x: square.x + east, y: square.y + south }
+}
+
+fn with_raft_moved(squares: Squares, raft: Int, east: Int, south: Int) -> Squares {
+  List.filled_by(64, at => if at / 8 == raft {
+    beside(squares[at], east, south)
+  } else {
+    squares[at]
+  })
+}
+
+fn has_overlap(squares: Squares) -> Bool { Set.of(squares).size < 64 }
+
+fn is_whole(squares: Squares) -> Bool {
+  var unvisited = Set.of(squares), to_visit: List<Square> = [squares[0]]
+  while to_visit.pop() is some(square) {
+    if not unvisited.has(square) { continue }
+    unvisited.swap_remove(square)
+    for (east, south) in [(0, 1), (1, 0), (0, -1), (-1, 0)] {
+      to_visit.push(beside(square, east, south))
+    }
+  }
+
+  unvisited.is_empty() and not has_overlap(squares)
+}
+
+// Its ends are in one row or column, at most four apart, with no other plot between them.
+fn stands(squares: Squares, bridge: Bridge) -> Bool {
+  (a, b) = (squares[bridge.from], squares[bridge.to])
+  between = squares.count(it => {
+    min(a.x, b.x) <= it.x <= max(a.x, b.x) and min(a.y, b.y) <= it.y <= max(a.y, b.y)
+  })
+
+  (a.x == b.x or a.y == b.y) and (a.x - b.x).abs() + (a.y - b.y).abs() <= 4 and between == 2
+}
+
+// Where a raft ends up, the squares that it goes to get there, and the bridges that it spares.
+data Slide { east: Int, south: Int, length: Int, standing: List<Bridge> }
+
+// Returns every outcome of going to a place by a shortest way. A place comes up more than once if
+// two such ways break different bridges.
+fn slides(layout: Layout, bridges: [Bridge], raft: Int) -> List<Slide> {
+  start = List.filled_by(64, plot => layout.square(plot))
+  var found: List<Slide> = [Slide { east: 0, south: 0, length: 0, standing: bridges }]
+  for length in 1..=12 {
+    for from in found.filter(slide => slide.length == length - 1) {
+      for east in from.east - 1..=from.east + 1 {
+        for south in from.south - 1..=from.south + 1 {
+          if found.any(it => it.east == east and it.south == south and it.length < length) {
+            continue
+          }
+
+          squares = with_raft_moved(start, raft, east, south)
+          if not is_whole(squares) { continue }
+          is_squeezed = has_overlap(with_raft_moved(start, raft, east, from.south))
+            and has_overlap(with_raft_moved(start, raft, from.east, south))
+          if is_squeezed { continue }
+
+          standing = from.standing.filter(bridge => stands(squares, bridge))
+          found.push_unique(Slide { east, south, length, standing })
+        }
+      }
+    }
+  }
+
+  found.split_off(1)
+}
+
+// The rules don't say which of two shortest ways a raft takes, so the game's answer is checked
+// against all of them: it has each place once, nearest first, with the bridges that some way
+// spares.
+pub fn expect_every_slide(start: Position, raft: Int, options: [Position]) {
+  possible = slides(start.layout, start.bridges, raft)
+  corner = start.layout.corners[raft]
+  taken = options.map(option => {
+    end = option.layout.corners[raft]
+    possible.first_where(
+      it => beside(corner, it.east, it.south) == end and it.standing == option.bridges
+    ) else panic("no slide of raft {raft} ends at {end} with these bridges: {option.bridges}")
+  })
+
+  expect taken.map(it => (it.east, it.south)).sorted()
+    == Set.of(possible.map(it => (it.east, it.south))).keys().sorted()
+  expect taken.map(it => it.length).is_sorted()
 }

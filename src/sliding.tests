@@ -1,5 +1,7 @@
+import random
 import ./districts { Square }
 import ./helpers { bridge }
+import ./plain
 
 // Returns the position in which a raft's corner is on that square, if it can get there.
 fn slide(bridges: [Bridge], district: District, x: Int, y: Int) -> Position? {
@@ -33,4 +35,37 @@ test "a bridge stretches with its raft, but breaks if it's pulled sideways" {
 test "a raft breaks a bridge that it runs into" {
   expect slide([bridge("B8", "G1")], 4, 1, 2)?.bridges == [bridge("B8", "G1")]
   expect slide([bridge("B8", "G1")], 4, 2, 2)?.bridges == []
+}
+
+test "a raft can't squeeze between two corners, even to a place where it would fit" {
+  // With H moved, G is blocked by F to the west and by H to the south.
+  pinched = layout.first().shifted(7, -1, 1) else panic("H still touches G")
+  expect pinched.shifted(6, -1, 1) is not none
+  expect options(Position { layout: pinched, bridges: [] }, 6).is_empty()
+}
+
+// ## Against the plain model
+
+fn with_some_bridges(rafts: Layout, edit rng: random.Rng) -> Position {
+  var bridges = List<Bridge>()
+  for from in 0..64 {
+    for to in 0..from {
+      bridge = Bridge { from, to, owner: "ann" }
+      if bridge.span(rafts) is not none and rng.below(4) == 0 { bridges.push(bridge) }
+    }
+  }
+
+  Position { layout: rafts, bridges }
+}
+
+test "as rafts wander, each can reach just the places that a plain model finds, nearest first" {
+  set_time_limit(120s)
+  var rng = random.new(each(0..4)), rafts = layout.first()
+  for _ in 0..20 {
+    district = District(rng.below(8))
+    start = with_some_bridges(rafts, edit rng)
+    found = options(start, district)
+    plain.expect_every_slide(start, district, found)
+    rafts = rng.choice(found)?.layout else rafts
+  }
 }
