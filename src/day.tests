@@ -1,6 +1,7 @@
 import random
 import ./bridges { Bridge }
 import ./commands
+import ./dawn { Move }
 import ./gazette
 import ./helpers { bridge, plot }
 import ./layout
@@ -110,32 +111,31 @@ fn play_at_random(edit state: State, edit rng: random.Rng) {
   }
 }
 
-// Replays the dawn's account of the night, and measures each move again.
+// Plays the night again in the model, and compares each raft's turn with the dawn's account of it.
 fn expect_honest_night(dusk: city.City, dawn: Dawn, morning: city.City) {
   walks = plain.walks_of_day(dusk)
-  expect dawn.trips == walks.size
-  expect dawn.rafts.map(raft => Int(raft.district)).sorted() == [0, 1, 2, 3, 4, 5, 6, 7]
+  expect dawn.trips == walks.size and dawn.dusk_layout == dusk.layout
+  expect dawn.rafts.map(raft => Int(raft.district))
+    == [0, 1, 2, 3, 4, 5, 6, 7].sorted_by(raft => (-plain.outings(walks, raft).size, raft))
 
-  var positions = dusk.layout, standing = copy dusk.bridges
+  var position = Position { layout: dusk.layout, bridges: dusk.bridges }
   for raft in dawn.rafts {
-    :moved(move) = raft.outcome else continue
-    before = plain.Distances(positions, standing)
-    positions = positions.shifted(raft.district, move.east, move.south) else panic("a bad move")
-    standing.retain(bridge => not move.broken.has(bridge))
-    after = plain.Distances(positions, standing)
+    options = sliding.options(position, raft.district)
+    plain.expect_every_slide(position, raft.district, options)
+    (outcome, after) = plain.turn(position, walks, raft.district, options)
+    if raft.outcome is :moved(move) {
+      expect move.pulls.map(pull => -pull.saving).is_sorted()
+      expect outcome == :moved(Move { ..move, pulls: plain.strongest_first(move.pulls) })
+      expect move.steps_after < move.steps_before and move.pulls.sum(pull => pull.saving) > 0
+    } else {
+      expect outcome == raft.outcome
+    }
 
-    expect plain.is_one_city(positions)
-    expect move.steps_before == before.total(walks) and move.steps_after == after.total(walks)
-    expect move.steps_after < move.steps_before
-
-    outings =
-      walks.filter(walk => walk.home / 8 == raft.district and walk.place / 8 != raft.district)
-    expect after.total(outings) < before.total(outings)
-    expect move.pulls.sum(pull => pull.trips) == outings.size
-    expect move.pulls.sum(pull => pull.saving) == before.total(outings) - after.total(outings)
+    position = after
+    expect plain.is_one_city(position.layout)
   }
 
-  expect positions == morning.layout and standing == morning.bridges
+  expect position.layout == morning.layout and position.bridges == morning.bridges
 }
 
 fn expect_honest_takings(dusk: State, dawn: Dawn, morning: State, player: players.Name) {

@@ -2,55 +2,67 @@
 // the game, such as where each plot is, and calls none of the game's rules.
 import ./bridges { Bridge }
 import ./city { City }
+import ./dawn { Move, Outcome, Pull }
 import ./districts { Square }
 import ./layout { Layout }
 import ./sliding { Position }
+import ./trips { Purpose }
 
 const unreachable = 1_000_000
 
-// The steps between every two plots.
-pub type Distances { steps: List<List<Int>> }
+// ## Walks
 
-fn gap(layout: Layout, a: Int, b: Int) -> Int {
-  (layout.square(a).x - layout.square(b).x).abs() + (layout.square(a).y - layout.square(b).y).abs()
-}
+// One way from a plot to another, with no plot between them.
+data Way { from: Int, to: Int, steps: Int }
+
+pub type Distances { ways: List<Way> }
+
+fn gap(a: Square, b: Square) -> Int { (a.x - b.x).abs() + (a.y - b.y).abs() }
 
 pub fn Distances.new(layout: Layout, bridges: [Bridge]) -> Distances {
-  var steps = List.filled_by(64, a => List.filled_by(64, b => match gap(layout, a, b) {
-    0 => 0
-    1 => if a / 8 == b / 8 { 1 } else { 4 }
-    else => unreachable
-  }))
-
-  for bridge in bridges {
-    steps[bridge.from][bridge.to] = gap(layout, bridge.from, bridge.to)
-    steps[bridge.to][bridge.from] = gap(layout, bridge.from, bridge.to)
-  }
-
-  for via in 0..64 {
-    for a in 0..64 {
-      for b in 0..64 {
-        steps[a][b] = min(steps[a][b], steps[a][via] + steps[via][b])
-      }
+  squares = squares_of(layout)
+  var ways = List<Way>()
+  for from in 0..64 {
+    for to in 0..64 {
+      if gap(squares[from], squares[to]) != 1 { continue }
+      ways.push(Way { from, to, steps: if from / 8 == to / 8 { 1 } else { 4 } })
     }
   }
 
-  Distances { steps }
+  for bridge in bridges {
+    steps = gap(squares[bridge.from], squares[bridge.to])
+    ways.push(Way { from: bridge.from, to: bridge.to, steps })
+    ways.push(Way { from: bridge.to, to: bridge.from, steps })
+  }
+
+  Distances { ways }
+}
+
+// Returns the steps from each plot, by trying every way until none makes a walk shorter.
+pub fn Distances.to(self, place: Int) -> List<Int> {
+  var steps = List.filled(64, unreachable), has_changed = true
+  steps[place] = 0
+  while has_changed {
+    has_changed = false
+    for way in @ways {
+      if way.steps + steps[way.to] >= steps[way.from] { continue }
+      steps[way.from] = way.steps + steps[way.to]
+      has_changed = true
+    }
+  }
+
+  steps
 }
 
 // No two plots share a square, and anyone can walk anywhere without a bridge.
-pub fn is_one_city(layout: Layout) -> Bool {
-  steps = Distances(layout, []).steps
-  every a in 0..64 {
-    every b in 0..a { 0 < steps[a][b] < unreachable }
-  }
-}
+pub fn is_one_city(layout: Layout) -> Bool { is_whole(squares_of(layout)) }
 
 // One trip, made once.
-pub data Walk { home: Int, place: Int, spending: Int }
+pub data Walk { home: Int, place: Int, purpose: Purpose, spending: Int }
 
 pub fn walks_of_day(city: City) -> List<Walk> {
-  steps = Distances(city.layout, city.bridges).steps
+  distances = Distances(city.layout, city.bridges)
+  steps = List.filled_by(64, plot => distances.to(plot))
   var walks = List<Walk>()
   for home in 0..64 {
     charter = districts.charters[home / 8]
@@ -58,12 +70,14 @@ pub fn walks_of_day(city: City) -> List<Walk> {
       sellers =
         city.shops.filter(shop => shop.good == good).sorted_by(shop => steps[home][shop.plot])
       place = sellers[0].plot
-      if steps[home][place] <= 20 { walks.push(Walk { home, place, spending: charter.wealth }) }
+      if steps[home][place] <= 20 {
+        walks.push(Walk { home, place, purpose: :errand(good), spending: charter.wealth })
+      }
     }
 
     for festival in city.festivals {
       if festival.guests == home / 8 {
-        walks.grow_by(6, Walk { home, place: festival.plot, spending: 0 })
+        walks.grow_by(6, Walk { home, place: festival.plot, purpose: :festival, spending: 0 })
       }
     }
   }
@@ -72,15 +86,22 @@ pub fn walks_of_day(city: City) -> List<Walk> {
 }
 
 pub fn Distances.total(self, walks: [Walk]) -> Int {
-  walks.sum(walk => @steps[walk.home][walk.place])
+  var steps = Map<Int, List<Int>>(), total = 0
+  for walk in walks {
+    total += steps.get_or_insert_by(walk.place, () => @to(walk.place))[walk.home]
+  }
+
+  total
 }
 
 // Where two ways are equally short a resident may take either, so this returns how many walks have
 // to cross the bridge, and how many could.
 pub fn crossings(city: City, walks: [Walk], bridge: Bridge) -> (Int, Int) {
-  steps = Distances(city.layout, city.bridges).steps
-  without = Distances(city.layout, city.bridges.filter(other => other != bridge)).steps
-  length = gap(city.layout, bridge.from, bridge.to)
+  with_all = Distances(city.layout, city.bridges)
+  with_others = Distances(city.layout, city.bridges.filter(other => other != bridge))
+  steps = List.filled_by(64, plot => with_all.to(plot))
+  without = List.filled_by(64, plot => with_others.to(plot))
+  length = gap(city.layout.square(bridge.from), city.layout.square(bridge.to))
   have_to = walks.count(walk => without[walk.home][walk.place] > steps[walk.home][walk.place])
   could = walks.count(
     walk => [(bridge.from, bridge.to), (bridge.to, bridge.from)].any(((on, off)) => {
@@ -94,6 +115,8 @@ pub fn crossings(city: City, walks: [Walk], bridge: Bridge) -> (Int, Int) {
 
 // Where each plot is, by its number.
 type Squares = List<Square>
+
+fn squares_of(layout: Layout) -> Squares { List.filled_by(64, plot => layout.square(plot)) }
 
 fn beside(square: Square, east: Int, south: Int) -> Square {
   Square { x: square.x + east, y: square.y + south }
@@ -129,7 +152,7 @@ fn stands(squares: Squares, bridge: Bridge) -> Bool {
     min(a.x, b.x) <= it.x <= max(a.x, b.x) and min(a.y, b.y) <= it.y <= max(a.y, b.y)
   })
 
-  (a.x == b.x or a.y == b.y) and (a.x - b.x).abs() + (a.y - b.y).abs() <= 4 and between == 2
+  (a.x == b.x or a.y == b.y) and gap(a, b) <= 4 and between == 2
 }
 
 // Where a raft ends up, the squares that it goes to get there, and the bridges that it spares.
@@ -138,7 +161,7 @@ data Slide { east: Int, south: Int, length: Int, standing: List<Bridge> }
 // Returns every outcome of going to a place by a shortest way. A place comes up more than once if
 // two such ways break different bridges.
 fn slides(layout: Layout, bridges: [Bridge], raft: Int) -> List<Slide> {
-  start = List.filled_by(64, plot => layout.square(plot))
+  start = squares_of(layout)
   var found: List<Slide> = [Slide { east: 0, south: 0, length: 0, standing: bridges }]
   for length in 1..=12 {
     for from in found.filter(slide => slide.length == length - 1) {
@@ -180,4 +203,58 @@ pub fn expect_every_slide(start: Position, raft: Int, options: [Position]) {
   expect taken.map(it => (it.east, it.south)).sorted()
     == Set.of(possible.map(it => (it.east, it.south))).keys().sorted()
   expect taken.map(it => it.length).is_sorted()
+}
+
+// ## A raft's turn
+
+pub fn outings(walks: [Walk], raft: Int) -> List<Walk> {
+  walks.filter(walk => walk.home / 8 == raft and walk.place / 8 != raft)
+}
+
+fn total_in(position: Position, walks: [Walk]) -> Int {
+  Distances(position.layout, position.bridges).total(walks)
+}
+
+// Returns what the dawn should say of a raft that has these options, and where that leaves the
+// city.
+pub fn turn(start: Position, walks: [Walk], raft: Int, options: [Position]) -> (Outcome, Position) {
+  own = outings(walks, raft)
+  if own.is_empty() { return (:stayed(:no_pull), start) }
+  if options.is_empty() { return (:stayed(:wedged), start) }
+
+  own_now = total_in(start, own)
+  nearer = options.filter(option => total_in(option, own) < own_now)
+  totals = nearer.map(option => total_in(option, walks))
+  lowest = totals.min() else return (:stayed(:near_enough), start)
+  best = nearer[totals.find(lowest) else panic("the lowest is one of them")]
+  if lowest < total_in(start, walks) { return (:moved(move(start, best, walks, raft)), best) }
+
+  others = walks.filter(walk => not own.has(walk))
+  saving = own_now - total_in(best, own)
+  cost = total_in(best, others) - total_in(start, others)
+  (:stayed(:outweighed(saving, cost)), start)
+}
+
+fn move(start: Position, end: Position, walks: [Walk], raft: Int) -> Move {
+  own = outings(walks, raft)
+  var pulls = List<Pull>()
+  for (place, purpose) in Set.of(own.map(walk => (walk.place, walk.purpose))) {
+    alike = own.filter(walk => walk.place == place and walk.purpose == purpose)
+    saving = total_in(start, alike) - total_in(end, alike)
+    pulls.push(Pull { place, purpose, trips: alike.size, saving })
+  }
+
+  Move {
+    east: end.layout.square(8 * raft).x - start.layout.square(8 * raft).x,
+    south: end.layout.square(8 * raft).y - start.layout.square(8 * raft).y,
+    steps_before: total_in(start, walks),
+    steps_after: total_in(end, walks),
+    pulls: strongest_first(pulls),
+    broken: start.bridges.filter(bridge => not end.bridges.has(bridge)),
+  }
+}
+
+// No rule orders pulls that are as strong as each other, so this does, for comparing them.
+pub fn strongest_first(pulls: [Pull]) -> List<Pull> {
+  pulls.sorted_by(pull => (-pull.saving, pull.place, pull.purpose is :festival))
 }
