@@ -8,6 +8,7 @@ import ./layout
 import ./plain
 import ./players
 import ./protocol
+import ./takings { Takings }
 
 fn state_with_ann(coins: players.Coins) -> State {
   var state = State.new()
@@ -138,27 +139,45 @@ fn expect_honest_night(dusk: city.City, dawn: Dawn, morning: city.City) {
   expect position.layout == morning.layout and position.bridges == morning.bridges
 }
 
-fn expect_honest_takings(dusk: State, dawn: Dawn, morning: State, player: players.Name) {
+fn expect_honest_takings(dusk: State, dawn: Dawn, morning: State, names: [players.Name]) {
   walks = plain.walks_of_day(dusk.city)
-  var purse = Int(dusk.player(player).coins)
-  for bridge in dusk.city.bridges.filter(bridge => bridge.owner == player) {
-    [receipt] =
-      dawn.receipts.filter(it => it.source == "bridge {bridge.name()}") else panic("no receipt")
-    (have_to, could) = plain.crossings(dusk.city, walks, bridge)
-    expect have_to <= receipt.takings.coins <= could
-    purse += receipt.takings.coins
+  routes = plain.checked_routes(dusk.city, trips.of_day(dusk.city))
+  for owner in names {
+    var receipts = List<Receipt>()
+    for bridge in dusk.city.bridges.filter(bridge => bridge.owner == owner) {
+      count = plain.crossings(routes, bridge)
+      tolls = Takings { trips: count, coins: count }
+      receipts.push(Receipt {
+        owner,
+        source: "bridge {bridge.name()}",
+        takings: tolls,
+        rent: :not_due,
+      })
+    }
+
+    own_shops = dusk.city.shops.filter(shop => shop.owner == owner)
+    sales = own_shops.map(shop => {
+      customers = walks.filter(walk => walk.place == shop.plot and walk.purpose is :errand(_))
+      Takings { trips: customers.size, coins: customers.sum(walk => walk.spending) }
+    })
+
+    purse =
+      dusk.player(owner).coins + receipts.sum(it => it.takings.coins) + sales.sum(it => it.coins)
+    kept = min(own_shops.size, purse / 10)
+    for i, shop in own_shops {
+      source = "{shop.good.name} shop at {districts.plot_name(shop.plot)}"
+      receipts.push(Receipt {
+        owner,
+        source,
+        takings: sales[i],
+        rent: if i < kept { :paid } else { :unpaid },
+      })
+    }
+
+    expect dawn.receipts.filter(receipt => receipt.owner == owner) == receipts
+    expect morning.player(owner).coins == purse - 10 * kept
+    expect morning.city.shops.filter(shop => shop.owner == owner) == own_shops[..kept]
   }
-
-  own_shops = dusk.city.shops.filter(shop => shop.owner == player)
-  purse += walks.sum(walk => if own_shops.any(shop => shop.plot == walk.place) {
-    walk.spending
-  } else {
-    0
-  })
-
-  kept = min(own_shops.size, purse / 10)
-  expect morning.player(player).coins == purse - 10 * kept
-  expect morning.city.shops.filter(shop => shop.owner == player) == own_shops[..kept]
 }
 
 test "random games agree with a plain model" {
@@ -173,8 +192,36 @@ test "random games agree with a plain model" {
     dawn = state.dawn else panic("no dawn")
     expect not gazette.report(state, "p0").contains("\n\n")
     expect_honest_night(dusk.city, dawn, state.city)
-    for i in 0..3 {
-      expect_honest_takings(dusk, dawn, state, players.Name("p{i}"))
-    }
+    expect_honest_takings(dusk, dawn, state, ["p0", "p1", "p2"])
   }
+}
+
+test "where two bridges are as short a way as each other, a trip pays at just one" {
+  var state = state_with_ann(0)
+  state.join("bo", "key")
+  for built in [bridge("A5", "E1", "ann"), bridge("A6", "E2", "bo")] {
+    _ = state.city.add_bridge(built)
+  }
+
+  dusk = copy state
+  end(edit state, 1)
+  expect_honest_takings(dusk, state.dawn else panic("no dawn"), state, ["ann", "bo"])
+
+  // The only other way between A and E is a climb, so every trip between them takes a bridge.
+  across = trips.of_day(dusk.city)
+    .filter(trip => trip.route.any(it => it / 8 == 0) and trip.route.any(it => it / 8 == 4))
+  expect state.player("ann").coins + state.player("bo").coins - 150
+    == across.sum(trip => trip.times)
+}
+
+test "tolls and every shop's sales come in before any rent, and the newest shops close" {
+  // With rivals on every side, each of Ann's shops sells only to its own household.
+  var state = state_with_ann(each(0, 7, 8, 18))
+  state.join("bo", "key")
+  for site in ["D3", "D8"] { _ = state.city.add_shop("ann", plot(site), :rope) }
+  for site in ["D1", "D5", "D6", "D7"] { _ = state.city.add_shop("bo", plot(site), :rope) }
+  if each(false, true) { _ = state.city.add_bridge(bridge("A5", "E1")) }
+  dusk = copy state
+  end(edit state, 1)
+  expect_honest_takings(dusk, state.dawn else panic("no dawn"), state, ["ann", "bo"])
 }

@@ -3,10 +3,10 @@
 import ./bridges { Bridge }
 import ./city { City }
 import ./dawn { Move, Outcome, Pull }
-import ./districts { Square }
+import ./districts { Plot, Square }
 import ./layout { Layout }
 import ./sliding { Position }
-import ./trips { Purpose }
+import ./trips { Purpose, Trip }
 
 const unreachable = 1_000_000
 
@@ -94,21 +94,45 @@ pub fn Distances.total(self, walks: [Walk]) -> Int {
   total
 }
 
-// Where two ways are equally short a resident may take either, so this returns how many walks have
-// to cross the bridge, and how many could.
-pub fn crossings(city: City, walks: [Walk], bridge: Bridge) -> (Int, Int) {
-  with_all = Distances(city.layout, city.bridges)
-  with_others = Distances(city.layout, city.bridges.filter(other => other != bridge))
-  steps = List.filled_by(64, plot => with_all.to(plot))
-  without = List.filled_by(64, plot => with_others.to(plot))
-  length = gap(city.layout.square(bridge.from), city.layout.square(bridge.to))
-  have_to = walks.count(walk => without[walk.home][walk.place] > steps[walk.home][walk.place])
-  could = walks.count(
-    walk => [(bridge.from, bridge.to), (bridge.to, bridge.from)].any(((on, off)) => {
-      steps[walk.home][on] + length + steps[off][walk.place] == steps[walk.home][walk.place]
-    })
-  )
-  (have_to, could)
+// Where two ways are equally short a resident may take either. So the routes come from the game,
+// and this checks that each of the day's walks has just one, which is a shortest way from its home
+// to its place. Returns the route of each walk.
+pub fn checked_routes(city: City, trips: [Trip]) -> List<List<Plot>> {
+  distances = Distances(city.layout, city.bridges)
+  steps = List.filled_by(64, plot => distances.to(plot))
+  walks = walks_of_day(city)
+  expect trips.sum(trip => trip.times) == walks.size
+  walks.map(walk => {
+    [trip] = trips.filter(
+      it => (it.home, it.place, it.purpose) == (walk.home, walk.place, walk.purpose)
+    ) else panic("{walk} should be listed once")
+    expect trip.times == walks.count(other => other == walk)
+    expect trip.route.first() == walk.home and trip.route.last() == walk.place
+    expect distances.along(trip.route) == steps[walk.place][walk.home]
+    trip.route
+  })
+}
+
+fn Distances.along(self, route: [Plot]) -> Int {
+  var steps = 0
+  for i in 1..route.size {
+    ways = @ways.filter(way => way.from == route[i - 1] and way.to == route[i])
+    steps += ways.map(way => way.steps).min() else unreachable
+  }
+
+  steps
+}
+
+// How often these routes go over a bridge, in either direction.
+pub fn crossings(routes: [List<Plot>], bridge: Bridge) -> Int {
+  var count = 0
+  for route in routes {
+    for i in 1..route.size {
+      if [route[i - 1], route[i]].sorted() == [bridge.from, bridge.to].sorted() { count += 1 }
+    }
+  }
+
+  count
 }
 
 // ## Slides
