@@ -1,7 +1,7 @@
 // The trips that residents make in a day. Sales, tolls and the night's pull are all read from this
 // one list.
 import ./city { City, Festival }
-import ./districts { Good, Plot, plot_count }
+import ./districts { Good, Plot, district_of, plot_count }
 import ./walking { Walks }
 
 // A household goes without a good if its nearest shop is more steps away than this.
@@ -56,31 +56,112 @@ fn choose(choices: [Choice], good: Good) -> Size? {
   best
 }
 
+// ## What the day's list has to be
+
 spec fn is_same_errand(a: Trip, b: Trip) -> Bool {
   a.purpose is :errand(_) and a.purpose == b.purpose and a.home == b.home
 }
 
+spec fn has_no_errand_twice(trips: [Trip]) -> Bool {
+  every i in 0..trips.size {
+    every j in 0..i { not is_same_errand(trips[i], trips[j]) }
+  }
+}
+
+// How often a household wants a good each day.
+spec fn need(home: Plot, good: Good) -> Int {
+  districts.charters[district_of(home)].wants.count(want => want == good)
+}
+
+spec fn steps(city: City, home: Plot, place: Plot) -> Int {
+  city.paths().walks_to(place).steps_from(home)
+}
+
+// The household goes for everything that it wants and can get.
+spec fn has_every_errand(city: City, trips: [Trip], home: Plot) -> Bool {
+  every shop in city.shops {
+    if need(home, shop.good) > 0 and steps(city, home, shop.plot) <= patience {
+      any trip in trips { trip.home == home and trip.purpose == :errand(shop.good) }
+    }
+  }
+}
+
+// The trip goes to a shop with that good. No other is nearer, and no older one is as near.
+spec fn is_to_nearest(city: City, trip: Trip, good: Good) -> Bool {
+  length = steps(city, trip.home, trip.place)
+  length <= patience and any at, shop in city.shops {
+    shop.plot == trip.place and shop.good == good and every i, other in city.shops {
+      other_length = steps(city, trip.home, other.plot)
+      other.good != good or length < other_length or (length == other_length and at <= i)
+    }
+  }
+}
+
+// The trip is made as often as the rules say, and by the way that was found to its place.
+spec fn is_right(city: City, trip: Trip) -> Bool {
+  trip.route == city.paths().walks_to(trip.place).route_from(trip.home) and match trip.purpose {
+    :errand(good) => trip.times == need(trip.home, good) and is_to_nearest(city, trip, good)
+    :festival => trip.times == festival_visits
+  }
+}
+
+spec fn visit_count(trips: [Trip], home: Plot, place: Plot) -> Int {
+  trips.count(trip => trip.purpose is :festival and trip.home == home and trip.place == place)
+}
+
+// A household's visit to a place is listed once for each festival that invites it there.
+spec fn has_each_visit_once(festivals: [Festival], trips: [Trip]) -> Bool {
+  every home in 0..plot_count {
+    every place in 0..plot_count {
+      visit_count(trips, home, place) == festivals.count(
+        festival => festival.guests == district_of(home) and festival.plot == place
+      )
+    }
+  }
+}
+
+// ## Making it
+
 // Returns the trips that are made if the city stays as it is until dusk.
 pub fn of_day(city: City) -> List<Trip> {
-  // No household's errand for a good is listed twice.
-  claim every i in 0..result.size {
-    every j in 0..i { not is_same_errand(result[i], result[j]) }
-  }
+  claim has_no_errand_twice(result)
+  claim every home in 0..plot_count { has_every_errand(city, result, home) }
+  claim has_each_visit_once(city.festivals, result)
+  claim every trip in result { is_right(city, trip) }
 
   paths = city.paths()
   walks = city.shops.map(shop => paths.walks_to(shop.plot))
   var trips = List<Trip>()
-  for home in 0..plot_count { trips.append(errands(city, walks, home)) }
-  for festival in city.festivals {
+  for home in 0..plot_count {
+    invariant has_no_errand_twice(trips)
+    invariant every done in 0..home { has_every_errand(city, trips, done) }
+    invariant every trip in trips { trip.home < home and trip.purpose is :errand(_) }
+    invariant every trip in trips { is_right(city, trip) }
+
+    trips.append(errands(city, walks, home))
+  }
+
+  for at, festival in city.festivals {
+    invariant has_no_errand_twice(trips)
+    invariant every home in 0..plot_count { has_every_errand(city, trips, home) }
+    invariant has_each_visit_once(city.festivals[..at], trips)
+    invariant every trip in trips { is_right(city, trip) }
+
     trips.append(visits(festival, paths.walks_to(festival.plot)))
   }
 
   trips
 }
 
-// `walks` has an entry for each of the city's shops.
 fn errands(city: City, walks: [Walks], home: Plot) -> List<Trip> {
-  claim every trip in result { trip.home == home }
+  proved require walks.size == city.shops.size
+  proved require every at, shop in city.shops {
+    identical(walks[at], city.paths().walks_to(shop.plot))
+  }
+
+  claim every trip in result { trip.home == home and trip.purpose is :errand(_) }
+  claim every trip in result { is_right(city, trip) }
+  claim has_every_errand(city, result, home)
   claim every i in 0..result.size {
     every j in 0..i { result[i].purpose != result[j].purpose }
   }
@@ -104,7 +185,13 @@ fn errands(city: City, walks: [Walks], home: Plot) -> List<Trip> {
 }
 
 fn visits(festival: Festival, walks: Walks) -> List<Trip> {
-  claim every trip in result { trip.purpose is :festival }
+  claim has_each_visit_once([festival], result)
+  claim every trip in result {
+    trip.purpose is :festival
+      and trip.place == festival.plot
+      and trip.times == festival_visits
+      and trip.route == walks.route_from(trip.home)
+  }
 
   districts.plots_of(festival.guests).map(home => {
     route = walks.route_from(home)
