@@ -36,7 +36,6 @@ pub fn run(edit state: State, player: Name, command: Command) -> Text {
 
 // Returns the end of the reply.
 fn pay(edit state: State, name: Name, price: Coins) -> Text {
-  edit player = state.player_to_edit(name)
-  player.spend(price)
-  "for {players.coins_text(price)}, and have {player.coins} left."
+  state.spend(name, price)
+  "for {players.coins_text(price)}, and have {state.player(name).coins} left."
 }

@@ -1,3 +1,4 @@
+import ./helpers { set_coins }
 import ./refusal { Refusal }
 
 fn new_state() -> State {
@@ -34,14 +35,14 @@ test "only its owner can close a shop" {
 
 test "a player with no shop can always afford one, but not two" {
   var state = new_state()
-  state.player_to_edit("ann").coins = 7
+  set_coins(edit state, "ann", 7)
   expect play(edit state, "ann", "open A1 tea").ends_with("for 7 coins, and have 0 left.")
   expect play(edit state, "ann", "open A2 tea") == "that costs 60 coins, and you have 0."
 }
 
 test "a player may have four shops and four bridges" {
   var state = new_state()
-  state.player_to_edit("ann").coins = 1000
+  set_coins(edit state, "ann", 1000)
   for plot in ["A1", "A2", "A3", "A4"] { _ = play(edit state, "ann", "open {plot} tea") }
   for ends in ["A5 E1", "A6 E2", "A7 E7", "A8 E8"] { _ = play(edit state, "ann", "bridge {ends}") }
   expect state.player("ann").coins == 1000 - 4 * 60 - 2 * 30 - 2 * 50

@@ -1,17 +1,51 @@
 // Ends a day. The trips, the money and the night's moves are all one change to the State, so a
 // crash can't count a trip twice, or count it for one purpose and not another.
-import ./city { Day }
+import ./bridges { Bridge }
+import ./city { City, Day }
 import ./dawn { Dawn, Receipt }
 import ./districts
 import ./drift
-import ./shops
+import ./players { Name }
+import ./shops { Shop }
 import ./sliding { Position }
 import ./state { State }
 import ./takings
 import ./trips { Trip }
 
+spec fn tolls_of(name: Name, bridges: [Bridge], today: [Trip]) -> Int {
+  bridges.sum(bridge => if bridge.owner == name { takings.tolls(today, bridge) } else { 0 })
+}
+
+spec fn sales_of(name: Name, open_shops: [Shop], today: [Trip]) -> Int {
+  open_shops.sum(shop => if shop.owner == name { takings.sales(today, shop.plot) } else { 0 })
+}
+
+spec fn closes_only_unpaid(open_shops: [Shop], state: State) -> Bool {
+  every shop in open_shops {
+    state.city.shops.has(shop) or (shop.owner is some(name) and state.purse(name) < shops.rent)
+  }
+}
+
 // Does nothing if that day has ended already, so it's safe to try again after a doubtful save.
 pub fn end(edit state: State, day: Day) {
+  spec was = old state
+  claim if was.city.day != day { identical(state, was) }
+
+  // A purse gains its tolls and sales, and loses a night's rent for each shop that stays open.
+  claim if was.city.day == day {
+    made = trips.of_day(was.city)
+    every name: Name {
+      state.purse(name)
+        == was.purse(name)
+          + tolls_of(name, was.city.bridges, made)
+          + sales_of(name, was.city.shops, made)
+          - shops.rent * state.city.shop_count(name)
+    }
+  }
+
+  // A shop closes only if its keeper is left without enough for its rent.
+  claim closes_only_unpaid(was.city.shops, state)
+
   if state.city.day != day { return }
   today = trips.of_day(state.city)
 
@@ -35,6 +69,11 @@ pub fn end(edit state: State, day: Day) {
 }
 
 fn collect_tolls(edit state: State, today: [Trip]) -> List<Receipt> {
+  claim state.city == (old state).city
+  claim every name: Name {
+    state.purse(name) == (old state).purse(name) + tolls_of(name, state.city.bridges, today)
+  }
+
   receipts = state.city.bridges.map(bridge => Receipt {
     owner: bridge.owner,
     source: "bridge {bridge.name()}",
@@ -42,8 +81,12 @@ fn collect_tolls(edit state: State, today: [Trip]) -> List<Receipt> {
     rent: :not_due,
   })
 
-  for receipt in receipts {
-    state.player_to_edit(receipt.owner).coins += receipt.takings.coins
+  for at, receipt in receipts {
+    invariant every name: Name {
+      state.purse(name) == (old state).purse(name) + tolls_of(name, state.city.bridges[..at], today)
+    }
+
+    state.earn(receipt.owner, receipt.takings.coins)
   }
 
   receipts
@@ -51,18 +94,41 @@ fn collect_tolls(edit state: State, today: [Trip]) -> List<Receipt> {
 
 // Every shop's takings come in before any rent is due, so a good shop can carry a poor one.
 fn settle_shops(edit state: State, today: [Trip]) -> List<Receipt> {
+  claim state.city == City { ..(old state).city, shops: state.city.shops }
+  claim every name: Name {
+    state.purse(name)
+      == (old state).purse(name)
+        + sales_of(name, (old state).city.shops, today)
+        - shops.rent * state.city.shop_count(name)
+  }
+
+  claim closes_only_unpaid((old state).city.shops, state)
+
   open_shops = copy state.city.shops
-  for shop in open_shops {
+  for at, shop in open_shops {
+    invariant every name: Name {
+      state.purse(name) == (old state).purse(name) + sales_of(name, open_shops[..at], today)
+    }
+
     owner = shop.owner else continue
-    state.player_to_edit(owner).coins += takings.of_shop(today, shop).coins
+    state.earn(owner, takings.of_shop(today, shop).coins)
   }
 
   var receipts = List<Receipt>()
-  for shop in open_shops {
+  for at, shop in open_shops {
+    invariant every name: Name {
+      state.purse(name)
+        == (old state).purse(name) + sales_of(name, open_shops, today) - shops.rent * (
+          state.city.shop_count(name) - open_shops[at..].count(it => it.owner == name)
+        )
+    }
+
+    invariant closes_only_unpaid(open_shops, state)
+
     owner = shop.owner else continue
     can_pay = state.player(owner).coins >= shops.rent
     if can_pay {
-      state.player_to_edit(owner).coins -= shops.rent
+      state.spend(owner, shops.rent) catch _ { panic("the purse has enough") }
     } else {
       _ = state.city.remove_shop(owner, shop.plot) catch _ { panic("the shop is its owner's") }
     }

@@ -3,7 +3,7 @@ import ./bridges { Bridge }
 import ./commands
 import ./dawn { Move }
 import ./gazette
-import ./helpers { bridge, plot }
+import ./helpers { bridge, plot, set_coins }
 import ./layout
 import ./plain
 import ./players
@@ -13,7 +13,7 @@ import ./takings { Takings }
 fn state_with_ann(coins: players.Coins) -> State {
   var state = State.new()
   state.join("ann", "key")
-  state.player_to_edit("ann").coins = coins
+  set_coins(edit state, "ann", coins)
   state
 }
 

@@ -3,7 +3,7 @@ import server/saved_state
 import server/store
 import ./city { City }
 import ./dawn { Dawn }
-import ./players { Name, Player }
+import ./players { Coins, Name, Player }
 import ./refusal { Refusal }
 
 const max_players = 100_000
@@ -51,7 +51,33 @@ pub fn State.player(self, name: Name) -> Player {
   @players.get(name) else panic("players are never removed")
 }
 
-pub fn State.player_to_edit(edit self, name: Name) -> edit Player {
+// ## Purses, which only `earn` and `spend` can change
+
+pub spec fn State.purse(self, name: Name) -> Int { @players.row(name)?.coins else 0 }
+
+pub fn State.earn(edit self, name: Name, coins: Coins) {
+  claim @purse(name) == (old self).purse(name) + coins
+  claim @changes_only_purse(old self, name)
+
+  @player_to_edit(name).coins += coins
+}
+
+pub fn State.spend(edit self, name: Name, price: Coins) {
+  claim succeeds == (price <= (old self).purse(name))
+  claim @purse(name) == (old self).purse(name) - if succeeds { price } else { 0 }
+  claim @changes_only_purse(old self, name)
+
+  @player_to_edit(name).spend(price)
+}
+
+pub spec fn State.changes_only_purse(self, was: State, name: Name) -> Bool {
+  identical(@city, was.city)
+    and identical(@dawn, was.dawn)
+    and @players.differs_only_at(was.players, name)
+    and @players.row(name)?.key_hash == was.players.row(name)?.key_hash
+}
+
+fn State.player_to_edit(edit self, name: Name) -> edit Player {
   edit player = @players.get_to_edit(name) else panic("players are never removed")
   player
 }
