@@ -35,7 +35,26 @@ pub data Pull { place: Plot, purpose: Purpose, trips: Int, saving: Int }
 pub data Receipt { owner: Name, source: Text, takings: Takings, rent: Rent }
 pub type Rent = not_due | paid | unpaid
 
+// The dawn has where the raft really went, the real totals, and just the bridges that were lost.
+spec fn tells_of(move: Move, turn: Turn, after: Position, trips: [Trip]) -> Bool {
+  start = turn.before.layout.corners[turn.district]
+  end = after.layout.corners[turn.district]
+  end.x == start.x + move.east
+    and end.y == start.y + move.south
+    and move.steps_before == drift.total_steps(turn.before, trips)
+    and move.steps_after == drift.total_steps(after, trips)
+    and every bridge: Bridge {
+      move.broken.has(bridge) == (turn.before.bridges.has(bridge) and not after.bridges.has(bridge))
+    }
+}
+
 pub fn explain(turn: Turn, trips: [Trip]) -> Raft {
+  claim result.district == turn.district
+  claim match turn.choice {
+    :stay(hindrance) => result.outcome == :stayed(hindrance)
+    :move(after) => result.outcome is :moved(move) and tells_of(move, turn, after, trips)
+  }
+
   outcome: Outcome = match turn.choice {
     :move(after) => :moved(explain_move(turn.district, turn.before, after, trips))
     :stay(hindrance) => :stayed(hindrance)

@@ -43,6 +43,27 @@ pub fn end(edit state: State, day: Day) {
     }
   }
 
+  // The night is given the day's own trips, and what it returns is what's saved and explained.
+  claim if was.city.day == day {
+    made = trips.of_day(was.city)
+    night = drift.night(Position { layout: was.city.layout, bridges: was.city.bridges }, made)
+    state.city.day == day + 1
+      and state.city.layout == drift.morning(night).layout
+      and state.city.bridges == drift.morning(night).bridges
+      and state.dawn is some(news)
+      and news.dusk_layout == was.city.layout
+      and news.trips == made.sum(trip => trip.times)
+      and news.rafts == night.map(turn => dawn.explain(turn, made))
+  }
+
+  // The city never wakes up changed and no better off.
+  claim if was.city.day == day {
+    made = trips.of_day(was.city)
+    before = Position { layout: was.city.layout, bridges: was.city.bridges }
+    after = Position { layout: state.city.layout, bridges: state.city.bridges }
+    after == before or drift.total_steps(after, made) < drift.total_steps(before, made)
+  }
+
   // A shop closes only if its keeper is left without enough for its rent.
   claim closes_only_unpaid(was.city.shops, state)
 

@@ -9,15 +9,34 @@ import ./walking { Paths }
 
 // ## Measuring
 
+// One trip's part in the total: its length, times how often it was made.
+spec fn weight(position: Position, trip: Trip) -> Int {
+  trip.times * (length(position, trip.home, trip.place) else 0)
+}
+
+// A claim can only add up calls that return. To a proof, this is none for one that would panic.
+fn length(position: Position, home: Plot, place: Plot) -> Int? {
+  Paths(position.layout, position.bridges).walks_to(place).steps_from(home)
+}
+
 // Returns the steps that these trips would take in a position, counting each as often as it was
 // made.
 pub fn total_steps(position: Position, trips: [Trip]) -> Int {
+  claim result == trips.sum(trip => weight(position, trip))
+
   paths = Paths(position.layout, position.bridges)
   var total = 0
   for place in 0..plot_count {
+    invariant total
+      == trips.sum(trip => if trip.place < place { weight(position, trip) } else { 0 })
+
     if not trips.any(trip => trip.place == place) { continue }
     walks = paths.walks_to(place)
-    for trip in trips {
+    spec earlier = total
+    for at, trip in trips {
+      invariant total
+        == earlier + trips[..at].sum(it => if it.place == place { weight(position, it) } else { 0 })
+
       if trip.place == place { total += trip.times * walks.steps_from(trip.home) }
     }
   }
@@ -41,12 +60,52 @@ pub type Hindrance =
 
 pub type Choice = move(Position) | stay(Hindrance)
 
+fn Choice.position_after(self, before: Position) -> Position {
+  match self {
+    :move(next) => next
+    :stay(_) => before
+  }
+}
+
+spec fn is_true_reason(
+  reason: Hindrance,
+  now: Position,
+  trips: [Trip],
+  district: District,
+) -> Bool {
+  own_trips = outings(trips, district)
+  options = sliding.options(now, district)
+  match reason {
+    :no_pull => own_trips.is_empty()
+    :wedged => options.is_empty()
+    :near_enough => every option in options {
+      total_steps(option, own_trips) >= total_steps(now, own_trips)
+    }
+    :outweighed(saving, cost) => 0 < saving <= cost and any option in options {
+      total_steps(option, own_trips) == total_steps(now, own_trips) - saving
+        and total_steps(option, trips) == total_steps(now, trips) - saving + cost
+    }
+  }
+}
+
 pub fn choose(position: Position, trips: [Trip], district: District) -> Choice {
   claim if result is :move(next) { moves_only(position.layout, next.layout, district) }
   claim if result is :move(next) { total_steps(next, trips) < total_steps(position, trips) }
   claim if result is :move(next) {
     total_steps(next, outings(trips, district)) < total_steps(position, outings(trips, district))
   }
+
+  // It takes the best of the places that would help its residents, and stays only if none would
+  // help the city too.
+  claim if result is :move(next) { sliding.options(position, district).has(next) }
+  claim every option in sliding.options(position, district) {
+    if total_steps(option, outings(trips, district))
+        < total_steps(position, outings(trips, district)) {
+      total_steps(result.position_after(position), trips) <= total_steps(option, trips)
+    }
+  }
+
+  claim if result is :stay(reason) { is_true_reason(reason, position, trips, district) }
 
   own_trips = outings(trips, district)
   if own_trips.is_empty() { return :stay(:no_pull) }
@@ -67,12 +126,7 @@ pub fn choose(position: Position, trips: [Trip], district: District) -> Choice {
 
 pub data Turn { district: District, before: Position, choice: Choice }
 
-pub fn Turn.after(self) -> Position {
-  match @choice {
-    :move(next) => next
-    :stay(_) => @before
-  }
-}
+pub fn Turn.after(self) -> Position { @choice.position_after(@before) }
 
 // Only the raft whose turn it is moves, and only if that shortens the day's trips, and also its
 // own residents'.
@@ -92,6 +146,10 @@ pub fn night(dusk: Position, trips: [Trip]) -> List<Turn> {
   claim result.size == district_count and result[0].before == dusk
   claim every i in 1..result.size { result[i].before == result[i - 1].after() }
   claim every turn in result { is_fair(turn, trips) }
+  claim every turn in result { turn.choice == choose(turn.before, trips, turn.district) }
+  claim every district in 0..district_count {
+    any turn in result { turn.district == district }
+  }
 
   // Whatever the order of the turns, the city never wakes up changed and no better off.
   claim morning(result) == dusk or total_steps(morning(result), trips) < total_steps(dusk, trips)
@@ -100,7 +158,16 @@ pub fn night(dusk: Position, trips: [Trip]) -> List<Turn> {
     .filled_by(district_count, district => District(district))
     .sorted_by(district => -outings(trips, district).sum(trip => trip.times))
   var turns = List<Turn>(), position = dusk
-  for district in order {
+  for at, district in order {
+    invariant turns.size == at
+    invariant position == if at == 0 { dusk } else { turns[at - 1].after() }
+    invariant at == 0 or turns[0].before == dusk
+    invariant every i in 1..at { turns[i].before == turns[i - 1].after() }
+    invariant every turn in turns { is_fair(turn, trips) }
+    invariant every turn in turns { turn.choice == choose(turn.before, trips, turn.district) }
+    invariant turns.map(turn => turn.district) == order[..at]
+    invariant position == dusk or total_steps(position, trips) < total_steps(dusk, trips)
+
     turn = Turn { district, before: position, choice: choose(position, trips, district) }
     position = turn.after()
     turns.push(turn)
