@@ -3,7 +3,7 @@
 import ./bridges { Bridge }
 import ./districts { District, Plot, district_count, district_of, plot_count }
 import ./layout { moves_only }
-import ./sliding { Position }
+import ./sliding { Position, keeps_sound_bridges }
 import ./trips { Trip }
 import ./walking { Paths }
 
@@ -153,6 +153,7 @@ pub fn night(dusk: Position, trips: [Trip]) -> List<Turn> {
 
   // Whatever the order of the turns, the city never wakes up changed and no better off.
   claim morning(result) == dusk or total_steps(morning(result), trips) < total_steps(dusk, trips)
+  claim morning(result) == dusk or keeps_sound_bridges(dusk, morning(result))
 
   order = List
     .filled_by(district_count, district => District(district))
@@ -166,6 +167,7 @@ pub fn night(dusk: Position, trips: [Trip]) -> List<Turn> {
     invariant every turn in turns { is_fair(turn, trips) }
     invariant every turn in turns { turn.choice == choose(turn.before, trips, turn.district) }
     invariant turns.map(turn => turn.district) == order[..at]
+    invariant position == dusk or keeps_sound_bridges(dusk, position)
     invariant position == dusk or total_steps(position, trips) < total_steps(dusk, trips)
 
     turn = Turn { district, before: position, choice: choose(position, trips, district) }

@@ -14,9 +14,17 @@ const headings = [(0, -1), (1, 0), (0, 1), (-1, 0), (1, -1), (1, 1), (-1, 1), (-
 // Where the rafts are, and the bridges that are still standing.
 pub data Position { layout: Layout, bridges: List<Bridge> }
 
+// No bridge appears, and every one that's left reaches both of its ends.
+pub spec fn keeps_sound_bridges(start: Position, end: Position) -> Bool {
+  every bridge in end.bridges {
+    start.bridges.has(bridge) and bridge.span(end.layout) is not none
+  }
+}
+
 // Returns the nearest first, and leaves out where the raft is now.
 pub fn options(start: Position, district: District) -> List<Position> {
   claim every option in result { moves_only(start.layout, option.layout, district) }
+  claim every option in result { keeps_sound_bridges(start, option) }
 
   var found: List<Position> = [start], explored = 0
   for _ in 0..reach {
@@ -36,6 +44,8 @@ pub fn options(start: Position, district: District) -> List<Position> {
 
 // A bridge breaks as soon as it can't stand, even if its ends come to face each other again.
 fn step(from: Position, district: District, east: Int, south: Int) -> Position? {
+  claim if result is some(next) { keeps_sound_bridges(from, next) }
+
   // A raft can round a corner, but can't squeeze between two.
   if not from.layout.has_room(district, east, 0) and not from.layout.has_room(district, 0, south) {
     return none
