@@ -1,15 +1,50 @@
 // The commands that change something. Each edits a draft of the State, which is discarded if the
 // command is refused, so a command doesn't have to undo its earlier edits.
 import ./bridges { Bridge }
-import ./city { Festival }
+import ./city { City, Festival }
 import ./districts
 import ./players { Coins, Name }
 import ./protocol { Command }
 import ./shops
 import ./state { State }
 
+// Whatever belongs to another player or to the town is as it was, and in the same order.
+spec fn spares_others(was: City, now: City, player: Name) -> Bool {
+  now.shops.filter(it => it.owner != player) == was.shops.filter(it => it.owner != player)
+    and now.bridges.filter(it => it.owner != player) == was.bridges.filter(it => it.owner != player)
+    and now.festivals.filter(it => it.host != player)
+      == was.festivals.filter(it => it.host != player)
+}
+
+// The prices that `rules` tells players.
+spec fn price_of(command: Command, state: State, player: Name) -> Int {
+  match command {
+    :open(_, _) => if state.city.shops.any(it => it.owner == player) {
+      60
+    } else {
+      min(state.purse(player), 60)
+    }
+    :bridge(from, to) => {
+      (start, end) = (state.city.layout.square(from), state.city.layout.square(to))
+      30 + 10 * ((end.x - start.x).abs() + (end.y - start.y).abs() - 1)
+    }
+    :festival(_, _) => 50
+    :close(_) | :unbridge(_, _) => 0
+  }
+}
+
 // Returns the reply.
 pub fn run(edit state: State, player: Name, command: Command) -> Text {
+  spec was = old state
+  claim every other: Name {
+    other == player or state.players.row(other) == was.players.row(other)
+  }
+
+  claim spares_others(was.city, state.city, player)
+  claim state.city.day == was.city.day and state.city.layout == was.city.layout
+  claim state.purse(player)
+    == was.purse(player) - if succeeds { price_of(command, was, player) } else { 0 }
+
   match command {
     :open(plot, good) => {
       price = shops.price(state.player(player).coins, state.city.shop_count(player) > 0)
