@@ -23,9 +23,8 @@ pub const database = saved_state.Database<State>.new()
 pub State is saved_state.Stored {
   // This runs after every change, and nothing is saved if a rule is broken.
   fn rules(before: State, after: State, edit tx: saved_state.Tx) {
-    keys_are_kept = after.players.all_changes(before.players, (_, was, now) => {
-      was is none or was?.key_hash == now?.key_hash
-    })
+    keys_are_kept =
+      after.players.all_changes(before.players, (_, was, now) => players.is_key_kept(was, now))
 
     tx.guard_rule("a player is never removed or given another key", keys_are_kept)
 
@@ -74,7 +73,7 @@ pub spec fn State.changes_only_purse(self, was: State, name: Name) -> Bool {
   identical(@city, was.city)
     and identical(@dawn, was.dawn)
     and @players.differs_only_at(was.players, name)
-    and @players.row(name)?.key_hash == was.players.row(name)?.key_hash
+    and players.is_key_kept(was.players.row(name), @players.row(name))
 }
 
 fn State.player_to_edit(edit self, name: Name) -> edit Player {

@@ -79,6 +79,14 @@ fn Session.reply_to(edit self, line: Str, source: u64) -> Text {
 }
 
 fn Session.run(edit self, request: protocol.Request, source: u64) -> Text {
+  // A connection acts, and reads private takings, only as the player who's signed in on it.
+  claim before commands.run(_, player, command) {
+    (old self).player() == player and request == :command(command)
+  }
+
+  claim before queries.run(_, reader, _) { (old self).player() == reader }
+  claim request is :join(_) | :login(_, _) or @player() == (old self).player()
+
   match request {
     :join(name) => @join(name, source)
     :login(name, key) => @login(name, key)
@@ -110,6 +118,10 @@ fn Session.join(edit self, name: Name, source: u64) -> Text {
 }
 
 fn Session.login(edit self, name: Name, key: Str) -> Text {
+  claim before Hall.enter(entering) {
+    entering == name and players.Player.has_key(_, key) returned true
+  }
+
   if @seat is not none { fail Refusal.signed_in_already }
   if database.state().players.get(name) is some(player) and player.has_key(key) {
     @seat = Hall.enter(name)

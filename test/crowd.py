@@ -1,12 +1,14 @@
 #!/usr/bin/env python3
 """Plays the built server at its largest: a shop on every plot, bridges and festivals, and hundreds
-of onlookers. Then it checks a kill, a web page's POST and a clean stop."""
+of onlookers. Then it checks a kill, that no key is on the disk, a web page's POST and a
+clean stop."""
 import os
 import re
 import socket
 import subprocess
 import time
 from concurrent.futures import ThreadPoolExecutor
+from pathlib import Path
 
 PROGRAM, PORT = os.environ["PROGRAM"], int(os.environ["PORT"])
 PLOTS = [f"{district}{number}" for district in "ABCDEFGH" for number in range(1, 9)]
@@ -80,6 +82,8 @@ def main():
     saved = [players[0].send(query) for query in ["me", "dawn", "shops"]]
     server.kill()
     server.wait()
+    on_disk = b"".join(path.read_bytes() for path in Path("data").rglob("*") if path.is_file())
+    assert b"p58" in on_disk and not any(login.split()[2].encode() in on_disk for login in logins)
     server = start()
     player = Client()
     assert player.send(logins[0]).startswith("Welcome back")

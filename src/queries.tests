@@ -1,0 +1,50 @@
+import ./clock { Hall, Presence }
+import ./commands
+import ./day
+import ./helpers { bridge, plot }
+import ./protocol { Command }
+
+with Hall = Presence.new()
+
+// The second day, in a city where Ann has a shop and a bridge, and Bo has a shop.
+fn second_day(anns_key: Str) -> State {
+  var state = State.new()
+  state.join("ann", anns_key)
+  state.join("bo", "key")
+  _ = state.city.add_shop("ann", plot("A8"), :silk)
+  _ = state.city.add_bridge(bridge("G1", "B8"))
+  _ = state.city.add_shop("bo", plot("C1"), :fish)
+  day.end(edit state, 1)
+  state
+}
+
+// Returns all that someone is told if they try every kind of request, including the refusals.
+fn replies(state: State, reader: Name?) -> List<Text> {
+  lines = [
+    "help", "rules", "me", "top", "today", "map", "dawn", "districts", "shops", "bridges",
+    "scout A8 tea", "scout A7 silk", "forecast A8 C", "walk A8 C1", "open A8 tea", "open A7 tea",
+    "close A8", "close C1", "bridge G1 B8", "bridge A1 H8", "unbridge G1 B8", "festival A8 C",
+    "festival C1 A",
+  ]
+  lines.map(line => reply(copy state, reader, protocol.parse(line)) catch refusal {
+    refusal.explain()
+  })
+}
+
+fn reply(take state: State, reader: Name?, request: protocol.Request) -> Text {
+  match request {
+    :query(query) => run(state, reader, query)
+    :command(command) => commands.run(edit state, reader else fail Refusal.not_signed_in, command)
+    else => panic("that's for a session")
+  }
+}
+
+test "nothing that others are told depends on a player's key, or on the receipts in their dawn" {
+  state = second_day("one key")
+  var other = second_day("another")
+  edit news = other.dawn else panic("no dawn")
+  news.receipts.retain(receipt => receipt.owner != "ann")
+
+  expect replies(state, "ann") != replies(other, "ann")
+  for reader in [none, some(Name("bo"))] { expect replies(state, reader) == replies(other, reader) }
+}
