@@ -29,6 +29,32 @@ pub data City {
 
 pub fn City.paths(self) -> Paths { Paths(@layout, @bridges) }
 
+// Nothing is listed twice. A second shop on a plot, or a second bridge between two, would be paid
+// for the same trips, and a second invitation would repeat them.
+pub spec fn City.is_sound(self) -> Bool {
+  has_one_shop_per_plot(@shops)
+    and has_no_twin_bridges(@bridges)
+    and has_no_twin_festivals(@festivals)
+}
+
+spec fn has_one_shop_per_plot(open_shops: [Shop]) -> Bool {
+  every plot in 0..districts.plot_count { open_shops.count(shop => shop.plot == plot) <= 1 }
+}
+
+pub spec fn has_no_twin_bridges(standing: [Bridge]) -> Bool {
+  every a in 0..districts.plot_count {
+    every b in 0..districts.plot_count { standing.count(bridge => bridge.joins(a, b)) <= 1 }
+  }
+}
+
+spec fn has_no_twin_festivals(held: [Festival]) -> Bool {
+  every i in 0..held.size {
+    every j in 0..i {
+      held[i].plot != held[j].plot or held[i].guests != held[j].guests
+    }
+  }
+}
+
 // ## Shops
 
 pub fn City.shop_at(self, plot: Plot) -> Shop? { @shops.first_where(shop => shop.plot == plot) }
@@ -99,6 +125,8 @@ pub fn City.add_festival(edit self, festival: Festival) {
 // The town holds its own festivals, so that the pulls keep changing and the city never settles for
 // good. They depend only on the day.
 pub fn town_festivals(day: Day) -> List<Festival> {
+  claim has_no_twin_festivals(result)
+
   var rng = random.new(day)
   all_districts = List.filled_by(districts.district_count, district => District(district))
   rng.sample(all_districts, town_festivals_each_day).map(guests => {

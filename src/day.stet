@@ -26,6 +26,12 @@ spec fn closes_only_unpaid(open_shops: [Shop], state: State) -> Bool {
   }
 }
 
+spec fn keeps_keys(was: State, now: State) -> Bool {
+  now.players.has_same_origin(was.players) and every name: Name {
+    players.is_key_kept(was.players.row(name), now.players.row(name))
+  }
+}
+
 // Does nothing if that day has ended already, so it's safe to try again after a doubtful save.
 pub fn end(edit state: State, day: Day) {
   spec was = old state
@@ -67,6 +73,9 @@ pub fn end(edit state: State, day: Day) {
   // A shop closes only if its keeper is left without enough for its rent.
   claim closes_only_unpaid(was.city.shops, state)
 
+  claim keeps_keys(was, state)
+  claim if was.city.is_sound() { state.city.is_sound() }
+
   if state.city.day != day { return }
   today = trips.of_day(state.city)
 
@@ -90,7 +99,7 @@ pub fn end(edit state: State, day: Day) {
 }
 
 fn collect_tolls(edit state: State, today: [Trip]) -> List<Receipt> {
-  claim state.city == (old state).city
+  claim state.city == (old state).city and keeps_keys(old state, state)
   claim every name: Name {
     state.purse(name) == (old state).purse(name) + tolls_of(name, state.city.bridges, today)
   }
@@ -124,6 +133,8 @@ fn settle_shops(edit state: State, today: [Trip]) -> List<Receipt> {
   }
 
   claim closes_only_unpaid((old state).city.shops, state)
+  claim keeps_keys(old state, state)
+  claim if (old state).city.is_sound() { state.city.is_sound() }
 
   open_shops = copy state.city.shops
   for at, shop in open_shops {

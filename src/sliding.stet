@@ -1,6 +1,7 @@
 // The places that one raft can slide to in a night. It goes a square at a time, and the city is
 // whole after every one of them.
 import ./bridges { Bridge }
+import ./city
 import ./districts { District }
 import ./layout { Layout, moves_only }
 
@@ -16,9 +17,9 @@ pub data Position { layout: Layout, bridges: List<Bridge> }
 
 // No bridge appears, and every one that's left reaches both of its ends.
 pub spec fn keeps_sound_bridges(start: Position, end: Position) -> Bool {
-  every bridge in end.bridges {
+  (every bridge in end.bridges {
     start.bridges.has(bridge) and bridge.span(end.layout) is not none
-  }
+  }) and (not city.has_no_twin_bridges(start.bridges) or city.has_no_twin_bridges(end.bridges))
 }
 
 // Returns the nearest first, and leaves out where the raft is now.

@@ -26,19 +26,29 @@ pub State is saved_state.Stored {
     keys_are_kept =
       after.players.all_changes(before.players, (_, was, now) => players.is_key_kept(was, now))
 
-    tx.guard_rule("a player is never removed or given another key", keys_are_kept)
+    kept_keys = tx.keeps_rule("a player is never removed or given another key", keys_are_kept)
+    proved require kept_keys
+
+    nights = after.city.day - before.city.day
+    kept_days = tx.keeps_rule("no day is repeated or skipped", nights is 0 | 1)
+    proved require kept_days
+    kept_layout = tx.keeps_rule(
+      "rafts only move at night",
+      nights == 1 or after.city.layout == before.city.layout,
+    )
+    proved require kept_layout
 
     bridges_stand = after.city.bridges.all(bridge => bridge.span(after.city.layout) is not none)
     tx.guard_rule("every bridge reaches both of its ends", bridges_stand)
 
-    nights = after.city.day - before.city.day
-    tx.guard_rule("no day is repeated or skipped", nights is 0 | 1)
-    tx.guard_rule(
-      "rafts only move at night",
-      nights == 1 or after.city.layout == before.city.layout,
-    )
+    // Only tests skip this, to break the rules on purpose.
+    if not tx.skips_proof {
+      proved require if before.city.is_sound() { after.city.is_sound() }
+    }
   }
 }
+
+pub proof fn a_new_city_is_sound() { claim City {}.is_sound() }
 
 pub fn State.join(edit self, name: Name, key: Str) {
   if @players.has(name) { fail Refusal.name_taken }
