@@ -137,6 +137,39 @@ test "when two players want one plot at once, one gets it, and only that one pay
   })
 }
 
+test "a player with two connections can't spend the same coins on both at once" {
+  with_server(() => {
+    login = join("ann")
+    _ = send("ann", "open A1 tea")
+    connect("second")
+    _ = send("second", login)
+
+    orders = [("ann", "open A2 tea"), ("second", "open A3 tea")]
+    replies = simulate(only: [], () => tasks.map(orders, ((from, line)) => send(from, line)))
+    expect replies.count(reply => reply == "No: that costs 60 coins, and you have 30.") == 1
+    bought = if replies[0].starts_with("No") { "A3" } else { "A2" }
+    expect send("ann", "me") == "ann has 30 coins, and keeps tea at A1, tea at {bought}."
+  })
+}
+
+// This runs many times, with a crash, a power loss or a bad disk at each step of the command.
+test "whatever fails, a shop is opened and paid for or neither, and the reply is true" {
+  with_server(() => {
+    login = join("ann")
+    reply = simulate(() => send("ann", "open A8 silk"))
+    power_loss()
+    start([])
+
+    connect("again")
+    _ = send("again", login)
+    owned = send("again", "me")
+    is_open = owned == "ann has 90 coins, and keeps silk at A8."
+    expect is_open or owned == "ann has 150 coins, and keeps nothing yet."
+    if reply.starts_with("You opened") { expect is_open }
+    if reply.ends_with("nothing has changed.") { expect not is_open }
+  })
+}
+
 test "a shop that's opened takes what the scout said it would" {
   with_server(() => {
     _ = join("ann")
@@ -212,6 +245,22 @@ test "players who sleep at once end just one day" {
     wait(10s)
     connect("visitor")
     expect send("visitor", "dawn").starts_with("Dawn of day 2.")
+  })
+}
+
+test "a shop that opens as night falls is paid for the whole of that day, or for none of it" {
+  with_server(() => {
+    for name in ["ann", "bo"] { _ = join(name) }
+    _ = send("ann", "sleep")
+    wait(2s)
+    orders = [("bo", "sleep"), ("ann", "open A8 silk")]
+    _ = simulate(only: [], () => tasks.map(orders, ((from, line)) => send(from, line)))
+    _ = receive("ann")
+
+    news = send("ann", "dawn")
+    coins = if news.contains("Your silk shop at A8 took 60 coins") { 140 } else { 90 }
+    expect news.starts_with("Dawn of day 2.")
+    expect send("ann", "me") == "ann has {coins} coins, and keeps silk at A8."
   })
 }
 
