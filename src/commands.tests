@@ -60,3 +60,18 @@ test "a festival is held at your own shop, once a day, for another district" {
     == "You invited High Tide to a festival at A1 for 50 coins, and have 40 left."
   expect play(edit state, "ann", "festival A1 C") == "there's a festival there today already."
 }
+
+test "a festival goes on if its shop closes, and nothing is refunded" {
+  var state = new_state()
+  for line in ["open A1 tea", "festival A1 H", "close A1"] { _ = play(edit state, "ann", line) }
+  expect state.city.festivals == [Festival { plot: 0, guests: 7, host: "ann" }]
+  expect state.player("ann").coins == 40
+}
+
+test "a player can't hold a festival where the town has one" {
+  var state = new_state()
+  state.city.festivals.push(Festival { plot: 0, guests: 7 })
+  _ = play(edit state, "ann", "open A1 tea")
+  expect play(edit state, "ann", "festival A1 {each("H", "C")}")
+    == "there's a festival there today already."
+}

@@ -190,6 +190,7 @@ test "random games agree with a plain model" {
     end(edit state, today)
 
     dawn = state.dawn else panic("no dawn")
+    expect state.city.festivals == city.town_festivals(today + 1)
     expect not gazette.report(state, "p0").contains("\n\n")
     expect_honest_night(dusk.city, dawn, state.city)
     expect_honest_takings(dusk, dawn, state, ["p0", "p1", "p2"])

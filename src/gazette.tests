@@ -114,3 +114,23 @@ test "the dawn lists the moves in the order that they were made, and then the ra
   accounts = (moved + stayed).map(raft => describe(raft)).join("")
   expect report(state, none).ends_with("was.\n{accounts}{list_festivals(state.city)}")
 }
+
+test "festivals are listed with their hosts" {
+  festivals = [
+    city.Festival { plot: plot("C1"), guests: 0 },
+    city.Festival { plot: plot("A8"), guests: 7, host: "ann" },
+  ]
+  expect list_festivals(City { festivals }).lines() == [
+    "Today A Amber Quay goes to the town's festival at C1.",
+    "Today H High Tide goes to ann's festival at A8.",
+  ]
+}
+
+test "arrows and wakes are shown and explained only if a raft moved" {
+  var state = second_day()
+  expect report(state, none).contains("Arrows mark")
+
+  edit news = state.dawn else panic("no dawn")
+  news.dusk_layout = state.city.layout
+  expect not report(state, none).contains("~")
+}

@@ -48,3 +48,28 @@ test "nothing that others are told depends on a player's key, or on the receipts
   expect replies(state, "ann") != replies(other, "ann")
   for reader in [none, some(Name("bo"))] { expect replies(state, reader) == replies(other, reader) }
 }
+
+test "the list of bridges has the tolls that they go on to take" {
+  var state = second_day("key")
+  listed = run(state, none, :bridges).lines()[1].words().list().map(word => "{word}")
+  day.end(edit state, 2)
+  receipt = state.dawn?.receipts.first() else panic("Ann's bridge has a receipt")
+  expect receipt.takings.coins > 0
+  expect listed == ["G1-B8", "ann", "{receipt.takings.coins}"]
+}
+
+test "the ten richest keepers are ranked, and in a tie by their names" {
+  var state = State.new()
+  for i, name in "kjihgfedcba".char_list().map(letter => Name("{letter}")) {
+    state.join(name, "key")
+    _ = state.city.add_shop(name, 40 + i, :tea)
+  }
+
+  state.earn("k", 1)
+  expect run(state, none, :top).lines().map(line => line.first_bytes(1)).join("") == "kabcdefghi"
+}
+
+test "each district is listed with what it pays, allows and wants" {
+  expect run(State.new(), none, :districts).lines()[1].words().list().join(" ")
+    == "A Amber Quay 4 tea, silk bread, fish, fish, silk"
+}

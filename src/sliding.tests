@@ -58,6 +58,17 @@ fn with_some_bridges(rafts: Layout, edit rng: random.Rng) -> Position {
   Position { layout: rafts, bridges }
 }
 
+// A raft that can go straight to a place doesn't zigzag there, which could break more bridges.
+fn expect_straight_slides(start: Position, district: District, found: [Position]) {
+  for (east, south) in [(0, -1), (1, 0), (0, 1), (-1, 0)] {
+    var position = start
+    for _ in 0..reach {
+      position = step(position, district, east, south) else break
+      expect found.has(position)
+    }
+  }
+}
+
 test "as rafts wander, each can reach just the places that a plain model finds, nearest first" {
   set_time_limit(120s)
   var rng = random.new(each(0..4)), rafts = layout.first()
@@ -66,6 +77,7 @@ test "as rafts wander, each can reach just the places that a plain model finds, 
     start = with_some_bridges(rafts, edit rng)
     found = options(start, district)
     plain.expect_every_slide(start, district, found)
+    expect_straight_slides(start, district, found)
     rafts = rng.choice(found)?.layout else rafts
   }
 }
