@@ -59,6 +59,16 @@ test "only a player's own key signs them in, and a wrong one ends the connection
   })
 }
 
+test "a key is 16 random bytes, and a player who's signed in can't become another" {
+  with_server(() => {
+    logins = [join("ann"), join("bo")]
+    keys = logins.map(login => login.cut_last(' ').1 else panic("a login ends with its key"))
+    expect keys.all(key => key.size == 32) and keys[0] != keys[1]
+    expect send("ann", logins[1]) == "No: you're signed in already."
+    expect send("ann", "me").starts_with("ann has")
+  })
+}
+
 test "when several players ask for one name at once, one gets it" {
   with_server(() => {
     for i in 0..3 { connect("client-{i}") }
@@ -85,6 +95,16 @@ test "a mistake is explained, but a line that's too long ends the connection" {
     reply = write_bytes("ann", "{"x".repeat(300)}\njoin ann\n", 1s)
     expect reply.bytes() == "That line is too long.\n\n"
     expect reply.is_closed()
+  })
+}
+
+test "a line can be 256 bytes, and a connection can be silent for up to an hour" {
+  with_server(() => {
+    connect("visitor")
+    wait(59m)
+    expect send("visitor", "walk A1 A2".pad_end(256)) == "1 step: A1 A2"
+    wait(61m)
+    expect receive("visitor") == "You've been quiet for too long."
   })
 }
 
@@ -167,6 +187,14 @@ test "whatever fails, a shop is opened and paid for or neither, and the reply is
     expect is_open or owned == "ann has 150 coins, and keeps nothing yet."
     if reply.starts_with("You opened") { expect is_open }
     if reply.ends_with("nothing has changed.") { expect not is_open }
+  })
+}
+
+test "a player isn't told that nothing has changed if it may have been saved" {
+  with_server(() => {
+    _ = join("ann")
+    set_disk_fault(:error)
+    expect send("ann", "open A8 silk").starts_with("Trouble: that may or may not have been saved.")
   })
 }
 
@@ -272,6 +300,14 @@ test "a player with two connections stays in the game until both have closed" {
     _ = send("second", login)
     close("ann")
     expect send("bo", "sleep").ends_with("or when 1 more player sleeps.")
+  })
+}
+
+test "a day lasts a second, even if everyone sleeps at once" {
+  with_server(() => {
+    connect("ann")
+    expect not write_bytes("ann", "join ann\nsleep\n", 800ms).bytes().contains("Dawn")
+    expect receive("ann").starts_with("Dawn of day 2.")
   })
 }
 

@@ -26,3 +26,8 @@ test "any line is understood or refused" (verb: Text, first: Text, second: Text)
     }
   }
 }
+
+test "a name is 1 to 16 letters or digits" {
+  expect is_understood("join {each("a", "7", "Abcdefghijklmn09")}")
+  expect parse("join {each("abcdefghijklmnopq", "a_b", "é")}") fails :bad_name
+}

@@ -35,3 +35,12 @@ test "days pass one at a time, and rafts move only between them" {
     move_a_raft(edit state)
   })
 }
+
+test "there's room for 100,000 names, and no more" {
+  var state = State.new()
+  player = Player("key")
+  for i in 1..100_000 { state.players.insert(Name("p{i}"), player) }
+
+  state.join("last", "key")
+  expect state.join("late", "key") fails :too_many_players
+}
