@@ -51,9 +51,17 @@ pub State is saved_state.Stored {
 pub proof fn a_new_city_is_sound() { claim City {}.is_sound() }
 
 pub fn State.join(edit self, name: Name, key: Str) {
+  claim if succeeds { (old self).players.row(name) is none }
+
   if @players.has(name) { fail Refusal.name_taken }
   if @players.size() >= max_players { fail Refusal.too_many_players }
   @players.insert(name, Player(key))
+}
+
+pub fn State.is_key_of(self, name: Name, key: Str) -> Bool {
+  claim result == (@players.row(name) is some(player) and player.has_key(key))
+
+  @players.get(name) is some(player) and player.has_key(key)
 }
 
 pub fn State.player(self, name: Name) -> Player {

@@ -13,7 +13,7 @@ import ./players { Name }
 import ./protocol
 import ./queries
 import ./refusal { Refusal }
-import ./state { database }
+import ./state { State, database }
 
 const max_line_size = 256
 const join_rate = rate.Rate { name: "joins", n: 60, per: 1h }
@@ -108,6 +108,8 @@ fn Session.run(edit self, request: protocol.Request, source: u64) -> Text {
 }
 
 fn Session.join(edit self, name: Name, source: u64) -> Text {
+  claim before Hall.enter(entering) { entering == name and State.join(_, name, _) returned _ }
+
   if @seat is not none { fail Refusal.signed_in_already }
   if not rate.spend(join_rate, "{source}", 1) { fail Refusal.joining_too_fast }
   key = codec.hex(Random.bytes(16))
@@ -119,13 +121,13 @@ fn Session.join(edit self, name: Name, source: u64) -> Text {
 
 fn Session.login(edit self, name: Name, key: Str) -> Text {
   claim before Hall.enter(entering) {
-    entering == name and players.Player.has_key(_, key) returned true
+    entering == name and State.is_key_of(_, name, key) returned true
   }
 
   if @seat is not none { fail Refusal.signed_in_already }
-  if database.state().players.get(name) is some(player) and player.has_key(key) {
+  if database.state().is_key_of(name, key) {
     @seat = Hall.enter(name)
-    return "Welcome back, {name}. You have {players.coins_text(player.coins)}."
+    return "Welcome back, {name}. You have {players.coins_text(database.state().player(name).coins)}."
   }
 
   @is_over = true
