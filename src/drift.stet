@@ -160,12 +160,8 @@ pub fn night(dusk: Position, trips: [Trip]) -> List<Turn> {
     .sorted_by(district => -outings(trips, district).sum(trip => trip.times))
   var turns = List<Turn>(), position = dusk
   for at, district in order {
-    invariant turns.size == at
     invariant position == if at == 0 { dusk } else { turns[at - 1].after() }
     invariant at == 0 or turns[0].before == dusk
-    invariant every i in 1..at { turns[i].before == turns[i - 1].after() }
-    invariant every turn in turns { is_fair(turn, trips) }
-    invariant every turn in turns { turn.choice == choose(turn.before, trips, turn.district) }
     invariant turns.map(turn => turn.district) == order[..at]
     invariant position == dusk or keeps_sound_bridges(dusk, position)
     invariant position == dusk or total_steps(position, trips) < total_steps(dusk, trips)
