@@ -24,6 +24,7 @@
 5. Residents walk to the nearest place that meets their need.
 6. Nobody else can spend my coins or close what I own, and a refused command costs me nothing.
 7. What the server has confirmed is still there after a crash.
+8. My key is shown only to me, and is never saved.
 
 ## Other rules that a player would notice
 - A day's trips are all worked out at dusk, in the city as it then stands. So a shop or a bridge
@@ -31,7 +32,8 @@
 - A trip is the way there. The way home adds no sale, toll or pull.
 - Tolls don't put anyone off. Where two ways are equally short, residents take one of them.
 - A raft goes a square at a time, straight or diagonally, and the city is whole after each square.
-  It never turns, pushes another raft or squeezes between two corners.
+  It never turns, pushes another raft or squeezes between two corners. It takes a way with the fewest
+  squares, and a straight line if that's one, but doesn't go out of its way to spare a bridge.
 - Each raft has one turn a night, and those whose residents made the most trips to other districts
   go first, with ties in the order of the alphabet. A raft takes the place with the lowest total for
   the city, and the nearest such place in a tie. The dawn's reasons are about the city at its turn.
@@ -46,6 +48,7 @@
 - Shops earn and pay rent while their keepers are away, if somebody else is playing.
 - A day lasts at least a second. Its clock starts over after a restart, or when everyone has left.
 - `sleep` lasts until the next dawn or until the player leaves, and doesn't stop them from acting.
+- The dawn shows a player only their own receipts.
 - A client that falls behind gets only the latest dawn, and only the latest is kept.
 - `top` ranks only those who keep a shop or a bridge.
 - A name is 1 to 16 letters or digits, and is never freed. A lost key can't be replaced.

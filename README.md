@@ -58,29 +58,65 @@ couldn't be saved for certain begins with `Trouble:`.
 
 ## What's proved
 
+The proofs take the distances and routes as given, since finding the shortest walk is only tested.
+They cover the calls that don't panic, and they trust the store to keep its rows.
+
+**The rafts**
 - Districts keep their shapes.
 - No two plots are ever on one square, and no group of rafts is ever cut off from the rest. This is
   checked on every step that a raft tries and when a saved city is read. It's proved that the check
   can't be skipped, and that what passes it has no overlap and no island.
-- In the night's moves, one raft moves at a time, and only if the weighted total of the day's trips
-  gets strictly shorter, and that of its own residents' trips to other districts does too. Measuring
-  the trips, that rafts do move, and that the moves are what's saved and shown are only tested.
-- Given the distances, a household picks the nearest shop with the good that it wants, or the oldest
-  of the nearest, and goes without only if none is within 20 steps. Finding the distances is only
-  tested.
-- The day's list of trips has no household's errand for a good twice. That it misses none, how often
-  each is made, and the sales, tolls and festival trips are only tested.
-- Closing a shop or a bridge never removes another player's, and a payment takes exactly its price
-  or is refused. That each command acts for the player who's signed in is only tested.
+- Rafts move only when a day ends, and no day is repeated or skipped. The night is given that day's
+  trips, and the rafts and bridges are saved as it leaves them.
+- Each raft has one turn. It moves only if the total of the day's trips gets strictly shorter, and
+  that of its own residents' trips to other districts does too. A total has each trip's length once,
+  times how often it was made.
+- Of the places that were found for it and would help its residents, a raft takes one that's best
+  for the city, and stays only if none would help the city. Finding those places, breaking a tie and
+  the order of the turns are only tested.
+- A night adds no bridge, and if a raft moves, every bridge that's left passes the test for standing.
+  That test, and that no other bridge is lost, are only tested.
+- The saved dawn has how far each raft really went, the totals before and after, and the bridges
+  that it broke, or else a true reason why it stayed. Its figures for each pull, its receipts, and
+  the words and the map that players read are only tested.
+
+**The trips**
+- Each household goes for every good that it wants and can get within 20 steps, as often as it wants
+  it, and for nothing else. It goes to the nearest shop with that good, or the oldest of the nearest.
+  No errand is listed twice.
+- Each household that's invited to a festival makes its trips there once over, and no other does.
+- There are never two shops on a plot, two bridges between the same plots, or two festivals with the
+  same plot and guests, any of which would count a trip twice.
+
+**The players**
+- A night adds to a purse just one sale for each errand to its shops and one toll for each trip over
+  each of its bridges, and takes just the rent of the shops that stay open. A shop closes at night
+  only if its keeper is left with less than the rent. That the newest close first is only tested.
+- A command that builds, closes or invites leaves the coins, shops, bridges and festivals of every
+  other player, and of the town, as they were. It costs exactly its price, or nothing if it's
+  refused. That a fair one is accepted, that it builds what was asked for, and that a refused one
+  builds nothing are only tested.
+- A connection gives those commands, and asks its questions, only as the player who's signed in on
+  it. Signing in takes a new name, or a key that passes the check for that name. Reading the line,
+  that check, and whose receipts a dawn shows are only tested.
+- A player is never removed or given another key. Only src/players.stet can read a key's hash, which
+  the compiler enforces.
 
 ## What's checked at run time
 
-Nothing is saved if a day would be repeated or skipped, a raft would move by day, a bridge wouldn't
-reach both of its ends, or a player's key would change.
+Nothing is saved if a bridge wouldn't reach both of its ends. The proved rules about days, moves by
+day and keys are also checked at each save.
 
 ## What's only tested
 
-Everything else. Random games are compared with a plain model (src/plain.tests), which works out the
-trips, the takings and the dawn's figures for itself. Simulations cover players who act at once, and
-crashes and disk faults during a night. test/crowd.py plays the built server with a shop on every
-plot and 359 connections.
+Everything else.
+- Random games are compared with a plain model (src/plain.tests). It works out the distances, the
+  trips, every receipt, the places that each raft can reach, and each raft's move or reason for
+  staying. Where the rules allow several shortest walks or slides, it checks that the game took one
+  of them, and counts the tolls and the broken bridges from that.
+- Examples cover the dawn's words and arrows, and that no reply to one player depends on another's
+  key or receipts.
+- Simulations cover players who act at once, and crashes and disk faults during a command or a
+  night. Those that play a night are slow, so the gate tries only some of their faults and orders.
+- test/crowd.py plays the built server with a shop on every plot and 359 connections, and checks
+  that no key is on the disk.

@@ -15,7 +15,7 @@ const headings = [(0, -1), (1, 0), (0, 1), (-1, 0), (1, -1), (1, 1), (-1, 1), (-
 // Where the rafts are, and the bridges that are still standing.
 pub data Position { layout: Layout, bridges: List<Bridge> }
 
-// No bridge appears, and every one that's left reaches both of its ends.
+// No bridge appears or is doubled, and every one that's left reaches both of its ends.
 pub spec fn keeps_sound_bridges(start: Position, end: Position) -> Bool {
   (every bridge in end.bridges {
     start.bridges.has(bridge) and bridge.span(end.layout) is not none

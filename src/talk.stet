@@ -127,7 +127,8 @@ fn Session.login(edit self, name: Name, key: Str) -> Text {
   if @seat is not none { fail Refusal.signed_in_already }
   if database.state().is_key_of(name, key) {
     @seat = Hall.enter(name)
-    return "Welcome back, {name}. You have {players.coins_text(database.state().player(name).coins)}."
+    coins = database.state().player(name).coins
+    return "Welcome back, {name}. You have {players.coins_text(coins)}."
   }
 
   @is_over = true
