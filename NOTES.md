@@ -32,8 +32,8 @@
 - A trip is the way there. The way home adds no sale, toll or pull.
 - Tolls don't put anyone off. Where two ways are equally short, residents take one of them.
 - A raft goes a square at a time, straight or diagonally, and the city is whole after each square.
-  It never turns, pushes another raft or squeezes between two corners. It takes a way with the fewest
-  squares, and a straight line if that's one, but doesn't go out of its way to spare a bridge.
+  It never turns, pushes another raft or squeezes between two corners. It takes a way with the
+  fewest squares, and a straight line if that's one, but doesn't turn aside to spare a bridge.
 - Each raft has one turn a night, and those whose residents made the most trips to other districts
   go first, with ties in the order of the alphabet. A raft takes the place with the lowest total for
   the city, and the nearest such place in a tie. The dawn's reasons are about the city at its turn.

@@ -74,19 +74,19 @@ They cover the calls that don't panic, and they trust the store to keep its rows
 - Of the places that were found for it and would help its residents, a raft takes one that's best
   for the city, and stays only if none would help the city. Finding those places, breaking a tie and
   the order of the turns are only tested.
-- A night adds no bridge, and if a raft moves, every bridge that's left passes the test for standing.
-  That test, and that no other bridge is lost, are only tested.
+- A night adds no bridge, and if a raft moves, every bridge that's left passes the test for
+  standing. That test, and that no other bridge is lost, are only tested.
 - The saved dawn has how far each raft really went, the totals before and after, and the bridges
   that it broke, or else a true reason why it stayed. Its figures for each pull, its receipts, and
   the words and the map that players read are only tested.
 
 **The trips**
 - Each household goes for every good that it wants and can get within 20 steps, as often as it wants
-  it, and for nothing else. It goes to the nearest shop with that good, or the oldest of the nearest.
-  No errand is listed twice.
+  it, and for nothing else. It goes to the nearest shop with that good, or the oldest of the
+  nearest. No errand is listed twice.
 - Each household that's invited to a festival makes its trips there once over, and no other does.
-- There are never two shops on a plot, two bridges between the same plots, or two festivals with the
-  same plot and guests, any of which would count a trip twice.
+- A new city never comes to have two shops on a plot, two bridges between the same plots, or two
+  festivals with the same plot and guests, any of which would count a trip twice.
 
 **The players**
 - A night adds to a purse just one sale for each errand to its shops and one toll for each trip over

@@ -36,6 +36,11 @@ type Session { seat: Seat? = none, is_over: Bool = false }
 fn Session.player(self) -> Name? { @seat?.player }
 
 pub fn handle_connection(edit connection: listener.Connection) {
+  // There's no way around the claims that these functions make about who is acting.
+  claim never uses commands.run except [Session.run]
+  claim never uses queries.run except [Session.run]
+  claim never uses Hall.enter except [Session.join, Session.login]
+
   var session = Session {}, day_shown = database.state().city.day
   send(edit connection, greeting)
   while not session.is_over {
