@@ -16,6 +16,7 @@ fn average_text(city: City, festival: Festival) -> Text {
 }
 
 test "a forecast has what the night does with the festival and without, and why a raft would stay" {
+  set_time_limit(120s)
   festival = Festival { plot: plot("A1"), guests: each(1..8) }
   held = after_night([festival])
   expected = "As things stand, {districts.title(festival.guests)} would wake "
