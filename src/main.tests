@@ -321,6 +321,39 @@ test "no days pass while no player is signed in" {
   })
 }
 
+// Shuts the server down, and half a second later sends a line. A visitor who's partway through a
+// line keeps the server up for that long.
+fn send_during_shutdown(connection: Str, line: Str) -> Text {
+  connect("slow typist")
+  _ = write_bytes("slow typist", "ma", 100ms)
+  tasks.all(
+    () => send_sigterm(),
+    () => {
+      wait(500ms)
+      send(connection, line)
+    },
+  ).1
+}
+
+// Asks on a new connection.
+fn today() -> Text {
+  connect("onlooker")
+  reply = send("onlooker", "today")
+  close("onlooker")
+  reply
+}
+
+test "a shutdown doesn't end the day for a player who's still awake" {
+  with_server(() => {
+    for name in ["ann", "bo"] { _ = join(name) }
+    _ = send("ann", "sleep")
+    expect send_during_shutdown("bo", "open A1 tea").starts_with("You opened")
+
+    start([])
+    expect today().starts_with("Day 1.")
+  })
+}
+
 test "a night that can't be saved isn't announced, and is tried again" {
   with_server(() => {
     _ = join("ann")
