@@ -354,6 +354,20 @@ test "a shutdown doesn't end the day for a player who's still awake" {
   })
 }
 
+// What each player is doing decides the order in which a shutdown closes their connections.
+test "whatever the players are doing, stopping the server leaves the day as it was" {
+  with_server(() => {
+    for name in ["sleeper", "awake"] { _ = join(name) }
+    _ = send("sleeper", "sleep")
+    (first, second) = each(("sleeper", "awake"), ("awake", "sleeper"))
+    _ = write_bytes(first, each("", "half a li", "bridge A8 E8\n"), 100ms)
+    _ = send_during_shutdown(second, each("me", "open A1 tea", "sleep", "quit"))
+
+    start([])
+    expect today().starts_with("Day 1.")
+  })
+}
+
 test "a night that can't be saved isn't announced, and is tried again" {
   with_server(() => {
     _ = join("ann")
