@@ -47,6 +47,7 @@
 - The town's five stalls pay no rent and never close. Its festivals begin on day 2.
 - Shops earn and pay rent while their keepers are away, if somebody else is playing.
 - A day lasts at least a second. Its clock starts over after a restart, or when everyone has left.
+- No day ends once the server has been told to stop.
 - `sleep` lasts until the next dawn or until the player leaves, and doesn't stop them from acting.
 - The dawn shows a player only their own receipts.
 - A client that falls behind gets only the latest dawn, and only the latest is kept.

@@ -1,6 +1,7 @@
 // Decides when night falls. Time passes only while a player is signed in, and a day ends early once
 // all who are signed in have gone to sleep. Nothing here is saved.
 import tasks
+import server/listener
 import server/rules
 import ./city { Day }
 import ./day
@@ -56,14 +57,16 @@ fn Presence.set_dusk(edit self, time: MonotonicTime?) { @dusk_time = time }
 
 // ## The days
 
-// Runs until it's canceled.
+// Runs until the server stops.
 pub fn run(day_length: Duration) {
   while hall_changed.wait_until(forever, () => not Hall.is_empty()) {
     today = database.state().city.day
     Hall.set_dusk(Clock.monotonic() + day_length)
     _ = tasks.sleep(shortest_day)
     _ = hall_changed.wait_until(day_length - shortest_day, () => Hall.awake_count(today) == 0)
-    if tasks.is_canceled() { return }
+
+    // A shutdown closes connections one by one, which could leave only those who are asleep.
+    if tasks.is_canceled() or listener.is_stopping() { return }
 
     // If everyone has left, the day starts over when someone comes back.
     if not Hall.is_empty() { end_day(today) }
