@@ -198,6 +198,15 @@ test "a player isn't told that nothing has changed if it may have been saved" {
   })
 }
 
+test "a reply doesn't wait for the lines that were sent after its own" {
+  with_server(() => {
+    connect("ann")
+    set_disk_fault(:slow(2s))
+    reply = write_bytes("ann", "join ann\nopen A1 tea\nopen A2 tea\n", 3s)
+    expect reply.bytes().starts_with("Welcome, ann.")
+  })
+}
+
 test "a shop that's opened takes what the scout said it would" {
   with_server(() => {
     _ = join("ann")

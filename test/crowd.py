@@ -1,7 +1,7 @@
 #!/usr/bin/env python3
 """Plays the built server at its largest: a shop on every plot, bridges and festivals, and hundreds
-of onlookers. Then it checks a kill, that no key is on the disk, a web page's POST and a
-clean stop."""
+of onlookers. Then it checks a kill, that no key is on the disk, a client that leaves work behind,
+a web page's POST and a clean stop."""
 import os
 import re
 import socket
@@ -58,6 +58,21 @@ def check_dawn(report, day):
         assert int(after) < int(before), report
 
 
+def check_leaving(login, witness):
+    """A player who hangs up is gone at once, however much they asked for. The witness is the only
+    other player."""
+    leaver = Client()
+    assert leaver.send(login).startswith("Welcome back")
+    assert "2 more players" in witness.send("today")
+    assert leaver.send("forecast B5 H").startswith("As things stand")
+    leaver.stream.write("forecast B5 H\n" * 1000)
+    leaver.stream.close()
+    deadline = time.monotonic() + 5
+    while "1 more player" not in witness.send("today"):
+        assert time.monotonic() < deadline, "the server is still working for a player who has left"
+        time.sleep(0.05)
+
+
 def main():
     server = start()
     players = [Client() for _ in range(59)]
@@ -88,6 +103,7 @@ def main():
     player = Client()
     assert player.send(logins[0]).startswith("Welcome back")
     assert [player.send(query) for query in ["me", "dawn", "shops"]] == saved
+    check_leaving(logins[1], player)
 
     try:
         assert Client().send("POST / HTTP/1.1\r\nHost: a\r\n\r\njoin page") == ""
