@@ -54,5 +54,7 @@
 - `top` ranks only those who keep a shop or a bridge.
 - A name is 1 to 16 letters or digits, and is never freed. A lost key can't be replaced.
 - There's room for 100,000 names, and an address may try to join 60 times an hour.
+- Lines that are sent together are answered one by one. If the client hangs up without reading the
+  replies, the rest of its lines may be dropped.
 - A wrong key, a line over 256 bytes or an hour's silence ends a connection. A typing mistake
   doesn't.

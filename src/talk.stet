@@ -62,8 +62,11 @@ pub fn handle_connection(edit connection: listener.Connection) {
   }
 }
 
+// The next line may take a while, so this doesn't wait for it. Sending is also how the server finds
+// out that a client with lines still waiting has gone.
 fn send(edit connection: listener.Connection, message: Str) {
   connection.send("{message.trim_end()}\n\n")
+  connection.flush()
 }
 
 // A typing mistake doesn't end the connection, since the clients are people.
