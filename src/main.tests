@@ -21,11 +21,13 @@ fn connect(connection: Str) {
   expect receive(connection).starts_with("Welcome to the Drifting Districts")
 }
 
+fn login_line(reply: Str) -> Text? { reply.cut_text("to come back with: ").1?.cut('\n').0 }
+
 // Connects as a new player, and returns the line that signs them in again.
 fn join(name: Str) -> Text {
   connect(name)
   reply = send(name, "join {name}")
-  reply.cut_text("to come back with: ").1 else panic("{name} didn't join")
+  login_line(reply) else panic("{name} didn't join")
 }
 
 test "a name belongs to whoever joins with it first, even after a power failure" {
@@ -195,6 +197,32 @@ test "a player isn't told that nothing has changed if it may have been saved" {
     _ = join("ann")
     set_disk_fault(:error)
     expect send("ann", "open A8 silk").starts_with("Trouble: that may or may not have been saved.")
+  })
+}
+
+// Has Ann join, and stops the server a second later. Returns all that she's told.
+fn join_during_shutdown() -> Text {
+  tasks.all(
+    () => write_bytes("ann", "join ann\n", 60s).bytes().utf8_lossy(),
+    () => {
+      wait(1s)
+      send_sigterm()
+    },
+  ).0
+}
+
+test "a player whose name is saved as the server stops is given its key" {
+  with_server(() => {
+    connect("ann")
+    set_disk_fault(:slow(20s))
+    reply = join_during_shutdown()
+    set_disk_fault(:ok)
+    start([])
+
+    connect("again")
+    expect reply.starts_with("Trouble: that may or may not have been saved.")
+    expect send("again", "join ann") == "No: that name is taken."
+    expect login_line(reply) is some(login) and send("again", login).starts_with("Welcome back")
   })
 }
 
