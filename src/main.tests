@@ -226,6 +226,39 @@ test "a player whose name is saved as the server stops is given its key" {
   })
 }
 
+// Restarts the server, and checks what Ann was told when she tried to join. Only a crash can leave
+// her with no reply.
+fn expect_key_if_name_is_taken(reply: Str) {
+  if each(false, true) { power_loss() }
+  set_disk_fault(:ok)
+  start([])
+
+  connect("again")
+  is_taken = send("again", "join ann") == "No: that name is taken."
+  if reply.starts_with("Welcome") { expect is_taken }
+  if reply.contains("nothing has changed.") { expect not is_taken }
+  if is_taken and reply != "" {
+    expect login_line(reply) is some(login) and send("again", login).starts_with("Welcome back")
+  }
+}
+
+test "whatever fails, a player who's answered has their key, or else their name is still free" {
+  with_server(() => {
+    connect("ann")
+    expect_key_if_name_is_taken(simulate(() => send("ann", "join ann")))
+  })
+}
+
+test "however the disk behaves during a shutdown, a player has their key or their name is free" {
+  with_server(() => {
+    connect("ann")
+    set_disk_fault(each(:ok, :full, :error, :slow(2s), :slow(5s), :slow(20s)))
+    reply = join_during_shutdown()
+    expect reply != ""
+    expect_key_if_name_is_taken(reply)
+  })
+}
+
 test "a reply doesn't wait for the lines that were sent after its own" {
   with_server(() => {
     connect("ann")
