@@ -53,6 +53,7 @@
 - A client that falls behind gets only the latest dawn, and only the latest is kept.
 - `top` ranks only those who keep a shop or a bridge.
 - A name is 1 to 16 letters or digits, and is never freed. A lost key can't be replaced.
+- A `join` that may or may not have been saved still gives the key, but doesn't sign the player in.
 - There's room for 100,000 names, and an address may try to join 60 times an hour.
 - Lines that are sent together are answered one by one. If the client hangs up without reading the
   replies, the rest of its lines may be dropped.

@@ -74,15 +74,18 @@ fn Session.reply_to(edit self, line: Str, source: u64) -> Text {
   @run(protocol.parse(line), source) catch e {
     match e {
       Refusal(refusal) => "No: {refusal.explain()}"
-      error.Error(failure) => {
-        Log.line("can't save a change: {failure}")
-        if failure.had_no_effect() {
-          "Trouble: that couldn't be saved, and nothing has changed."
-        } else {
-          "Trouble: that may or may not have been saved. Check before you try again."
-        }
-      }
+      error.Error(failure) => report_trouble(failure)
     }
+  }
+}
+
+// Logs why a change failed, and returns what the player is told.
+fn report_trouble(failure: error.Error) -> Text {
+  Log.line("can't save a change: {failure}")
+  if failure.had_no_effect() {
+    "Trouble: that couldn't be saved, and nothing has changed."
+  } else {
+    "Trouble: that may or may not have been saved. Check before you try again."
   }
 }
 
@@ -121,10 +124,19 @@ fn Session.join(edit self, name: Name, source: u64) -> Text {
   if @seat is not none { fail Refusal.signed_in_already }
   if not rate.spend(join_rate, "{source}", 1) { fail Refusal.joining_too_fast }
   key = codec.hex(Random.bytes(16))
-  database.change(rules.no_caller(), (state, _) => state.join(name, key))
+  key_line = "Keep this line, to come back with: login {name} {key}"
+  database.change(
+    rules.no_caller(),
+    (state, _) => state.join(name, key),
+  ) catch error.Error(failure) {
+    // If the name may have been saved, this is the only chance to give out its key.
+    trouble = report_trouble(failure)
+    return if failure.had_no_effect() { trouble } else { "{trouble}\n{key_line}" }
+  }
+
   @seat = Hall.enter(name)
   "Welcome, {name}. You have {players.starting_coins} coins. Try: map, districts, scout A1 tea\n"
-    + "Keep this line, to come back with: login {name} {key}"
+    + key_line
 }
 
 fn Session.login(edit self, name: Name, key: Str) -> Text {
