@@ -391,6 +391,15 @@ test "no days pass while no player is signed in" {
   })
 }
 
+test "night isn't falling when the only player has come and gone" {
+  with_server(() => {
+    connect("visitor")
+    _ = join("ann")
+    _ = send("ann", "quit")
+    expect send("visitor", "today") == "Day 1. The day's clock starts when a player signs in."
+  })
+}
+
 // Shuts the server down, and half a second later sends a line. A visitor who's partway through a
 // line keeps the server up for that long.
 fn send_during_shutdown(connection: Str, line: Str) -> Text {
