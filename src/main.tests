@@ -6,8 +6,8 @@ import server/scenarios {
 
 with scenarios
 
-fn with_server(scenario: fn()) {
-  scenarios.run(main, settings: ["--listen", "127.0.0.1:8090", "--day", "5m"], scenario)
+fn with_server(scenario: fn(), day: Str = "5m") {
+  scenarios.run(main, settings: ["--listen", "127.0.0.1:8090", "--day", day], scenario)
 }
 
 // Sends a line on the named connection, which stays open, and returns what arrives within a second.
@@ -397,6 +397,20 @@ test "night isn't falling when the only player has come and gone" {
     _ = join("ann")
     _ = send("ann", "quit")
     expect send("visitor", "today") == "Day 1. The day's clock starts when a player signs in."
+  })
+}
+
+test "whoever signs in to an empty city gets a whole day, whenever the last player left" {
+  with_server(day: "2s", scenario: () => {
+    connect("bo")
+    _ = join("ann")
+    wait(each(0s, 500ms, 1500ms))
+    close("ann")
+    wait(each(10ms, 300ms, 3s))
+
+    _ = send("bo", "join bo")  // This returns 100 ms after the reply.
+    expect write_bytes("bo", "", 1850ms).bytes().is_empty()
+    expect write_bytes("bo", "", 100ms).bytes().starts_with("Dawn of day 2.")
   })
 }
 
