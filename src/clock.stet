@@ -62,7 +62,7 @@ pub fn run(day_length: Duration) {
   while hall_changed.wait_until(forever, () => not Hall.is_empty()) {
     today = database.state().city.day
     Hall.set_dusk(Clock.monotonic() + day_length)
-    _ = tasks.sleep(shortest_day)
+    _ = hall_changed.wait_until(shortest_day, () => Hall.is_empty())
     _ = hall_changed.wait_until(day_length - shortest_day, () => Hall.awake_count(today) == 0)
 
     // A shutdown closes connections one by one, which could leave only those who are asleep.
