@@ -97,8 +97,9 @@ They cover the calls that don't panic, and they trust the store to keep its rows
   refused. That a fair one is accepted, that it builds what was asked for, and that a refused one
   builds nothing are only tested.
 - A connection gives those commands, and asks its questions, only as the player who's signed in on
-  it. Signing in takes a new name, or a key that passes the check for that name. Reading the line,
-  that check, and whose receipts a dawn shows are only tested.
+  it. Signing in takes a new name, or a key that passes the check for that name, and the connection
+  is then that player and no other. Reading the line, that check, and whose receipts a dawn shows
+  are only tested.
 - A player is never removed or given another key. Only src/players.stet can read a key's hash, which
   the compiler enforces.
 

@@ -16,44 +16,56 @@ pub const day_ended = tasks.Notify.new()
 
 // ## Who is here
 
-pub shared port Hall = Presence { enter, leave, sleep, awake_count, is_empty, dusk, set_dusk }
+pub port Hall {
+  enter(player: Name) -> Seat
+    claim result.player == player
+
+  leave(player: Name)
+  sleep(player: Name, today: Day)
+  awake_count(today: Day) -> Size
+  is_empty() -> Bool
+  dusk() -> MonotonicTime?
+  set_dusk(time: MonotonicTime?)
+}
 
 data Present { connections: Int = 0, asleep_on: Day? = none }
 
-pub type Presence { players: Map<Text, Present> = Map(), dusk_time: MonotonicTime? = none }
+pub shared type Presence { players: Map<Text, Present> = Map(), dusk_time: MonotonicTime? = none }
 
 pub fn Presence.new() -> Presence { Presence {} }
 
 // However a connection ends, even in a panic, its Seat is dropped.
 pub unique type Seat { pub readonly player: Name } cleanup Hall.leave(player)
 
-fn Presence.enter(edit self, player: Name) -> Seat {
-  @players.get_or_insert(player, Present {}).connections += 1
-  hall_changed.wake_all()
-  Seat { player }
+pub Presence is Hall {
+  fn enter(edit self, player: Name) -> Seat {
+    @players.get_or_insert(player, Present {}).connections += 1
+    hall_changed.wake_all()
+    Seat { player }
+  }
+
+  fn leave(edit self, player: Name) {
+    edit present = @players.get(player) else return
+    present.connections -= 1
+    if present.connections == 0 { @players.swap_remove(player) }
+    hall_changed.wake_all()
+  }
+
+  fn sleep(edit self, player: Name, today: Day) {
+    if edit @players.get(player) is some(present) { present.asleep_on = today }
+    hall_changed.wake_all()
+  }
+
+  fn awake_count(self, today: Day) -> Size {
+    @players.count((_, present) => present.asleep_on != today)
+  }
+
+  fn is_empty(self) -> Bool { @players.is_empty() }
+
+  fn dusk(self) -> MonotonicTime? { @dusk_time }
+
+  fn set_dusk(edit self, time: MonotonicTime?) { @dusk_time = time }
 }
-
-fn Presence.leave(edit self, player: Name) {
-  edit present = @players.get(player) else return
-  present.connections -= 1
-  if present.connections == 0 { @players.swap_remove(player) }
-  hall_changed.wake_all()
-}
-
-fn Presence.sleep(edit self, player: Name, today: Day) {
-  if edit @players.get(player) is some(present) { present.asleep_on = today }
-  hall_changed.wake_all()
-}
-
-fn Presence.awake_count(self, today: Day) -> Size {
-  @players.count((_, present) => present.asleep_on != today)
-}
-
-fn Presence.is_empty(self) -> Bool { @players.is_empty() }
-
-fn Presence.dusk(self) -> MonotonicTime? { @dusk_time }
-
-fn Presence.set_dusk(edit self, time: MonotonicTime?) { @dusk_time = time }
 
 // ## The days
 

@@ -120,6 +120,7 @@ fn Session.run(edit self, request: protocol.Request, source: u64) -> Text {
 
 fn Session.join(edit self, name: Name, source: u64) -> Text {
   claim before Hall.enter(entering) { entering == name and State.join(_, name, _) returned _ }
+  claim @player() == (old self).player() or @player() == name
 
   if @seat is not none { fail Refusal.signed_in_already }
   if not rate.spend(join_rate, "{source}", 1) { fail Refusal.joining_too_fast }
@@ -143,6 +144,8 @@ fn Session.login(edit self, name: Name, key: Str) -> Text {
   claim before Hall.enter(entering) {
     entering == name and State.is_key_of(_, name, key) returned true
   }
+
+  claim @player() == (old self).player() or @player() == name
 
   if @seat is not none { fail Refusal.signed_in_already }
   if database.state().is_key_of(name, key) {
