@@ -96,6 +96,8 @@ They cover the calls that don't panic, and they trust the store to keep its rows
   other player, and of the town, as they were. It costs exactly its price, or nothing if it's
   refused. That a fair one is accepted, that it builds what was asked for, and that a refused one
   builds nothing are only tested.
+- Joining leaves the city and every other player as they were. Neither it nor a command changes the
+  saved dawn.
 - A connection gives those commands, and asks its questions, only as the player who's signed in on
   it. Signing in takes a new name, or a key that passes the check for that name, and the connection
   is then that player and no other. Reading the line, that check, and whose receipts a dawn shows

@@ -52,6 +52,8 @@ pub proof fn a_new_city_is_sound() { claim City {}.is_sound() }
 
 pub fn State.join(edit self, name: Name, key: Str) {
   claim if succeeds { (old self).players.row(name) is none }
+  claim identical(@city, (old self).city) and identical(@dawn, (old self).dawn)
+  claim @players.differs_only_at((old self).players, name)
 
   if @players.has(name) { fail Refusal.name_taken }
   if @players.size() >= max_players { fail Refusal.too_many_players }
