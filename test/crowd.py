@@ -1,9 +1,10 @@
 #!/usr/bin/env python3
 """Plays the built server at its largest: a shop on every plot, bridges and festivals, and hundreds
 of onlookers. Then it checks a kill, that no key is on the disk, a client that leaves work behind,
-a web page's POST and a clean stop."""
+a web page's POST, a clean stop, and more visitors than a small machine has room for."""
 import os
 import re
+import resource
 import socket
 import subprocess
 import time
@@ -15,17 +16,19 @@ PLOTS = [f"{district}{number}" for district in "ABCDEFGH" for number in range(1,
 servers = []
 
 
-def start():
+def start(**settings):
     command = [PROGRAM, "--listen", f"127.0.0.1:{PORT}", "--data", "data", "--day", "1h"]
-    servers.append(subprocess.Popen(command, stdout=subprocess.PIPE, text=True))
+    env = {**os.environ, **settings}
+    servers.append(subprocess.Popen(command, stdout=subprocess.PIPE, text=True, env=env))
     assert servers[-1].stdout.readline().startswith("listening on")
     return servers[-1]
 
 
 class Client:
-    def __init__(self):
+    def __init__(self, may_be_refused=False):
         self.stream = socket.create_connection(("127.0.0.1", PORT), timeout=60).makefile("rw")
-        assert self.read().startswith("Welcome")
+        self.greeting = self.read()
+        assert self.greeting.startswith("Welcome") or may_be_refused
 
     def read(self):
         message = ""
@@ -73,7 +76,30 @@ def check_leaving(login, witness):
         time.sleep(0.05)
 
 
+def check_full_harbor():
+    """Visitors are turned away before they use up the memory that the players need."""
+    server = start(STET_MEMORY="64M")
+    player = Client()
+    assert player.send("join late").startswith("Welcome, late.")
+    visitors = []
+    while (visitor := Client(may_be_refused=True)).greeting.startswith("Welcome"):
+        assert len(visitors) < 2000, "nobody was turned away"
+        assert visitor.send("shops").startswith("shop")
+        visitors.append(visitor)
+
+    assert visitor.greeting == "The harbor is full. Try again later.\n"
+    assert len(visitors) >= 400
+    assert player.send("sleep").startswith("You turn in.")
+    for client in [player] + visitors:
+        check_dawn(client.read(), 6)
+    server.kill()
+    server.wait()
+
+
 def main():
+    most_files = resource.getrlimit(resource.RLIMIT_NOFILE)[1]
+    resource.setrlimit(resource.RLIMIT_NOFILE, (min(most_files, 4096), most_files))
+
     server = start()
     players = [Client() for _ in range(59)]
     logins = [p.send(f"join p{i}").split("with: ")[1].strip() for i, p in enumerate(players)]
@@ -114,6 +140,8 @@ def main():
     server.terminate()
     assert player.read() == "The server is shutting down.\n"
     assert server.wait(10) == 0
+
+    check_full_harbor()
 
 
 try:
