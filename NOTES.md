@@ -55,6 +55,7 @@
 - A name is 1 to 16 letters or digits, and is never freed. A lost key can't be replaced.
 - A `join` that may or may not have been saved still gives the key, but doesn't sign the player in.
 - There's room for 100,000 names, and an address may try to join 60 times an hour.
+- When the server's memory or files have no room for another connection, newcomers are turned away.
 - Lines that are sent together are answered one by one. If the client hangs up without reading the
   replies, the rest of its lines may be dropped.
 - A wrong key, a line over 256 bytes or an hour's silence ends a connection. A typing mistake

@@ -22,6 +22,7 @@ pub const options: listener.Options = listener.Options {
   idle_timeout: 1h,
   shutdown_timeout: 4s,
   files_per_connection: 0,
+  memory_per_connection: 64 << 10,  // One that has used the costliest commands takes about 55 KB.
 }
 
 const greeting = """
