@@ -11,7 +11,18 @@
 - **Is there a winner?** The spec names none, so the city goes on for good, and players are ranked
   by their coins.
 - **May one person have several names?** Nothing stops it but a limit on how fast an address can
-  join, so a public server would need a way to admit players.
+  join. One address's 60 names are enough to take every free plot, so a public server would need a
+  way to admit players.
+- **May a festival pay for itself?** It can. It costs 50 coins, and its guests pay 48 at each bridge
+  on their way, so a host with two such bridges gains by it. Guests could cross for nothing instead.
+- **Who deserves a cheap shop?** Anyone with no shop pays what they can. So a newcomer who first
+  spends 150 coins on bridges gets one for nothing. It could be only for those who own nothing.
+- **May anyone ask for any number of forecasts?** They may, without signing in, though each plays two
+  nights. Addresses take turns, so a flood only delays the forecasts of its own address, but it keeps
+  every core busy. The alternative is a limit for each address.
+- **Should a forecast count the shop that its festival would need?** It doesn't. On an empty plot,
+  opening the shop can change the answer, so ask again before paying. It could refuse such a plot, or
+  ask for the good.
 
 ## Rules that must always hold
 1. Every district keeps its shape, and no two districts ever overlap.
@@ -29,6 +40,8 @@
 ## Other rules that a player would notice
 - A day's trips are all worked out at dusk, in the city as it then stands. So a shop or a bridge
   counts for the whole day however late it opened, and for nothing if it closed before dusk.
+- A command that arrives while the night is being saved counts for the next day, though its reply may
+  come before the dawn.
 - A trip is the way there. The way home adds no sale, toll or pull.
 - Tolls don't put anyone off. Where two ways are equally short, residents take one of them.
 - A raft goes a square at a time, straight or diagonally, and the city is whole after each square.
@@ -52,7 +65,8 @@
 - The dawn shows a player only their own receipts.
 - A client that falls behind gets only the latest dawn, and only the latest is kept.
 - `top` ranks only those who keep a shop or a bridge.
-- A name is 1 to 16 letters or digits, and is never freed. A lost key can't be replaced.
+- A name is 1 to 16 letters or digits, and is never freed. A lost key can't be replaced, even
+  if a crash or a broken connection kept it from arriving.
 - A `join` that may or may not have been saved still gives the key, but doesn't sign the player in.
 - There's room for 100,000 names, and an address may try to join 60 times an hour.
 - When the server's memory or files have no room for another connection, newcomers are turned away.

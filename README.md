@@ -67,7 +67,7 @@ They cover the calls that don't panic, and they trust the store to keep its rows
   checked on every step that a raft tries and when a saved city is read. It's proved that the check
   can't be skipped, and that what passes it has no overlap and no island.
 - Rafts move only when a day ends, and no day is repeated or skipped. The night is given that day's
-  trips, and the rafts and bridges are saved as it leaves them.
+  trips, and the rafts and bridges are saved as it leaves them. When a day ends is only tested.
 - Each raft has one turn. It moves only if the total of the day's trips gets strictly shorter, and
   that of its own residents' trips to other districts does too. A total has each trip's length once,
   times how often it was made.
@@ -77,8 +77,8 @@ They cover the calls that don't panic, and they trust the store to keep its rows
 - A night adds no bridge, and if a raft moves, every bridge that's left passes the test for
   standing. That test, and that no other bridge is lost, are only tested.
 - The saved dawn has how far each raft really went, the totals before and after, and the bridges
-  that it broke, or else a true reason why it stayed. Its figures for each pull, its receipts, and
-  the words and the map that players read are only tested.
+  that it broke, or else a reason for staying that's true of the places that were found. Its figures
+  for each pull, its receipts, and the words and the map that players read are only tested.
 
 **The trips**
 - Each household goes for every good that it wants and can get within 20 steps, as often as it wants
@@ -96,12 +96,12 @@ They cover the calls that don't panic, and they trust the store to keep its rows
   other player, and of the town, as they were. It costs exactly its price, or nothing if it's
   refused. That a fair one is accepted, that it builds what was asked for, and that a refused one
   builds nothing are only tested.
-- Joining leaves the city and every other player as they were. Neither it nor a command changes the
-  saved dawn.
 - A connection gives those commands, and asks its questions, only as the player who's signed in on
   it. Signing in takes a new name, or a key that passes the check for that name, and the connection
   is then that player and no other. Reading the line, that check, and whose receipts a dawn shows
   are only tested.
+- Joining leaves the city and every other player as they were. Neither joining nor a command changes
+  the saved dawn.
 - A player is never removed or given another key. Only src/players.stet can read a key's hash, which
   the compiler enforces.
 
@@ -119,7 +119,8 @@ Everything else.
   of them, and counts the tolls and the broken bridges from that.
 - Examples cover the dawn's words and arrows, and that no reply to one player depends on another's
   key or receipts.
-- Simulations cover players who act at once, and crashes and disk faults during a command or a
-  night. Those that play a night are slow, so the gate tries only some of their faults and orders.
+- Simulations cover players who act at once, shutdowns, and crashes and disk faults during a join, a
+  command or a night. Those that play a night are slow, so the gate tries only some of their faults
+  and orders.
 - test/crowd.py plays the built server with a shop on every plot and 359 connections, and checks
-  that no key is on the disk.
+  that no key is on the disk. It also fills a server that has 64 MB with visitors.
