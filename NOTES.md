@@ -1,25 +1,6 @@
 # Notes
 
 ## Open questions about the spec
-- **What is a trip's length?** Taken to be the shortest walk, in steps, over rafts and bridges. So a
-  move that would break a busy bridge has to make up for the detour.
-- **Whose trips move a raft?** The spec says "toward the places their residents visited", and also
-  "shortens the day's trips overall". A raft moves only if both are true: its own residents' trips
-  get shorter, and so does the total for the whole city.
-- **Does a bridge make the city connected?** Taken to be no. Rafts have to touch along an edge, so
-  that no player can cut the city in two by closing a bridge.
-- **Is there a winner?** The spec names none, so the city goes on for good, and players are ranked
-  by their coins.
-- **May one person have several names?** Nothing stops it but a limit on how fast an address can
-  join. One address's 60 names are enough to take every free plot, so a public server would need a
-  way to admit players.
-- **May a festival pay for itself?** It can. It costs 50 coins, and its guests pay 48 at each bridge
-  on their way, so a host with two such bridges gains by it. Guests could cross for nothing instead.
-- **Who deserves a cheap shop?** Anyone with no shop pays what they can. So a newcomer who first
-  spends 150 coins on bridges gets one for nothing. It could be only for those who own nothing.
-- **May anyone ask for any number of forecasts?** They may, without signing in, though each plays two
-  nights. Addresses take turns, so a flood only delays the forecasts of its own address, but it keeps
-  every core busy. The alternative is a limit for each address.
 - **Should a forecast count the shop that its festival would need?** It doesn't. On an empty plot,
   opening the shop can change the answer, so ask again before paying. It could refuse such a plot, or
   ask for the good.
@@ -36,14 +17,21 @@
 6. Nobody else can spend my coins or close what I own, and a refused command costs me nothing.
 7. What the server has confirmed is still there after a crash.
 8. My key is shown only to me, and is never saved.
+9. Nobody who keeps a shop or runs a bridge pays less than 60 coins for a shop, and nobody who owns
+   nothing is refused one for lack of coins.
 
 ## Other rules that a player would notice
+- There's no winner, and the city goes on for good.
 - A day's trips are all worked out at dusk, in the city as it then stands. So a shop or a bridge
   counts for the whole day however late it opened, and for nothing if it closed before dusk.
 - A command that arrives while the night is being saved counts for the next day, though its reply may
   come before the dawn.
+- A trip's length is the shortest real walk, in steps, over rafts and bridges. So a move that would
+  break a busy bridge has to make up for the detour.
 - A trip is the way there. The way home adds no sale, toll or pull.
 - Tolls don't put anyone off. Where two ways are equally short, residents take one of them.
+- A raft moves only if both its own residents and the whole city gain.
+- Bridges don't make the city connected. Rafts have to touch along an edge.
 - A raft goes a square at a time, straight or diagonally, and the city is whole after each square.
   It never turns, pushes another raft or squeezes between two corners. It takes a way with the
   fewest squares, and a straight line if that's one, but doesn't turn aside to spare a bridge.
@@ -52,11 +40,15 @@
   the city, and the nearest such place in a tie. The dawn's reasons are about the city at its turn.
 - A bridge stretches or shrinks with its rafts, up to three squares. It breaks at the first square of
   a slide where it can't stand. Bridges have no upkeep, and may pass over one another.
+- A shop costs what you can pay, up to 60 coins, only if you keep no shop and run no bridge.
+  Otherwise it costs 60. Whoever takes down or loses all that they own may have the cheap shop.
 - Nothing is refunded for a shop that closes or a bridge that's lost. A festival goes on even if its
   shop closes.
 - Takings come in before rent is due. If the purse runs short, the newest shops close.
 - Guests go to a festival however far it is. A plot has one festival a day at most, though the
   town may invite two districts to the same one.
+- A festival's guests pay tolls, even if that repays its host.
+- Forecasts have no limit, and nobody has to sign in for one.
 - The town's five stalls pay no rent and never close. Its festivals begin on day 2.
 - Shops earn and pay rent while their keepers are away, if somebody else is playing.
 - A day lasts at least a second. Its clock starts over after a restart, or when everyone has left.
@@ -65,8 +57,9 @@
 - The dawn shows a player only their own receipts.
 - A client that falls behind gets only the latest dawn, and only the latest is kept.
 - `top` ranks only those who keep a shop or a bridge.
-- A name is 1 to 16 letters or digits, and is never freed. A lost key can't be replaced, even
-  if a crash or a broken connection kept it from arriving.
+- A name is 1 to 16 letters or digits, and is never freed. One person may have several.
+- A lost key can't be replaced. So a name whose key never arrived, because of a crash or a broken
+  connection, stays lost.
 - A `join` that may or may not have been saved still gives the key, but doesn't sign the player in.
 - There's room for 100,000 names, and an address may try to join 60 times an hour.
 - When the server's memory or files have no room for another connection, newcomers are turned away.

@@ -14,6 +14,10 @@ Connect with any line-by-line client, such as `nc 127.0.0.1 7000`. The city is s
 folder. Days pass only while a player is signed in, and one ends early when they've all gone to
 `sleep`, so you can play alone at your own pace. Nothing is encrypted, including your login key.
 
+**One address can take every free plot.** One person may have several names, and the 60 that an
+address can join with in an hour are more than enough. So only let people that you trust reach the
+server.
+
 ## Playing
 
 In a new city, type these lines:
