@@ -511,6 +511,15 @@ test "everyone can see the time and today's festivals" {
   })
 }
 
+// Asks how far each of a district's homes is from a plot.
+fn average_walk(connection: Str, district: Str, site: Str) -> Text {
+  steps = List.filled_by(8, i => {
+    send(connection, "walk {district}{i + 1} {site}").cut(' ').0.to_int() else panic("no walk")
+  })
+
+  (F64(steps.sum()) / 8.0).to_fixed(1)
+}
+
 test "a forecast comes true if nobody else acts" {
   with_server(() => {
     _ = join("ann")
@@ -522,10 +531,21 @@ test "a forecast comes true if nobody else acts" {
     news = send("ann", "sleep") + receive("ann")
     expect news.contains("its 48 trips for the festival at A1: ")
 
-    steps = List.filled_by(
-      8,
-      i => send("ann", "walk C{i + 1} A1").cut(' ').0.to_int() else panic("no walk"),
-    )
-    expect promise.contains("would wake {(F64(steps.sum()) / 8.0).to_fixed(1)} steps from A1 with")
+    expect promise.contains("would wake {average_walk("ann", "C", "A1")} steps from A1 with")
+  })
+}
+
+test "a forecast for an empty plot doesn't promise what the shop and its festival won't do" {
+  (site, guests, good) = each(("H8", "A", "rope"), ("A7", "C", "tea"))
+  with_server(() => {
+    _ = join("ann")
+    promises = ["forecast {site} {guests}", "forecast {site} {guests} {good}"]
+      .map(line => send("ann", line))
+      .filter(reply => not reply.starts_with("No:"))
+    for line in ["open {site} {good}", "festival {site} {guests}"] { _ = send("ann", line) }
+    expect (send("ann", "sleep") + receive("ann")).contains("Dawn of day 2.")
+
+    [promise] = promises else panic("just one form should be answered")
+    expect promise.contains("wake {average_walk("ann", guests, site)} steps from {site} with")
   })
 }
