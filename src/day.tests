@@ -1,13 +1,10 @@
 import random
-import ./bridges { Bridge }
-import ./commands
 import ./dawn { Move }
 import ./gazette
-import ./helpers { bridge, plot, set_coins }
+import ./helpers { bridge, play_at_random, plot, set_coins }
 import ./layout
 import ./plain
 import ./players
-import ./protocol
 import ./takings { Takings }
 
 fn state_with_ann(coins: players.Coins) -> State {
@@ -87,30 +84,6 @@ test "the town's festivals keep the city moving" {
 }
 
 // ## Against the plain model
-
-// Has three players try things at random, many of which are refused.
-fn play_at_random(edit state: State, edit rng: random.Rng) {
-  for _ in 0..rng.below(12) {
-    player = players.Name("p{rng.below(3)}")
-    site = districts.Plot(rng.below(64))
-    own_site = rng.choice(state.city.shops.filter(shop => shop.owner == player))?.plot else site
-    command: protocol.Command = match rng.below(7) {
-      0 | 1 => :open(site, districts.charter_of(site).trades[rng.below(2)])
-      2 => :close(own_site)
-      3 | 4 => :festival(own_site, rng.below(8))
-      else => {
-        ends = List
-          .filled_by(64, to => Bridge { from: site, to, owner: player })
-          .filter(bridge => bridge.span(state.city.layout) is not none)
-        :bridge(site, rng.choice(ends)?.to else site)
-      }
-    }
-
-    var draft = copy state
-    _ = commands.run(edit draft, player, command) catch _ { continue }
-    state = draft
-  }
-}
 
 // Plays the night again in the model, and compares each raft's turn with the dawn's account of it.
 fn expect_honest_night(dusk: city.City, dawn: Dawn, morning: city.City) {

@@ -1,7 +1,10 @@
 // Helpers that several modules' tests share.
+import random
 import ./bridges { Bridge }
+import ./commands
 import ./districts { Plot }
 import ./players { Coins, Name }
+import ./protocol
 import ./state { State }
 
 pub fn plot(name: Str) -> Plot {
@@ -15,4 +18,28 @@ pub fn bridge(from: Str, to: Str, owner: Name = "ann") -> Bridge {
 pub fn set_coins(edit state: State, name: Name, coins: Coins) {
   state.spend(name, state.player(name).coins)
   state.earn(name, coins)
+}
+
+// Has three players try things at random, many of which are refused.
+pub fn play_at_random(edit state: State, edit rng: random.Rng) {
+  for _ in 0..rng.below(12) {
+    player = Name("p{rng.below(3)}")
+    site = Plot(rng.below(64))
+    own_site = rng.choice(state.city.shops.filter(shop => shop.owner == player))?.plot else site
+    command: protocol.Command = match rng.below(7) {
+      0 | 1 => :open(site, districts.charter_of(site).trades[rng.below(2)])
+      2 => :close(own_site)
+      3 | 4 => :festival(own_site, rng.below(8))
+      else => {
+        ends = List
+          .filled_by(64, to => Bridge { from: site, to, owner: player })
+          .filter(bridge => bridge.span(state.city.layout) is not none)
+        :bridge(site, rng.choice(ends)?.to else site)
+      }
+    }
+
+    var draft = copy state
+    _ = commands.run(edit draft, player, command) catch _ { continue }
+    state = draft
+  }
 }
