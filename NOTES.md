@@ -1,9 +1,7 @@
 # Notes
 
 ## Open questions about the spec
-- **Should a forecast count the shop that its festival would need?** It doesn't. On an empty plot,
-  opening the shop can change the answer, so ask again before paying. It could refuse such a plot, or
-  ask for the good.
+None.
 
 ## Rules that must always hold
 1. Every district keeps its shape, and no two districts ever overlap.
@@ -19,6 +17,9 @@
 8. My key is shown only to me, and is never saved.
 9. Nobody who keeps a shop or runs a bridge pays less than 60 coins for a shop, and nobody who owns
    nothing is refused one for lack of coins.
+10. If the city gets the shop and the festival that a forecast was asked about, and nothing else
+    changes before dusk, the night does just what the forecast said.
+11. Asking for a forecast changes nothing and costs nothing.
 
 ## Other rules that a player would notice
 - There's no winner, and the city goes on for good.
@@ -48,7 +49,11 @@
 - Guests go to a festival however far it is. A plot has one festival a day at most, though the
   town may invite two districts to the same one.
 - A festival's guests pay tolls, even if that repays its host.
-- Forecasts have no limit, and nobody has to sign in for one.
+- Forecasts have no limit, and nobody has to sign in for one. The asker's coins and shops don't
+  matter.
+- A forecast for an empty plot takes its shop to be the newest. It's refused where `scout` is, and
+  then where a forecast at that shop would be. Without a good, it's refused before anything else
+  about the plot or the district is looked at.
 - The town's five stalls pay no rent and never close. Its festivals begin on day 2.
 - Shops earn and pay rent while their keepers are away, if somebody else is playing.
 - A day lasts at least a second. Its clock starts over after a restart, or when everyone has left.

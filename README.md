@@ -51,10 +51,14 @@ The dawn map shows that Coral Row has come around to your shop, and says why. Th
 | Learn | `help`, `rules` |
 | Sign in or out | `join NAME`, `login NAME KEY`, `quit` |
 | Look | `map`, `districts`, `shops`, `bridges`, `today`, `dawn`, `me`, `top` |
-| Plan | `walk PLOT PLOT`, `scout PLOT GOOD`, `forecast PLOT DISTRICT` |
+| Plan | `walk PLOT PLOT`, `scout PLOT GOOD`, `forecast PLOT DISTRICT`, `forecast PLOT DISTRICT GOOD` |
 | Build | `open PLOT GOOD`, `close PLOT`, `bridge PLOT PLOT`, `unbridge PLOT PLOT` |
 | Tug a district | `festival PLOT DISTRICT` |
 | End your day | `sleep` |
+
+`forecast PLOT DISTRICT` says how near a festival would bring that district to a plot that has a
+shop. For an empty plot, add the good that you'd sell there, as in `forecast A1 C tea`. That shop
+then counts both with the festival and without.
 
 `rules` gives the prices and distances, and NOTES.md has the finer points. Every reply, and every
 dawn that's sent to you, ends with an empty line. A refusal begins with `No:`, and a change that
@@ -121,6 +125,8 @@ Everything else.
   trips, every receipt, the places that each raft can reach, and each raft's move or reason for
   staying. Where the rules allow several shortest walks or slides, it checks that the game took one
   of them, and counts the tolls and the broken bridges from that.
+- In random games, forecasts and scouts are compared with what happens when a player really opens
+  the shop and holds the festival.
 - Examples cover the dawn's words and arrows, and that no reply to one player depends on another's
   key or receipts.
 - Simulations cover players who act at once, shutdowns, and crashes and disk faults during a join, a

@@ -61,11 +61,17 @@ pub fn City.shop_at(self, plot: Plot) -> Shop? { @shops.first_where(shop => shop
 
 pub fn City.shop_count(self, player: Name) -> Size { @shops.count(shop => shop.owner == player) }
 
-pub fn City.check_site(self, plot: Plot, good: Good) {
+fn City.check_site(self, plot: Plot, good: Good) {
   if @shop_at(plot) is not none { fail Refusal.plot_taken }
   if not districts.charter_of(plot).trades.has(good) {
     fail Refusal.not_licensed(district_of(plot))
   }
+}
+
+// Returns the city as it would be just after this shop had opened, whoever could pay for it.
+pub fn City.with_shop(self, shop: Shop) -> City {
+  @check_site(shop.plot, shop.good)
+  City { ..self, shops: @shops + [shop] }
 }
 
 pub fn City.add_shop(edit self, player: Name, plot: Plot, good: Good) -> Shop {

@@ -4,11 +4,14 @@ import ./city { City, Festival }
 import ./districts { plots_per_district }
 import ./drift
 import ./gazette
+import ./refusal { Refusal }
 import ./sliding { Position }
 import ./trips
 import ./walking { Paths }
 
 pub fn describe(city: City, festival: Festival) -> Text {
+  // A festival needs a shop, and what that shop sells changes the day's trips.
+  if city.shop_at(festival.plot) is none { fail Refusal.no_shop_yet }
   city.check_festival(festival)
   dusk = Position { layout: city.layout, bridges: city.bridges }
   turns = drift.night(dusk, trips.of_day(City { ..city, festivals: city.festivals + [festival] }))

@@ -12,35 +12,6 @@ import ./state { State }
 
 with Hall = Presence.new()
 
-fn after_night(festivals: [Festival]) -> State {
-  var state = State.new()
-  state.city.festivals = festivals
-  day.end(edit state, 1)
-  state
-}
-
-fn average_text(city: City, festival: Festival) -> Text {
-  steps = plain.Distances(city.layout, city.bridges).to(festival.plot)
-  (F64(steps[8 * festival.guests..8 * festival.guests + 8].sum()) / 8.0).to_fixed(1)
-}
-
-test "a forecast has what the night does with the festival and without, and why a raft would stay" {
-  set_time_limit(120s)
-  festival = Festival { plot: plot("A1"), guests: each(1..8) }
-  held = after_night([festival])
-  expected = "As things stand, {districts.title(festival.guests)} would wake "
-    + "{average_text(held.city, festival)} steps from A1 with the festival, and "
-    + "{average_text(after_night([]).city, festival)} without."
-
-  raft = held.dawn?.rafts.first_where(it => it.district == festival.guests) else panic("no turn")
-  expect describe(City {}, festival) == match raft.outcome {
-    :moved(_) => expected
-    :stayed(reason) => "{expected}\nIt wouldn't move: {gazette.describe_hindrance(reason)}."
-  }
-}
-
-// ## Against what a player's commands really do
-
 // Returns what a visitor is told.
 fn ask(state: State, line: Str) -> Text {
   {
@@ -49,6 +20,60 @@ fn ask(state: State, line: Str) -> Text {
   } catch refusal {
     "No: {refusal.explain()}"
   }
+}
+
+test "a forecast for an empty plot counts the shop, and so depends on its good" {
+  state = State.new()
+  expect ask(state, "forecast A7 C tea")
+    == "As things stand, C Coral Row would wake 6.6 steps from A7 with the festival, and 13.4 without."
+  expect ask(state, "forecast A7 C silk").lines() == [
+    "As things stand, C Coral Row would wake 13.4 steps from A7 with the festival, and 13.4 without.",
+    "It wouldn't move: nowhere that it can reach is better for its residents.",
+  ]
+}
+
+test "once the shop is open, the same forecast is asked for without its good" {
+  var state = State.new()
+  state.join("ann", "key")
+  _ = commands.run(edit state, "ann", :open(plot("A7"), :tea))
+  expect ask(state, "forecast A7 C")
+    == "As things stand, C Coral Row would wake 6.6 steps from A7 with the festival, and 13.4 without."
+  expect ask(state, "forecast A7 C tea") == "No: there's a shop there already."
+}
+
+test "a forecast can be for one of the town's stalls" {
+  expect ask(State.new(), "forecast B5 A").lines() == [
+    "As things stand, A Amber Quay would wake 8.0 steps from B5 with the festival, and 8.0 without.",
+    "It wouldn't move: nowhere that it can reach is better for its residents.",
+  ]
+}
+
+test "a forecast is refused for a shop or a festival that couldn't be, and for the shop first" {
+  var state = State.new()
+  state.city.festivals.push(Festival { plot: plot("C1"), guests: 7 })
+  expect ask(state, "forecast {each("H8 A", "A1 A", "C1 A")}")
+    == "No: there's no shop there, so say what yours would sell: forecast PLOT DISTRICT GOOD"
+  expect ask(state, "forecast A1 {each("C", "A")} bread")
+    == "No: Amber Quay only allows tea and silk shops."
+  expect ask(state, "forecast A1 A tea")
+    == "No: a raft can't be tugged toward itself. Invite another district."
+  expect ask(state, "forecast C1 A fish") == "No: there's a festival there today already."
+  expect ask(state, "forecast A1 C gold") == ask(state, "scout A1 gold")
+}
+
+test "the help has an example of each form, which works in a new city" {
+  examples = ask(State.new(), "help").lines().filter_map(line => line.cut_text("as in: forecast").1)
+  expect examples.map(example => example.words().count()) == [2, 3]
+  for example in examples {
+    expect ask(State.new(), "forecast{example}").starts_with("As things stand")
+  }
+}
+
+// ## Against what a player's commands really do
+
+fn average_text(city: City, festival: Festival) -> Text {
+  steps = plain.Distances(city.layout, city.bridges).to(festival.plot)
+  (F64(steps[8 * festival.guests..8 * festival.guests + 8].sum()) / 8.0).to_fixed(1)
 }
 
 fn next_morning(dusk: State) -> State {
@@ -71,6 +96,15 @@ fn what_happens(state: State, host: Name, festival: Festival) -> Text {
     :moved(_) => text
     :stayed(reason) => "{text}\nIt wouldn't move: {gazette.describe_hindrance(reason)}."
   }
+}
+
+test "a forecast has what the night does with the festival and without, and why a raft would stay" {
+  set_time_limit(120s)
+  festival = Festival { plot: plot("A1"), guests: each(1..8) }
+  var state = State.new()
+  state.join("ann", "key")
+  _ = state.city.add_shop("ann", festival.plot, :tea)
+  expect describe(state.city, festival) == what_happens(state, "ann", festival)
 }
 
 // Asks about a plot in every way, and then has a newcomer open the shop and hold the festival.

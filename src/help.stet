@@ -26,7 +26,8 @@ const usages: List<(Text, Text)> = [
   ("close PLOT", "close it"),
   ("bridge PLOT PLOT", "build a footbridge, as in: bridge B8 G1"),
   ("unbridge PLOT PLOT", "take it down"),
-  ("forecast PLOT DISTRICT", "how near a festival would bring it, as in: forecast A1 C"),
+  ("forecast PLOT DISTRICT", "how near a festival would bring it, as in: forecast B5 C"),
+  ("forecast PLOT DISTRICT GOOD", "the same for an empty plot, as in: forecast A1 C tea"),
   ("festival PLOT DISTRICT", "invite a district to your shop, as in: festival A1 C"),
   ("sleep", "night falls as soon as everyone sleeps"),
   ("quit", "leave, though your shops stay open"),
@@ -36,9 +37,10 @@ pub fn commands() -> Text {
   unicode.format_table(usages.map(((form, use)) => [form, use]), [])
 }
 
-// Returns the form of the command that begins with this word.
+// Returns the forms of the command that begins with this word.
 pub fn usage(word: Str) -> Text? {
-  usages.first_where(((form, _)) => form.cut(' ').0 == word)?.0
+  forms = usages.map(((form, _)) => form).filter(form => form.cut(' ').0 == word)
+  if forms.is_empty() { none } else { forms.join(", or ") }
 }
 
 pub fn rules() -> Text {

@@ -549,3 +549,23 @@ test "a forecast for an empty plot doesn't promise what the shop and its festiva
     expect promise.contains("wake {average_walk("ann", guests, site)} steps from {site} with")
   })
 }
+
+test "anyone can have a forecast for an empty plot, which builds nothing and costs nothing" {
+  with_server(() => {
+    connect("visitor")
+    stalls = send("visitor", "shops")
+    promise = send("visitor", "forecast H8 A rope")
+    expect promise.lines() == [
+      "As things stand, A Amber Quay would wake 26.0 steps from H8 with the festival, and 26.0 without.",
+      "It wouldn't move: moving would save its residents 8 steps, but cost others 732.",
+    ]
+
+    expect send("visitor", "shops") == stalls and stalls.count("(town)") == 5
+
+    // Ann is left without enough for the shop or for its festival.
+    _ = join("ann")
+    for line in ["open A1 tea", "open A2 tea", "close A2"] { _ = send("ann", line) }
+    expect send("ann", "forecast H8 A rope") == send("visitor", "forecast H8 A rope")
+    expect send("ann", "me") == "ann has 30 coins, and keeps tea at A1."
+  })
+}

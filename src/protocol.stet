@@ -16,7 +16,7 @@ pub type Query =
   | shops
   | bridges
   | scout(Plot, Good)
-  | forecast(Plot, guests: District)
+  | forecast(Plot, guests: District, new_good: Good?)  // An empty plot needs a good, for its shop.
   | walk(from: Plot, to: Plot)
 
 pub type Command =
@@ -52,7 +52,9 @@ pub fn parse(line: Str) -> Request fails Refusal {
     ["shops"] => :query(:shops)
     ["bridges"] => :query(:bridges)
     ["scout", plot, good] => :query(:scout(parse_plot(plot), parse_good(good)))
-    ["forecast", plot, guests] => :query(:forecast(parse_plot(plot), parse_district(guests)))
+    ["forecast", plot, guests] => :query(:forecast(parse_plot(plot), parse_district(guests), none))
+    ["forecast", plot, guests, good] =>
+      :query(:forecast(parse_plot(plot), parse_district(guests), parse_good(good)))
     ["walk", from, to] => :query(:walk(parse_plot(from), parse_plot(to)))
     ["open", plot, good] => :command(:open(parse_plot(plot), parse_good(good)))
     ["close", plot] => :command(:close(parse_plot(plot)))

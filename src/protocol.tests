@@ -1,6 +1,9 @@
 test "a command with the wrong number of words gets its usage" {
   expect parse("OPEN a1") fails :usage("open PLOT GOOD")
   expect parse("map please") fails :usage("map")
+  expect parse(each("forecast a1", "forecast a1 c tea now")) fails :usage(
+    "forecast PLOT DISTRICT, or forecast PLOT DISTRICT GOOD"
+  )
   expect parse("ope a1") fails :unknown_command
 }
 

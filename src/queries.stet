@@ -32,9 +32,13 @@ pub fn run(state: State, reader: Name?, query: Query) -> Text {
     :shops => list_shops(state.city)
     :bridges => list_bridges(state.city)
     :scout(plot, good) => scout(state.city, Shop { plot, good })
-    :forecast(plot, guests) => {
+    :forecast(plot, guests, new_good) => {
+      city = match new_good {
+        some(good) => state.city.with_shop(Shop { plot, good })
+        none => copy state.city
+      }
+
       // This plays out two nights, so it mustn't hold up the other players.
-      city = copy state.city
       cores.compute(() => forecast.describe(city, Festival { plot, guests })) else fail Refusal.busy
     }
     :walk(from, to) => describe_walk(state.city, from, to)
@@ -102,8 +106,7 @@ fn list_bridges(city: City) -> Text {
 
 // Says what a shop would take if it opened now.
 fn scout(city: City, shop: Shop) -> Text {
-  city.check_site(shop.plot, shop.good)
-  today = trips.of_day(City { ..city, shops: city.shops + [shop] })
+  today = trips.of_day(city.with_shop(shop))
   coins = players.coins_text(takings.of_shop(today, shop).coins)
   "Today {shop.name()} would take {coins}. Customers: {takings.describe_customers(today, shop)}."
 }

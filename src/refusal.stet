@@ -29,6 +29,7 @@ pub type Refusal =
   | not_your_bridge
   | guests_live_here
   | festival_already
+  | no_shop_yet
 
 pub fn Refusal.explain(self) -> Text {
   match self {
@@ -60,5 +61,7 @@ pub fn Refusal.explain(self) -> Text {
     :not_your_bridge => "you have no bridge there."
     :guests_live_here => "a raft can't be tugged toward itself. Invite another district."
     :festival_already => "there's a festival there today already."
+    :no_shop_yet =>
+      "there's no shop there, so say what yours would sell: forecast PLOT DISTRICT GOOD"
   }
 }
