@@ -102,8 +102,11 @@ They cover the calls that don't panic, and they trust the store to keep its rows
   only if its keeper is left with less than the rent. That the newest close first is only tested.
 - A command that builds, closes or invites leaves the coins, shops, bridges and festivals of every
   other player, and of the town, as they were. It costs exactly its price, or nothing if it's
-  refused. That a fair one is accepted, that it builds what was asked for, and that a refused one
-  builds nothing are only tested.
+  refused. That it builds what was asked for, and that a refused one builds nothing, are only
+  tested.
+- A shop costs 60 coins to anyone who keeps a shop or runs a bridge. Whoever owns nothing pays what
+  they can, up to 60, and is never refused a shop that a free plot allows. That any other fair
+  command is accepted is only tested.
 - A connection gives those commands, and asks its questions, only as the player who's signed in on
   it. Signing in takes a new name, or a key that passes the check for that name, and the connection
   is then that player and no other. Reading the line, that check, and whose receipts a dawn shows

@@ -55,6 +55,10 @@ spec fn has_no_twin_festivals(held: [Festival]) -> Bool {
   }
 }
 
+pub fn City.has_anything_of(self, player: Name) -> Bool {
+  @shops.any(shop => shop.owner == player) or @bridges.any(bridge => bridge.owner == player)
+}
+
 // ## Shops
 
 pub fn City.shop_at(self, plot: Plot) -> Shop? { @shops.first_where(shop => shop.plot == plot) }

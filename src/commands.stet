@@ -16,14 +16,14 @@ spec fn spares_others(was: City, now: City, player: Name) -> Bool {
       == was.festivals.filter(it => it.host != player)
 }
 
+spec fn owns_nothing(city: City, player: Name) -> Bool {
+  city.shops.all(it => it.owner != player) and city.bridges.all(it => it.owner != player)
+}
+
 // The prices that `rules` tells players.
 spec fn price_of(command: Command, state: State, player: Name) -> Int {
   match command {
-    :open(_, _) => if state.city.shops.any(it => it.owner == player) {
-      60
-    } else {
-      min(state.purse(player), 60)
-    }
+    :open(_, _) => if owns_nothing(state.city, player) { min(state.purse(player), 60) } else { 60 }
     :bridge(from, to) => {
       (start, end) = (state.city.layout.square(from), state.city.layout.square(to))
       30 + 10 * ((end.x - start.x).abs() + (end.y - start.y).abs() - 1)
@@ -48,9 +48,15 @@ pub fn run(edit state: State, player: Name, command: Command) -> Text {
   claim state.purse(player)
     == was.purse(player) - if succeeds { price_of(command, was, player) } else { 0 }
 
+  // Nobody is out of the game: whoever owns nothing can open any shop that a free plot allows.
+  claim if command is :open(plot, good) and owns_nothing(was.city, player) {
+    succeeds
+      == (was.city.shops.all(it => it.plot != plot) and districts.charter_of(plot).trades.has(good))
+  }
+
   match command {
     :open(plot, good) => {
-      price = shops.price(state.player(player).coins, state.city.shop_count(player) > 0)
+      price = shops.price(state.player(player).coins, state.city.has_anything_of(player))
       shop = state.city.add_shop(player, plot, good)
       "You opened {shop.name()} {pay(edit state, player, price)}"
     }

@@ -33,11 +33,42 @@ test "only its owner can close a shop" {
   expect state.city.shops == shops.town_stalls
 }
 
-test "a player with no shop can always afford one, but not two" {
+test "a player who owns nothing can always afford one shop, but not two" {
   var state = new_state()
   set_coins(edit state, "ann", 7)
   expect play(edit state, "ann", "open A1 tea").ends_with("for 7 coins, and have 0 left.")
   expect play(edit state, "ann", "open A2 tea") == "that costs 60 coins, and you have 0."
+}
+
+test "a player who runs a bridge has no cheap shop until the last is taken down" {
+  var state = new_state()
+  all_ends = ["B8 D1", "B6 G4", "A8 B1"]
+  for ends in all_ends { _ = play(edit state, "ann", "bridge {ends}") }
+  for ends in all_ends {
+    expect play(edit state, "ann", "open A1 tea") == "that costs 60 coins, and you have 0."
+    _ = play(edit state, "ann", "unbridge {ends}")
+  }
+
+  expect play(edit state, "ann", "open A1 tea")
+    == "You opened tea at A1 for 0 coins, and have 0 left."
+}
+
+test "a player who runs a bridge can open a shop with their last 60 coins" {
+  var state = new_state()
+  for ends in ["B8 D1", "A8 B1"] { _ = play(edit state, "ann", "bridge {ends}") }
+  expect play(edit state, "ann", "open A1 tea")
+    == "You opened tea at A1 for 60 coins, and have 0 left."
+}
+
+test "another player's bridge doesn't stand in the way of a cheap shop" {
+  var state = new_state()
+  _ = play(edit state, "bo", "bridge A8 B1")
+  for line in ["open A1 tea", "open A2 silk", "close A1", "close A2"] {
+    _ = play(edit state, "ann", line)
+  }
+
+  expect play(edit state, "ann", "open A3 tea")
+    == "You opened tea at A3 for 30 coins, and have 0 left."
 }
 
 test "a player may have four shops and four bridges" {

@@ -73,3 +73,14 @@ test "each district is listed with what it pays, allows and wants" {
   expect run(State.new(), none, :districts).lines()[1].words().list().join(" ")
     == "A Amber Quay 4 tea, silk bread, fish, fish, silk"
 }
+
+test "the rules say who has a cheap shop" {
+  expect run(State.new(), none, :rules)
+    .replace("\n", " ")
+    .words()
+    .list()
+    .join(" ")
+    .contains(
+      "A shop costs 60 coins. If you keep no shop and run no bridge, it costs what you can pay, up to 60."
+    )
+}

@@ -21,9 +21,9 @@ pub const town_stalls: List<Shop> = [
   Shop { plot: 20, good: :silk },   // C5
 ]
 
-// A player with no shop pays what they can, so that nobody is ever out of the game.
-pub fn price(purse: Coins, has_shop: Bool) -> Coins {
-  if has_shop { full_price } else { min(purse, full_price) }
+// A player who owns nothing pays what they can, so that nobody is ever out of the game.
+pub fn price(purse: Coins, owns_anything: Bool) -> Coins {
+  if owns_anything { full_price } else { min(purse, full_price) }
 }
 
 expect town_stalls.map(stall => stall.good) == Good.all
