@@ -111,6 +111,8 @@ They cover the calls that don't panic, and they trust the store to keep its rows
   it. Signing in takes a new name, or a key that passes the check for that name, and the connection
   is then that player and no other. Reading the line, that check, and whose receipts a dawn shows
   are only tested.
+- A question, such as a forecast, changes nothing that's saved, so it costs nothing. That a forecast
+  comes true is only tested.
 - Joining leaves the city and every other player as they were. Neither joining nor a command changes
   the saved dawn.
 - A player is never removed or given another key. Only src/players.stet can read a key's hash, which

@@ -6,6 +6,7 @@ import net
 import server/listener
 import server/rate
 import server/rules
+import server/saved_state
 import ./clock { Hall, Seat }
 import ./commands
 import ./gazette
@@ -98,6 +99,9 @@ fn Session.run(edit self, request: protocol.Request, source: u64) -> Text {
 
   claim before queries.run(_, reader, _) { (old self).player() == reader }
   claim request is :join(_) | :login(_, _) or @player() == (old self).player()
+
+  // A question, such as a forecast, changes nothing that's saved.
+  claim if request is :query(_) { saved_state.Database.change never called }
 
   match request {
     :join(name) => @join(name, source)
