@@ -43,12 +43,17 @@ class Client:
 
 
 def fill_city(players):
-    """Gives each free plot's shop to a player of its own, who also tries a bridge and a festival."""
+    """Gives each free plot's shop to a player of its own, who also tries a bridge and a festival.
+    On each raft's last plot, opening the shop mustn't change the forecast that they had for it."""
     trades = dict(re.findall(r"^(\w) [\w ]+? +\d  (\w+),", players[0].send("districts"), re.M))
     taken = re.findall(r" at (\w\d) ", players[0].send("shops"))
     for number, (player, plot) in enumerate(zip(players, [p for p in PLOTS if p not in taken])):
-        assert player.send(f"open {plot} {trades[plot[0]]}").startswith("You opened")
-        guests = "ABCDEFGH".replace(plot[0], "")[number % 7]
+        good, guests = trades[plot[0]], "ABCDEFGH".replace(plot[0], "")[number % 7]
+        promise = player.send(f"forecast {plot} {guests} {good}") if plot[1] == "8" else None
+        assert player.send(f"open {plot} {good}").startswith("You opened")
+        if promise is not None:
+            assert promise.startswith("As things stand"), promise
+            assert player.send(f"forecast {plot} {guests}") == promise
         assert player.send(f"festival {plot} {guests}").startswith("You invited")
         any(player.send(f"bridge {plot} {other}").startswith("You built") for other in PLOTS)
 
