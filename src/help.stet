@@ -50,8 +50,8 @@ pub fn rules() -> Text {
     ERRANDS    Each household walks to the nearest shop for each thing it wants,
                if there's one within {trips.patience} steps. In a tie, the older shop wins.
     SHOPS      A shop costs {shops.full_price} coins. If you keep no shop and run no bridge, it costs
-               what you can pay, up to {shops.full_price}. It's paid at dusk, and closes if you
-               can't pay {shops.rent} in rent. You may keep {city.max_shops_each}.
+               what you can pay, up to {shops.full_price}. Its takings come in at dusk, and it closes
+               if you can't pay {shops.rent} in rent. You may keep {city.max_shops_each}.
     BRIDGES    A bridge runs straight between two rafts, and is walked like a row
                of plots. It costs {bridges.price(0)} coins, or up to {bridges.price(bridges.max_span)} over {bridges.max_span} squares of water,
                and takes {takings.toll} from each trip. It breaks if its ends stop facing each
