@@ -19,10 +19,14 @@ None.
    nothing is refused one for lack of coins.
 10. If the city gets the shop and the festival that a forecast was asked about, and nothing else
     changes before dusk, the night does just what the forecast said.
-11. Asking for a forecast changes nothing and costs nothing.
+11. Asking for a forecast or for `favors` changes nothing and costs nothing.
+12. If nothing else changes before dusk, favors go just as `favors` or `forecast` said.
+13. My renown is exactly the favors that my shops have won this season, each counted once, crash or
+    not. No command changes it.
+14. Each season is settled once, and its result never changes.
 
 ## Other rules that a player would notice
-- There's no winner, and the city goes on for good.
+- Each season may have a champion, but the city goes on for good.
 - A day's trips are all worked out at dusk, in the city as it then stands. So a shop or a bridge
   counts for the whole day however late it opened, and for nothing if it closed before dusk.
 - A command that arrives while the night is being saved counts for the next day, though its reply may
@@ -54,12 +58,26 @@ None.
 - A forecast for an empty plot takes its shop to be the newest. It's refused where `scout` is, and
   then where a forecast at that shop would be. Without a good, it's refused before anything else
   about the plot or the district is looked at.
+- A district's favor goes to a shop whatever it sells and however far away it is, and even if the
+  shop closes for rent that night. The walk is measured over the bridges that outlast the night.
+- For a tie over a favor, the town's stalls are the oldest shops, in the order B5, E5, G8, D4, C5.
+  The town gains no renown.
+- A keeper gains renown whether or not they're signed in, and keeps it when a shop closes.
+- `favors` has no limit, and nobody has to sign in for it, or for `season` or `champions`.
+- `favors PLOT GOOD` takes its shop to be the newest, and is refused where `scout` is.
+- The favors of a season's last night count for that season. So the next dawn shows renown that
+  `me` no longer does.
+- `season` ranks up to ten who have renown, with ties by name, even if they own nothing.
+- `champions` gives the latest ten results, though every one stays saved.
+- A city that was saved before there were seasons carries on in the season that its day falls in,
+  with no renown and no results. That season is settled on its usual night, however little of it is
+  left. The saved dawn reads as it did, with no favors.
 - The town's five stalls pay no rent and never close. Its festivals begin on day 2.
 - Shops earn and pay rent while their keepers are away, if somebody else is playing.
 - A day lasts at least a second. Its clock starts over after a restart, or when everyone has left.
 - No day ends once the server has been told to stop.
 - `sleep` lasts until the next dawn or until the player leaves, and doesn't stop them from acting.
-- The dawn shows a player only their own receipts.
+- The dawn shows a player only their own receipts, but shows everyone all eight favors.
 - A client that falls behind gets only the latest dawn, and only the latest is kept.
 - `top` ranks only those who keep a shop or a bridge.
 - A name is 1 to 16 letters or digits, and is never freed. One person may have several.
