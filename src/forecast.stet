@@ -1,13 +1,24 @@
-// Tells a shopkeeper what a festival would do, before they pay for it. Other players can still
-// change the answer before dusk.
+// Tells a shopkeeper what tonight would bring, and what a festival would do before they pay for it.
+// Other players can still change the answer before dusk.
 import ./city { City, Festival }
-import ./districts { plots_per_district }
+import ./districts
 import ./drift
+import ./favors
 import ./gazette
 import ./refusal { Refusal }
 import ./sliding { Position }
 import ./trips
 import ./walking { Paths }
+
+pub fn describe_favors(city: City) -> Text {
+  dusk = Position { layout: city.layout, bridges: city.bridges }
+  favors.award(drift.morning(drift.night(dusk, trips.of_day(city))), city.shops)
+    .map(favor => {
+      "{districts.title(favor.district)} would favor {favor.shop.name()}, "
+        + "{favors.average_text(favor.steps)} steps away."
+    })
+    .join("\n")
+}
 
 pub fn describe(city: City, festival: Festival) -> Text {
   // A festival needs a shop, and what that shop sells changes the day's trips.
@@ -31,6 +42,5 @@ pub fn describe(city: City, festival: Festival) -> Text {
 // How far the guests' homes are from the festival's plot.
 fn average_steps(position: Position, festival: Festival) -> Text {
   walks = Paths(position.layout, position.bridges).walks_to(festival.plot)
-  total = districts.plots_of(festival.guests).sum(home => walks.steps_from(home))
-  (F64(total) / F64(plots_per_district)).to_fixed(1)
+  favors.average_text(favors.steps_from(festival.guests, walks))
 }

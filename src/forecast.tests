@@ -69,6 +69,44 @@ test "the help has an example of each form, which works in a new city" {
   }
 }
 
+// ## Favors
+
+const first_favors: List<Text> = [
+  "A Amber Quay would favor fish at E5, 7.5 steps away.",
+  "B Bellmoor would favor fish at E5, 8.0 steps away.",
+  "C Coral Row would favor rope at D4, 6.9 steps away.",
+  "D Dredgers would favor tea at G8, 9.0 steps away.",
+  "E Eel Corner would favor bread at B5, 6.3 steps away.",
+  "F Fogbank would favor fish at E5, 5.8 steps away.",
+  "G Gull Court would favor rope at D4, 8.8 steps away.",
+  "H High Tide would favor rope at D4, 7.8 steps away.",
+]
+
+test "in a new city, each district would favor one of the town's stalls" {
+  expect ask(State.new(), "favors") == first_favors.join("\n")
+}
+
+test "favors can count a new shop, and are the same once it's open" {
+  var expected = copy first_favors
+  expected[0] = "A Amber Quay would favor bread at B5, 7.0 steps away."
+  expected[1] = "B Bellmoor would favor tea at A7, 6.5 steps away."
+  expected[4] = "E Eel Corner would favor tea at A7, 6.3 steps away."
+  var state = State.new()
+  expect ask(state, "favors A7 tea") == expected.join("\n")
+
+  state.join("ann", "key")
+  _ = commands.run(edit state, "ann", :open(plot("A7"), :tea))
+  expect ask(state, "favors") == expected.join("\n")
+}
+
+test "favors for a new shop are refused as a scout is" {
+  state = State.new()
+  expect ask(state, "favors A1 bread") == "No: Amber Quay only allows tea and silk shops."
+  shop = each("A1 bread", "B5 rope", "B5 tea", "A9 tea", "A1 gold", "A9 gold")
+  expect ask(state, "favors {shop}").starts_with("No: ")
+  expect ask(state, "favors {shop}") == ask(state, "scout {shop}")
+}
+
 // ## Against what a player's commands really do
 
 fn average_text(city: City, festival: Festival) -> Text {

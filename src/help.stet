@@ -22,6 +22,8 @@ const usages: List<(Text, Text)> = [
   ("top", "the richest keepers"),
   ("walk PLOT PLOT", "the shortest way, as in: walk A1 H8"),
   ("scout PLOT GOOD", "what a shop would take, as in: scout A1 tea"),
+  ("favors", "the shop that each district would favor tonight"),
+  ("favors PLOT GOOD", "the same with a new shop, as in: favors A7 tea"),
   ("open PLOT GOOD", "open a shop"),
   ("close PLOT", "close it"),
   ("bridge PLOT PLOT", "build a footbridge, as in: bridge B8 G1"),

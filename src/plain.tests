@@ -4,7 +4,9 @@ import ./bridges { Bridge }
 import ./city { City }
 import ./dawn { Move, Outcome, Pull }
 import ./districts { Plot, Square }
+import ./favors { Favor }
 import ./layout { Layout }
+import ./shops { Shop }
 import ./sliding { Position }
 import ./trips { Purpose, Trip }
 
@@ -281,4 +283,23 @@ fn move(start: Position, end: Position, walks: [Walk], raft: Int) -> Move {
 // No rule orders pulls that are as strong as each other, so this does, for comparing them.
 pub fn strongest_first(pulls: [Pull]) -> List<Pull> {
   pulls.sorted_by(pull => (-pull.saving, pull.place, pull.purpose is :festival))
+}
+
+// ## Favors
+
+// Each district's favorite among the shops of the dusk, which are listed oldest first.
+pub fn favorites(morning: Position, dusk_shops: [Shop]) -> List<Favor> {
+  distances = Distances(morning.layout, morning.bridges)
+  steps = dusk_shops.map(shop => distances.to(shop.plot))
+  List.filled_by(8, raft => {
+    var ranking = List<(Int, Int)>()
+    for age, shop in dusk_shops {
+      if shop.plot / 8 != raft {
+        ranking.push((steps[age][8 * raft..8 * raft + 8].sum(), age))
+      }
+    }
+
+    (total, age) = ranking.sorted()[0]
+    Favor { district: raft, shop: dusk_shops[age], steps: total }
+  })
 }

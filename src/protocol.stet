@@ -17,6 +17,7 @@ pub type Query =
   | bridges
   | scout(Plot, Good)
   | forecast(Plot, guests: District, new_good: Good?)  // An empty plot needs a good, for its shop.
+  | favors(new_shop: (Plot, Good)?)
   | walk(from: Plot, to: Plot)
 
 pub type Command =
@@ -55,6 +56,8 @@ pub fn parse(line: Str) -> Request fails Refusal {
     ["forecast", plot, guests] => :query(:forecast(parse_plot(plot), parse_district(guests), none))
     ["forecast", plot, guests, good] =>
       :query(:forecast(parse_plot(plot), parse_district(guests), parse_good(good)))
+    ["favors"] => :query(:favors(none))
+    ["favors", plot, good] => :query(:favors((parse_plot(plot), parse_good(good))))
     ["walk", from, to] => :query(:walk(parse_plot(from), parse_plot(to)))
     ["open", plot, good] => :command(:open(parse_plot(plot), parse_good(good)))
     ["close", plot] => :command(:close(parse_plot(plot)))

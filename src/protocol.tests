@@ -4,6 +4,7 @@ test "a command with the wrong number of words gets its usage" {
   expect parse(each("forecast a1", "forecast a1 c tea now")) fails :usage(
     "forecast PLOT DISTRICT, or forecast PLOT DISTRICT GOOD"
   )
+  expect parse(each("favors a1", "favors a1 tea now")) fails :usage("favors, or favors PLOT GOOD")
   expect parse("ope a1") fails :unknown_command
 }
 

@@ -41,6 +41,14 @@ pub fn run(state: State, reader: Name?, query: Query) -> Text {
       // This plays out two nights, so it mustn't hold up the other players.
       cores.compute(() => forecast.describe(city, Festival { plot, guests })) else fail Refusal.busy
     }
+    :favors(new_shop) => {
+      city = match new_shop {
+        some((plot, good)) => state.city.with_shop(Shop { plot, good })
+        none => copy state.city
+      }
+
+      cores.compute(() => forecast.describe_favors(city)) else fail Refusal.busy
+    }
     :walk(from, to) => describe_walk(state.city, from, to)
   }
 }

@@ -24,7 +24,7 @@ fn replies(state: State, reader: Name?) -> List<Text> {
     "help", "rules", "me", "top", "today", "map", "dawn", "districts", "shops", "bridges",
     "scout A8 tea", "scout A7 silk", "forecast A8 C", "walk A8 C1", "open A8 tea", "open A7 tea",
     "close A8", "close C1", "bridge G1 B8", "bridge A1 H8", "unbridge G1 B8", "festival A8 C",
-    "festival C1 A", "forecast A7 C", "forecast A7 C tea",
+    "festival C1 A", "forecast A7 C", "forecast A7 C tea", "favors", "favors A7 tea",
   ]
   lines.map(line => reply(copy state, reader, protocol.parse(line)) catch refusal {
     refusal.explain()
@@ -40,6 +40,7 @@ fn reply(take state: State, reader: Name?, request: protocol.Request) -> Text {
 }
 
 test "nothing that others are told depends on a player's key, or on the receipts in their dawn" {
+  set_time_limit(120s)
   state = second_day("one key")
   var other = second_day("another")
   edit news = other.dawn else panic("no dawn")
