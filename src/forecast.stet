@@ -2,21 +2,25 @@
 // Other players can still change the answer before dusk.
 import ./city { City, Festival }
 import ./districts
-import ./drift
-import ./favors
+import ./drift { Turn }
+import ./favors { Favor }
 import ./gazette
 import ./refusal { Refusal }
 import ./sliding { Position }
 import ./trips
 import ./walking { Paths }
 
+// What tonight brings, if the city stays as it is until dusk.
+data Outlook { turns: List<Turn>, favors: List<Favor> }
+
+fn look_ahead(city: City) -> Outlook {
+  turns = drift.night(Position { layout: city.layout, bridges: city.bridges }, trips.of_day(city))
+  Outlook { turns, favors: favors.award(drift.morning(turns), city.shops) }
+}
+
 pub fn describe_favors(city: City) -> Text {
-  dusk = Position { layout: city.layout, bridges: city.bridges }
-  favors.award(drift.morning(drift.night(dusk, trips.of_day(city))), city.shops)
-    .map(favor => {
-      "{districts.title(favor.district)} would favor {favor.shop.name()}, "
-        + "{favors.average_text(favor.steps)} steps away."
-    })
+  look_ahead(city).favors
+    .map(favor => "{would_favor(favor)}, {favors.average_text(favor.steps)} steps away.")
     .join("\n")
 }
 
@@ -24,19 +28,36 @@ pub fn describe(city: City, festival: Festival) -> Text {
   // A festival needs a shop, and what that shop sells changes the day's trips.
   if city.shop_at(festival.plot) is none { fail Refusal.no_shop_yet }
   city.check_festival(festival)
-  dusk = Position { layout: city.layout, bridges: city.bridges }
-  turns = drift.night(dusk, trips.of_day(City { ..city, festivals: city.festivals + [festival] }))
-  turns_without = drift.night(dusk, trips.of_day(city))
+  held = look_ahead(City { ..city, festivals: city.festivals + [festival] })
+  without = look_ahead(city)
 
-  text = "As things stand, {districts.title(festival.guests)} would wake "
-    + "{average_steps(drift.morning(turns), festival)} steps from "
+  var text = "As things stand, {districts.title(festival.guests)} would wake "
+    + "{average_steps(drift.morning(held.turns), festival)} steps from "
     + "{districts.plot_name(festival.plot)} with the festival, and "
-    + "{average_steps(drift.morning(turns_without), festival)} without."
-  turn = turns.first_where(it => it.district == festival.guests) else panic("every raft has a turn")
-  match turn.choice {
-    :move(_) => text
-    :stay(hindrance) => "{text}\nIt wouldn't move: {gazette.describe_hindrance(hindrance)}."
+    + "{average_steps(drift.morning(without.turns), festival)} without.\n"
+  turn =
+    held.turns.first_where(it => it.district == festival.guests) else panic("every raft has a turn")
+  if turn.choice is :stay(hindrance) {
+    text.add("It wouldn't move: {gazette.describe_hindrance(hindrance)}.\n")
   }
+
+  text + describe_changes(held.favors, without.favors)
+}
+
+fn describe_changes(held: [Favor], without: [Favor]) -> Text {
+  var lines = List<Text>()
+  for district, favor in held {
+    rival = without[district].shop
+    if favor.shop != rival {
+      lines.push("{would_favor(favor)} instead of {rival.name()}.")
+    }
+  }
+
+  if lines.is_empty() { "It would change no district's favor." } else { lines.join("\n") }
+}
+
+fn would_favor(favor: Favor) -> Text {
+  "{districts.title(favor.district)} would favor {favor.shop.name()}"
 }
 
 // How far the guests' homes are from the festival's plot.

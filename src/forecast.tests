@@ -22,13 +22,20 @@ fn ask(state: State, line: Str) -> Text {
   }
 }
 
+const coral_row_at_a7 = """
+  As things stand, C Coral Row would wake 6.6 steps from A7 with the festival, and 13.4 without.
+  C Coral Row would favor tea at A7 instead of rope at D4.
+  D Dredgers would favor bread at B5 instead of tea at G8.
+  H High Tide would favor tea at G8 instead of rope at D4.
+  """
+
 test "a forecast for an empty plot counts the shop, and so depends on its good" {
   state = State.new()
-  expect ask(state, "forecast A7 C tea")
-    == "As things stand, C Coral Row would wake 6.6 steps from A7 with the festival, and 13.4 without."
+  expect ask(state, "forecast A7 C tea") == coral_row_at_a7
   expect ask(state, "forecast A7 C silk").lines() == [
     "As things stand, C Coral Row would wake 13.4 steps from A7 with the festival, and 13.4 without.",
     "It wouldn't move: nowhere that it can reach is better for its residents.",
+    "It would change no district's favor.",
   ]
 }
 
@@ -36,8 +43,7 @@ test "once the shop is open, the same forecast is asked for without its good" {
   var state = State.new()
   state.join("ann", "key")
   _ = commands.run(edit state, "ann", :open(plot("A7"), :tea))
-  expect ask(state, "forecast A7 C")
-    == "As things stand, C Coral Row would wake 6.6 steps from A7 with the festival, and 13.4 without."
+  expect ask(state, "forecast A7 C") == coral_row_at_a7
   expect ask(state, "forecast A7 C tea") == "No: there's a shop there already."
 }
 
@@ -45,6 +51,7 @@ test "a forecast can be for one of the town's stalls" {
   expect ask(State.new(), "forecast B5 A").lines() == [
     "As things stand, A Amber Quay would wake 8.0 steps from B5 with the festival, and 8.0 without.",
     "It wouldn't move: nowhere that it can reach is better for its residents.",
+    "It would change no district's favor.",
   ]
 }
 
@@ -124,16 +131,30 @@ fn next_morning(dusk: State) -> State {
 fn what_happens(state: State, host: Name, festival: Festival) -> Text {
   var paid = copy state
   _ = commands.run(edit paid, host, :festival(festival.plot, festival.guests))
-  held = next_morning(paid)
+  (held, without) = (next_morning(paid), next_morning(state))
   text = "As things stand, {districts.title(festival.guests)} would wake "
     + "{average_text(held.city, festival)} steps from {districts.plot_name(festival.plot)} with "
-    + "the festival, and {average_text(next_morning(state).city, festival)} without."
+    + "the festival, and {average_text(without.city, festival)} without."
 
+  var lines: List<Text> = [text]
   raft = held.dawn?.rafts.first_where(it => it.district == festival.guests) else panic("no turn")
-  match raft.outcome {
-    :moved(_) => text
-    :stayed(reason) => "{text}\nIt wouldn't move: {gazette.describe_hindrance(reason)}."
+  if raft.outcome is :stayed(reason) {
+    lines.push("It wouldn't move: {gazette.describe_hindrance(reason)}.")
   }
+
+  (won, lost) = (favors_after(state, held), favors_after(state, without))
+  changes = won.filter(it => it.shop.plot != lost[it.district].shop.plot).map(it => {
+    "{districts.title(it.district)} would favor {it.shop.name()} instead of "
+      + "{lost[it.district].shop.name()}."
+  })
+
+  if changes.is_empty() { lines.push("It would change no district's favor.") }
+  (lines + changes).join("\n")
+}
+
+fn favors_after(dusk: State, morning: State) -> List<Favor> {
+  position = Position { layout: morning.city.layout, bridges: morning.city.bridges }
+  plain.favorites(position, dusk.city.shops)
 }
 
 test "a forecast has what the night does with the festival and without, and why a raft would stay" {

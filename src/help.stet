@@ -28,7 +28,7 @@ const usages: List<(Text, Text)> = [
   ("close PLOT", "close it"),
   ("bridge PLOT PLOT", "build a footbridge, as in: bridge B8 G1"),
   ("unbridge PLOT PLOT", "take it down"),
-  ("forecast PLOT DISTRICT", "how near a festival would bring it, as in: forecast B5 C"),
+  ("forecast PLOT DISTRICT", "what a festival would change, as in: forecast B5 C"),
   ("forecast PLOT DISTRICT GOOD", "the same for an empty plot, as in: forecast A1 C tea"),
   ("festival PLOT DISTRICT", "invite a district to your shop, as in: festival A1 C"),
   ("sleep", "night falls as soon as everyone sleeps"),

@@ -558,6 +558,7 @@ test "anyone can have a forecast for an empty plot, which builds nothing and cos
     expect promise.lines() == [
       "As things stand, A Amber Quay would wake 26.0 steps from H8 with the festival, and 26.0 without.",
       "It wouldn't move: moving would save its residents 8 steps, but cost others 732.",
+      "It would change no district's favor.",
     ]
 
     expect send("visitor", "shops") == stalls and stalls.count("(town)") == 5
