@@ -2,6 +2,7 @@
 import ./bridges { Bridge }
 import ./districts { District, Plot }
 import ./drift { Hindrance, Turn }
+import ./favors { Favor }
 import ./layout { Layout }
 import ./players { Name }
 import ./sliding { Position }
@@ -13,6 +14,7 @@ pub data Dawn {
   trips: Int,
   rafts: List<Raft>,  // in the order of their turns
   receipts: List<Receipt>,
+  favors: List<Favor> = [],  // from A to H, and empty in a dawn from before there were favors
 }
 
 pub data Raft { district: District, outcome: Outcome }

@@ -5,6 +5,7 @@ import ./city { City, Day }
 import ./dawn { Dawn, Receipt }
 import ./districts
 import ./drift
+import ./favors
 import ./players { Name }
 import ./shops { Shop }
 import ./sliding { Position }
@@ -79,6 +80,9 @@ pub fn end(edit state: State, day: Day) {
   if state.city.day != day { return }
   today = trips.of_day(state.city)
 
+  // A shop that's about to close for rent still competes for tonight's favors.
+  dusk_shops = copy state.city.shops
+
   // Tolls come first, since they may pay the rent.
   var receipts = collect_tolls(edit state, today)
   receipts.append(settle_shops(edit state, today))
@@ -95,6 +99,7 @@ pub fn end(edit state: State, day: Day) {
     trips: today.sum(trip => trip.times),
     rafts: turns.map(turn => dawn.explain(turn, today)),
     receipts,
+    favors: favors.award(morning, dusk_shops),
   }
 }
 

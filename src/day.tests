@@ -110,6 +110,7 @@ fn expect_honest_night(dusk: city.City, dawn: Dawn, morning: city.City) {
   }
 
   expect position.layout == morning.layout and position.bridges == morning.bridges
+  expect dawn.favors == plain.favorites(position, dusk.shops)
 }
 
 fn expect_honest_takings(dusk: State, dawn: Dawn, morning: State, names: [players.Name]) {

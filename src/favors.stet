@@ -1,11 +1,14 @@
 // Which shop each district favors, once the rafts have moved.
-import ./districts { District, district_count, district_of, plots_per_district }
+import ./districts { District, Wealth, district_count, district_of, plots_per_district }
 import ./shops { Shop }
 import ./sliding { Position }
 import ./walking { Paths, Walks }
 
 // `steps` is the sum of the walks to the shop from each of the district's households.
 pub data Favor { district: District, shop: Shop, steps: Int }
+
+// What the favor is worth to the shop's keeper.
+pub fn Favor.renown(self) -> Wealth { districts.charters[@district].wealth }
 
 // Returns a favor for each district, from A to H. The shops are those that were open at dusk,
 // oldest first.

@@ -142,7 +142,7 @@ fn what_happens(state: State, host: Name, festival: Festival) -> Text {
     lines.push("It wouldn't move: {gazette.describe_hindrance(reason)}.")
   }
 
-  (won, lost) = (favors_after(state, held), favors_after(state, without))
+  (won, lost) = (dawn_favors(held), dawn_favors(without))
   changes = won.filter(it => it.shop.plot != lost[it.district].shop.plot).map(it => {
     "{districts.title(it.district)} would favor {it.shop.name()} instead of "
       + "{lost[it.district].shop.name()}."
@@ -152,9 +152,14 @@ fn what_happens(state: State, host: Name, festival: Festival) -> Text {
   (lines + changes).join("\n")
 }
 
-fn favors_after(dusk: State, morning: State) -> List<Favor> {
-  position = Position { layout: morning.city.layout, bridges: morning.city.bridges }
-  plain.favorites(position, dusk.city.shops)
+fn dawn_favors(morning: State) -> List<Favor> { morning.dawn?.favors else panic("no dawn") }
+
+// What `favors` should have said on the day before.
+fn foretold(morning: State) -> List<Text> {
+  dawn_favors(morning).map(favor => {
+    "{districts.title(favor.district)} would favor {favor.shop.name()}, "
+      + "{(F64(favor.steps) / 8.0).to_fixed(1)} steps away."
+  })
 }
 
 test "a forecast has what the night does with the festival and without, and why a raft would stay" {
@@ -173,11 +178,12 @@ fn expect_true_answers(take state: State, site: Plot, guests: District, good: Go
   without_good = ask(state, question)
   with_good = ask(state, "{question} {good.name}")
   scouted = ask(state, "scout {districts.plot_name(site)} {good.name}")
+  favored = ask(state, "favors {districts.plot_name(site)} {good.name}")
   if state.city.shop_at(site) is none { expect without_good.starts_with("No: ") }
 
   state.join("new", "key")
   _ = commands.run(edit state, "new", :open(site, good)) catch refusal {
-    expect with_good == "No: {refusal.explain()}" and scouted == with_good
+    expect with_good == "No: {refusal.explain()}" and scouted == with_good and favored == scouted
     return
   }
 
@@ -188,11 +194,16 @@ fn expect_true_answers(take state: State, site: Plot, guests: District, good: Go
   expect with_good == outcome
   expect ask(state, question) == outcome
 
-  receipt = next_morning(state).dawn?.receipts.last() else panic("the newest shop has a receipt")
+  morning = next_morning(state)
+  expect ask(state, "favors") == favored and favored == foretold(morning).join("\n")
+
+  receipt = morning.dawn?.receipts.last() else panic("the newest shop has a receipt")
   expect scouted.contains("would take {players.coins_text(receipt.takings.coins)}.")
 }
 
-test "in any city, a forecast and a scout say what opening the shop would bring" (seed: Int) {
+test "in any city, a forecast, a scout and favors say what opening the shop would bring" (
+  seed: Int,
+) {
   set_time_limit(120s)
   var state = State.new(), rng = random.new(seed)
   for i in 0..3 { state.join(Name("p{i}"), "key") }

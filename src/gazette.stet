@@ -1,9 +1,11 @@
-// Puts the dawn into words: the map, why each raft moved or stayed, and the reader's own takings.
+// Puts the dawn into words: the map, why each raft moved or stayed, the favors, and the reader's
+// own takings.
 import ./chart
 import ./city { City }
 import ./dawn { Move, Raft, Receipt }
 import ./districts
 import ./drift { Hindrance }
+import ./favors { Favor }
 import ./players { Name, coins_text }
 import ./shops
 import ./state { State }
@@ -18,6 +20,7 @@ pub fn report(state: State, reader: Name?) -> Text {
 
   // Those that moved come first, and stay in the order that they moved in.
   for raft in dawn.rafts.sorted_by(raft => raft.outcome is :stayed(_)) { text.add(describe(raft)) }
+  for favor in dawn.favors { text.add(describe_favor(favor)) }
   text.add(list_festivals(state.city))
   for receipt in dawn.receipts {
     if receipt.owner == reader { text.add(describe_receipt(receipt)) }
@@ -79,6 +82,13 @@ pub fn describe_hindrance(hindrance: Hindrance) -> Text {
     :outweighed(saving, cost) =>
       "moving would save its residents {steps_text(saving)}, but cost others {cost}"
   }
+}
+
+fn describe_favor(favor: Favor) -> Text {
+  keeper = favor.shop.owner else "the town"
+  gain = if favor.shop.owner is none { "" } else { ": {favor.renown()} renown" }
+  "{districts.title(favor.district)} favors {keeper}'s {favor.shop.name()}, "
+    + "{favors.average_text(favor.steps)} steps away{gain}.\n"
 }
 
 pub fn list_festivals(city: City) -> Text {

@@ -1,6 +1,6 @@
 import ./dawn { Pull }
 import ./day
-import ./helpers { bridge, plot }
+import ./helpers { bridge, plot, with_ann }
 import ./takings { Takings }
 
 fn second_day() -> State {
@@ -104,7 +104,7 @@ test "a receipt says whether rent was due, and whether it was paid" {
     == "Your bridge took 4 coins from 1 trip.\n"
 }
 
-test "the dawn lists the moves in the order that they were made, and then the rafts that stayed" {
+test "the dawn lists the moves in order, the rafts that stayed, the favors and the festivals" {
   state = second_day()
   rafts = state.dawn?.rafts else panic("no dawn")
   moved = rafts.filter(raft => raft.outcome is :moved(_))
@@ -112,7 +112,9 @@ test "the dawn lists the moves in the order that they were made, and then the ra
   expect moved + stayed != rafts
 
   accounts = (moved + stayed).map(raft => describe(raft)).join("")
-  expect report(state, none).ends_with("was.\n{accounts}{list_festivals(state.city)}")
+  favored = state.dawn?.favors.map(favor => describe_favor(favor)).join("") else panic("no dawn")
+  expect favored.lines().size == 8
+  expect report(state, none).ends_with("was.\n{accounts}{favored}{list_festivals(state.city)}")
 }
 
 test "festivals are listed with their hosts" {
@@ -133,4 +135,44 @@ test "arrows and wakes are shown and explained only if a raft moved" {
   edit news = state.dawn else panic("no dawn")
   news.dusk_layout = state.city.layout
   expect not report(state, none).contains("~")
+}
+
+// ## Favors
+
+// The first dawn, in a new city where Ann has typed these lines.
+fn first_dawn(lines: [Str], reader: Name? = none) -> Text {
+  var state = with_ann(lines)
+  day.end(edit state, 1)
+  report(state, reader)
+}
+
+test "every reader sees each district's favor" {
+  expected = """
+    A Amber Quay favors the town's bread at B5, 7.0 steps away.
+    B Bellmoor favors ann's tea at A7, 6.5 steps away: 2 renown.
+    C Coral Row favors ann's tea at A7, 6.6 steps away: 3 renown.
+    D Dredgers favors the town's bread at B5, 7.0 steps away.
+    E Eel Corner favors ann's tea at A7, 6.3 steps away: 1 renown.
+    F Fogbank favors the town's fish at E5, 7.0 steps away.
+    G Gull Court favors the town's rope at D4, 8.5 steps away.
+    H High Tide favors the town's tea at G8, 8.5 steps away.
+    """
+  reader = each(none, some(Name("ann")), some(Name("bo")))
+  expect first_dawn(["open A7 tea", "festival A7 C"], reader).contains("\n{expected}\nToday ")
+}
+
+test "a stall wins a tie with a player's shop" {
+  expect first_dawn(["open A7 silk"])
+    .contains("\nE Eel Corner favors the town's bread at B5, 6.3 steps away.\n")
+}
+
+test "the walk to a favorite goes over the bridges that still stand" {
+  expect first_dawn(["open A7 tea", "bridge A8 B1"])
+    .contains("\nB Bellmoor favors ann's tea at A7, 3.8 steps away: 2 renown.\n")
+}
+
+test "a shop that closes for rent can still be favored that night" {
+  text = first_dawn(["open A1 tea", "open A2 silk", "close A1", "close A2", "open G1 tea"], "ann")
+  expect text.contains("\nD Dredgers favors ann's tea at G1, 8.0 steps away: 1 renown.\n")
+  expect text.contains("Your tea shop at G1 took 8 coins") and text.contains("and has closed")
 }

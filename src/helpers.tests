@@ -20,6 +20,22 @@ pub fn set_coins(edit state: State, name: Name, coins: Coins) {
   state.earn(name, coins)
 }
 
+// Has a player give commands, none of which may be refused.
+pub fn play(edit state: State, player: Name, lines: [Str]) {
+  for line in lines {
+    :command(command) = protocol.parse(line) else panic("{line} isn't a command")
+    _ = commands.run(edit state, player, command)
+  }
+}
+
+// A new city, in which Ann has joined and given these commands.
+pub fn with_ann(lines: [Str]) -> State {
+  var state = State.new()
+  state.join("ann", "key")
+  play(edit state, "ann", lines)
+  state
+}
+
 // Has three players try things at random, many of which are refused.
 pub fn play_at_random(edit state: State, edit rng: random.Rng) {
   for _ in 0..rng.below(12) {
