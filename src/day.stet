@@ -1,5 +1,6 @@
-// Ends a day. The trips, the money and the night's moves are all one change to the State, so a
-// crash can't count a trip twice, or count it for one purpose and not another.
+// Ends a day. The trips, the money, the night's moves and the favors are all one change to the
+// State, so a crash can't count a trip or a favor twice, or count it for one purpose and not
+// another.
 import ./bridges { Bridge }
 import ./city { City, Day }
 import ./dawn { Dawn, Receipt }
@@ -7,6 +8,7 @@ import ./districts
 import ./drift
 import ./favors
 import ./players { Name }
+import ./seasons { Standings }
 import ./shops { Shop }
 import ./sliding { Position }
 import ./state { State }
@@ -90,6 +92,10 @@ pub fn end(edit state: State, day: Day) {
   dusk = Position { layout: state.city.layout, bridges: state.city.bridges }
   turns = drift.night(dusk, today)
   morning = drift.morning(turns)
+  awarded = favors.award(morning, dusk_shops)
+  state.standings.add(awarded)
+  if seasons.is_last_day(day) { state.standings = Standings.new() }
+
   state.city.layout = morning.layout
   state.city.bridges = morning.bridges
   state.city.day += 1
@@ -99,7 +105,7 @@ pub fn end(edit state: State, day: Day) {
     trips: today.sum(trip => trip.times),
     rafts: turns.map(turn => dawn.explain(turn, today)),
     receipts,
-    favors: favors.award(morning, dusk_shops),
+    favors: awarded,
   }
 }
 

@@ -158,7 +158,8 @@ test "random games agree with a plain model" {
   set_time_limit(120s)
   var state = State.new(), rng = random.new(each(0..8))
   for i in 0..3 { state.join(players.Name("p{i}"), "key") }
-  for today in 1..=10 {
+  var won = List<favors.Favor>()
+  for today in 1..=11 {
     play_at_random(edit state, edit rng)
     dusk = copy state
     end(edit state, today)
@@ -168,6 +169,12 @@ test "random games agree with a plain model" {
     expect not gazette.report(state, "p0").contains("\n\n")
     expect_honest_night(dusk.city, dawn, state.city)
     expect_honest_takings(dusk, dawn, state, ["p0", "p1", "p2"])
+
+    won.extend(dawn.favors)
+    if today == 10 { won.clear() }
+    for name in ["p0", "p1", "p2"] {
+      expect state.standings.of(Name(name)) == plain.renown(won, Name(name))
+    }
   }
 }
 

@@ -18,8 +18,9 @@ const usages: List<(Text, Text)> = [
   ("bridges", "every bridge, and its tolls"),
   ("today", "the time, and today's festivals"),
   ("dawn", "last night's moves, and why"),
-  ("me", "your coins and what you own"),
+  ("me", "your coins, what you own and your renown"),
   ("top", "the richest keepers"),
+  ("season", "who has the most renown this season"),
   ("walk PLOT PLOT", "the shortest way, as in: walk A1 H8"),
   ("scout PLOT GOOD", "what a shop would take, as in: scout A1 tea"),
   ("favors", "the shop that each district would favor tonight"),

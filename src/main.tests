@@ -170,7 +170,8 @@ test "a player with two connections can't spend the same coins on both at once" 
     replies = simulate(only: [], () => tasks.map(orders, ((from, line)) => send(from, line)))
     expect replies.count(reply => reply == "No: that costs 60 coins, and you have 30.") == 1
     bought = if replies[0].starts_with("No") { "A3" } else { "A2" }
-    expect send("ann", "me") == "ann has 30 coins, and keeps tea at A1, tea at {bought}."
+    expect send("ann", "me")
+      == "ann has 30 coins, and keeps tea at A1, tea at {bought}.\nRenown this season: 0."
   })
 }
 
@@ -185,8 +186,8 @@ test "whatever fails, a shop is opened and paid for or neither, and the reply is
     connect("again")
     _ = send("again", login)
     owned = send("again", "me")
-    is_open = owned == "ann has 90 coins, and keeps silk at A8."
-    expect is_open or owned == "ann has 150 coins, and keeps nothing yet."
+    is_open = owned == "ann has 90 coins, and keeps silk at A8.\nRenown this season: 0."
+    expect is_open or owned == "ann has 150 coins, and keeps nothing yet.\nRenown this season: 0."
     if reply.starts_with("You opened") { expect is_open }
     if reply.ends_with("nothing has changed.") { expect not is_open }
   })
@@ -286,8 +287,9 @@ test "players can see what they own, and who's richest" {
     for line in ["open C1 fish", "bridge B8 G1"] { _ = send("ann", line) }
     _ = send("bo", "bridge A8 B1")
 
-    expect send("ann", "me") == "ann has 50 coins, and keeps fish at C1, bridge B8-G1."
-    expect send("cy", "me") == "cy has 150 coins, and keeps nothing yet."
+    expect send("ann", "me")
+      == "ann has 50 coins, and keeps fish at C1, bridge B8-G1.\nRenown this season: 0."
+    expect send("cy", "me") == "cy has 150 coins, and keeps nothing yet.\nRenown this season: 0."
     expect send("cy", "top") == "bo   120\nann   50"
   })
 }
@@ -356,9 +358,15 @@ test "a shop that opens as night falls is paid for the whole of that day, or for
     _ = receive("ann")
 
     news = send("ann", "dawn")
-    coins = if news.contains("Your silk shop at A8 took 60 coins") { 140 } else { 90 }
+    (coins, renown) = if news.contains("Your silk shop at A8 took 60 coins") {
+      (140, 3)
+    } else {
+      (90, 0)
+    }
+
     expect news.starts_with("Dawn of day 2.")
-    expect send("ann", "me") == "ann has {coins} coins, and keeps silk at A8."
+    expect send("ann", "me")
+      == "ann has {coins} coins, and keeps silk at A8.\nRenown this season: {renown}."
   })
 }
 
@@ -492,8 +500,13 @@ test "whatever fails, a day is paid once or is still going on, and a dawn that w
     connect("again")
     welcome = send("again", login)
     news = send("again", "dawn")
-    has_ended = news.starts_with("Dawn of day 2.") and welcome.ends_with("have 140 coins.")
-    goes_on = news.starts_with("It's the first day") and welcome.ends_with("have 90 coins.")
+    season = send("again", "season")
+    has_ended = news.starts_with("Dawn of day 2.")
+      and welcome.ends_with("have 140 coins.")
+      and season == "Season 1, day 2 of 10.\nann  3"
+    goes_on = news.starts_with("It's the first day")
+      and welcome.ends_with("have 90 coins.")
+      and season == "Season 1, day 1 of 10.\nNobody has any renown yet."
     expect has_ended or (goes_on and not seen.contains("Dawn"))
   })
 }
@@ -567,6 +580,6 @@ test "anyone can have a forecast for an empty plot, which builds nothing and cos
     _ = join("ann")
     for line in ["open A1 tea", "open A2 tea", "close A2"] { _ = send("ann", line) }
     expect send("ann", "forecast H8 A rope") == send("visitor", "forecast H8 A rope")
-    expect send("ann", "me") == "ann has 30 coins, and keeps tea at A1."
+    expect send("ann", "me") == "ann has 30 coins, and keeps tea at A1.\nRenown this season: 0."
   })
 }

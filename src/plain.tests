@@ -6,6 +6,7 @@ import ./dawn { Move, Outcome, Pull }
 import ./districts { Plot, Square }
 import ./favors { Favor }
 import ./layout { Layout }
+import ./players { Name }
 import ./shops { Shop }
 import ./sliding { Position }
 import ./trips { Purpose, Trip }
@@ -302,4 +303,11 @@ pub fn favorites(morning: Position, dusk_shops: [Shop]) -> List<Favor> {
     (total, age) = ranking.sorted()[0]
     Favor { district: raft, shop: dusk_shops[age], steps: total }
   })
+}
+
+// What the favors of a season come to for one player.
+pub fn renown(won: [Favor], name: Name) -> Int {
+  won
+    .filter(favor => favor.shop.owner == name)
+    .sum(favor => [4, 2, 3, 1, 1, 2, 2, 4][favor.district])
 }

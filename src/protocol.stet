@@ -9,6 +9,7 @@ pub type Query =
   | rules
   | me
   | top
+  | season
   | today
   | map
   | dawn
@@ -46,6 +47,7 @@ pub fn parse(line: Str) -> Request fails Refusal {
     ["rules"] => :query(:rules)
     ["me"] => :query(:me)
     ["top"] => :query(:top)
+    ["season"] => :query(:season)
     ["today"] => :query(:today)
     ["map"] => :query(:map)
     ["districts"] => :query(:districts)

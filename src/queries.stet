@@ -11,6 +11,7 @@ import ./help
 import ./players { Name }
 import ./protocol { Query }
 import ./refusal { Refusal }
+import ./seasons
 import ./shops { Shop }
 import ./state { State }
 import ./takings
@@ -24,6 +25,7 @@ pub fn run(state: State, reader: Name?, query: Query) -> Text {
     :rules => help.rules()
     :me => describe_player(state, reader else fail Refusal.not_signed_in)
     :top => list_richest(state)
+    :season => describe_season(state)
     :today =>
       "Day {state.city.day}. {clock.describe(state.city.day)}\n{gazette.list_festivals(state.city)}"
     :map => chart.draw(state.city)
@@ -56,8 +58,9 @@ pub fn run(state: State, reader: Name?, query: Query) -> Text {
 fn describe_player(state: State, name: Name) -> Text {
   owned = state.city.shops.filter(shop => shop.owner == name).map(shop => shop.name())
     + state.city.bridges.filter(it => it.owner == name).map(it => "bridge {it.name()}")
-  "{name} has {players.coins_text(state.player(name).coins)}, and keeps "
-    + if owned.is_empty() { "nothing yet." } else { "{owned.join(", ")}." }
+  kept = if owned.is_empty() { "nothing yet" } else { owned.join(", ") }
+  "{name} has {players.coins_text(state.player(name).coins)}, and keeps {kept}.\n"
+    + "Renown this season: {state.standings.of(name)}."
 }
 
 // Only those who keep a shop or a bridge are ranked.
@@ -67,8 +70,22 @@ fn list_richest(state: State) -> Text {
   )
   if keepers.is_empty() { return "Nobody keeps a shop or a bridge yet." }
   ranked = keepers.keys().sorted_by(name => (-state.player(name).coins, name[..]))
-  rows: List<List<Text>> =
-    ranked.first_items(top_size).map(name => [name, "{state.player(name).coins}"])
+  list_top(ranked, name => state.player(name).coins)
+}
+
+fn describe_season(state: State) -> Text {
+  today = state.city.day
+  ranked = state.standings.ranking()
+  "Season {seasons.season_of(today)}, day {seasons.day_in_season(today)} of {seasons.length}.\n"
+    + if ranked.is_empty() {
+      "Nobody has any renown yet."
+    } else {
+      list_top(ranked, name => state.standings.of(name))
+    }
+}
+
+fn list_top(ranked: [Name], score: fn(Name) -> Int) -> Text {
+  rows: List<List<Text>> = ranked.first_items(top_size).map(name => [name, "{score(name)}"])
   unicode.format_table(rows, [:left, :right])
 }
 

@@ -1,7 +1,8 @@
 import ./clock { Hall, Presence }
 import ./commands
 import ./day
-import ./helpers { bridge, plot }
+import ./favors { Favor }
+import ./helpers { bridge, plot, with_ann }
 import ./protocol { Command }
 
 with Hall = Presence.new()
@@ -24,7 +25,7 @@ fn replies(state: State, reader: Name?) -> List<Text> {
     "help", "rules", "me", "top", "today", "map", "dawn", "districts", "shops", "bridges",
     "scout A8 tea", "scout A7 silk", "forecast A8 C", "walk A8 C1", "open A8 tea", "open A7 tea",
     "close A8", "close C1", "bridge G1 B8", "bridge A1 H8", "unbridge G1 B8", "festival A8 C",
-    "festival C1 A", "forecast A7 C", "forecast A7 C tea", "favors", "favors A7 tea",
+    "festival C1 A", "forecast A7 C", "forecast A7 C tea", "favors", "favors A7 tea", "season",
   ]
   lines.map(line => reply(copy state, reader, protocol.parse(line)) catch refusal {
     refusal.explain()
@@ -84,4 +85,54 @@ test "the rules say who has a cheap shop" {
     .contains(
       "A shop costs 60 coins. If you keep no shop and run no bridge, it costs what you can pay, up to 60."
     )
+}
+
+// ## Seasons
+
+fn season_lines(state: State) -> List<Text> { run(state, none, :season).lines().map(it => "{it}") }
+
+test "a season is ten days" {
+  (today, heading) = each(
+    (1, "Season 1, day 1 of 10."),
+    (10, "Season 1, day 10 of 10."),
+    (11, "Season 2, day 1 of 10."),
+    (1234, "Season 124, day 4 of 10."),
+  )
+  var state = State.new()
+  state.city.day = today
+  expect season_lines(state) == [heading, "Nobody has any renown yet."]
+}
+
+test "a keeper gains what each district that favors their shop pays, and the town gains nothing" {
+  var state = with_ann(["open A7 tea", "festival A7 C"])
+  day.end(edit state, 1)
+  expect run(state, "ann", :me) == "ann has 94 coins, and keeps tea at A7.\nRenown this season: 6."
+  expect season_lines(state) == ["Season 1, day 2 of 10.", "ann  6"]
+}
+
+test "a favor that's lost in a tie brings no renown" {
+  var state = with_ann(["open A7 silk"])
+  day.end(edit state, 1)
+  expect season_lines(state) == ["Season 1, day 2 of 10.", "ann  2"]
+}
+
+test "renown outlasts the shop that won it" {
+  var state = with_ann(["open A1 tea", "open A2 silk", "close A1", "close A2", "open G1 tea"])
+  for today in 1..=2 {
+    day.end(edit state, today)
+    expect season_lines(state) == ["Season 1, day {today + 1} of 10.", "ann  1"]
+    expect run(state, none, :top) == "Nobody keeps a shop or a bridge yet."
+  }
+}
+
+// Amber Quay's favor is worth 4.
+fn amber_favor(keeper: Name) -> Favor {
+  Favor { district: 0, shop: Shop { plot: plot("B1"), good: :bread, owner: keeper }, steps: 48 }
+}
+
+test "the ten with the most renown are ranked, and in a tie by their names" {
+  var state = State.new()
+  state.standings.add("kkkjihgfedcba".char_list().map(letter => amber_favor(Name("{letter}"))))
+  expect season_lines(state)[1..]
+    == ["k  12", "a   4", "b   4", "c   4", "d   4", "e   4", "f   4", "g   4", "h   4", "i   4"]
 }

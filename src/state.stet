@@ -5,6 +5,7 @@ import ./city { City }
 import ./dawn { Dawn }
 import ./players { Coins, Name, Player }
 import ./refusal { Refusal }
+import ./seasons { Standings }
 
 const max_players = 100_000
 
@@ -12,6 +13,7 @@ pub type State {
   pub city: City = City {},
   pub dawn: Dawn? = none,  // none on the first day
   pub readonly players: store.Table<Name, Player> = store.Table(max_rows: max_players),
+  pub standings: Standings = Standings.new(),  // this season's
 }
 
 pub State is store.Tables
