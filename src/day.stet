@@ -8,7 +8,7 @@ import ./districts
 import ./drift
 import ./favors
 import ./players { Name }
-import ./seasons { Standings }
+import ./seasons
 import ./shops { Shop }
 import ./sliding { Position }
 import ./state { State }
@@ -94,7 +94,7 @@ pub fn end(edit state: State, day: Day) {
   morning = drift.morning(turns)
   awarded = favors.award(morning, dusk_shops)
   state.standings.add(awarded)
-  if seasons.is_last_day(day) { state.standings = Standings.new() }
+  if seasons.is_last_day(day) { state.settle(seasons.season_of(day)) }
 
   state.city.layout = morning.layout
   state.city.bridges = morning.bridges

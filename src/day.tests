@@ -30,6 +30,17 @@ test "a day pays its sales and tolls once, less the rent, however often it's end
   }
 }
 
+test "a season's last night counts for it, and is settled once, however often it's ended" {
+  var state = state_with_ann(0)
+  _ = state.city.add_shop("ann", plot("A8"), :silk)
+  state.city.day = 30
+  for _ in 0..2 {
+    end(edit state, 30)
+    expect state.results.all().to_list() == [(3, seasons.Result { champions: ["ann"], renown: 3 })]
+    expect state.standings.of("ann") == 0
+  }
+}
+
 test "a shop closes if its keeper can't pay the rent" {
   // With rivals on every side, the only customer is the household at D3, which spends 1 coin.
   purse = each(8, 9)
@@ -158,7 +169,7 @@ test "random games agree with a plain model" {
   set_time_limit(120s)
   var state = State.new(), rng = random.new(each(0..8))
   for i in 0..3 { state.join(players.Name("p{i}"), "key") }
-  var won = List<favors.Favor>()
+  var won = List<favors.Favor>(), results = List<(seasons.Season, seasons.Result)>()
   for today in 1..=11 {
     play_at_random(edit state, edit rng)
     dusk = copy state
@@ -171,7 +182,12 @@ test "random games agree with a plain model" {
     expect_honest_takings(dusk, dawn, state, ["p0", "p1", "p2"])
 
     won.extend(dawn.favors)
-    if today == 10 { won.clear() }
+    if today == 10 {
+      results.push((1, plain.result(won, ["p0", "p1", "p2"])))
+      won.clear()
+    }
+
+    expect state.results.all().to_list() == results
     for name in ["p0", "p1", "p2"] {
       expect state.standings.of(Name(name)) == plain.renown(won, Name(name))
     }

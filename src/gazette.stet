@@ -1,12 +1,13 @@
 // Puts the dawn into words: the map, why each raft moved or stayed, the favors, and the reader's
 // own takings.
 import ./chart
-import ./city { City }
+import ./city { City, Day }
 import ./dawn { Move, Raft, Receipt }
 import ./districts
 import ./drift { Hindrance }
 import ./favors { Favor }
 import ./players { Name, coins_text }
+import ./seasons
 import ./shops
 import ./state { State }
 
@@ -21,6 +22,7 @@ pub fn report(state: State, reader: Name?) -> Text {
   // Those that moved come first, and stay in the order that they moved in.
   for raft in dawn.rafts.sorted_by(raft => raft.outcome is :stayed(_)) { text.add(describe(raft)) }
   for favor in dawn.favors { text.add(describe_favor(favor)) }
+  if announce_result(state) is some(line) { text.add("{line}\n") }
   text.add(list_festivals(state.city))
   for receipt in dawn.receipts {
     if receipt.owner == reader { text.add(describe_receipt(receipt)) }
@@ -89,6 +91,15 @@ fn describe_favor(favor: Favor) -> Text {
   gain = if favor.shop.owner is none { "" } else { ": {favor.renown()} renown" }
   "{districts.title(favor.district)} favors {keeper}'s {favor.shop.name()}, "
     + "{favors.average_text(favor.steps)} steps away{gain}.\n"
+}
+
+// Returns none unless a season was settled last night. One that ended before seasons were part of
+// the game has no result.
+fn announce_result(state: State) -> Text? {
+  yesterday = try Day.of(state.city.day - 1)
+  if not seasons.is_last_day(yesterday) { return none }
+  season = seasons.season_of(yesterday)
+  state.results.get(season)?.describe(season)
 }
 
 pub fn list_festivals(city: City) -> Text {

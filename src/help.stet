@@ -21,6 +21,7 @@ const usages: List<(Text, Text)> = [
   ("me", "your coins, what you own and your renown"),
   ("top", "the richest keepers"),
   ("season", "who has the most renown this season"),
+  ("champions", "who won the last ten seasons"),
   ("walk PLOT PLOT", "the shortest way, as in: walk A1 H8"),
   ("scout PLOT GOOD", "what a shop would take, as in: scout A1 tea"),
   ("favors", "the shop that each district would favor tonight"),

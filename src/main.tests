@@ -1,7 +1,7 @@
 // These tests run the real main on a simulated network, disk and clock.
 import tasks
 import server/scenarios {
-  checkpoint, close, power_loss, send_sigterm, set_disk_fault, start, wait, write_bytes,
+  checkpoint, close, kill, power_loss, send_sigterm, set_disk_fault, start, wait, write_bytes,
 }
 
 with scenarios
@@ -581,5 +581,57 @@ test "anyone can have a forecast for an empty plot, which builds nothing and cos
     for line in ["open A1 tea", "open A2 tea", "close A2"] { _ = send("ann", line) }
     expect send("ann", "forecast H8 A rope") == send("visitor", "forecast H8 A rope")
     expect send("ann", "me") == "ann has 30 coins, and keeps tea at A1.\nRenown this season: 0."
+  })
+}
+
+// ## Seasons
+
+// Has the only player sleep, and returns the dawn.
+fn sleep(name: Str) -> Text {
+  _ = send(name, "sleep") + receive(name)
+  send(name, "dawn")
+}
+
+test "a season goes to its champion, and the next begins with no renown, even after a kill" {
+  set_time_limit(120s)
+  with_server(() => {
+    connect("visitor")
+    expect send("visitor", "season") == "Season 1, day 1 of 10.\nNobody has any renown yet."
+    expect send("visitor", "champions") == "No season has ended yet."
+    expect send("visitor", "favors").starts_with("A Amber Quay would favor fish at E5, 7.5 steps")
+
+    login = join("ann")
+    for line in ["open A7 tea", "festival A7 C"] { _ = send("ann", line) }
+    for _ in 1..=9 { expect not sleep("ann").contains("Season") }
+    expect send("ann", "season") == "Season 1, day 10 of 10.\nann  48"
+
+    result = "Season 1 went to ann, with 54 renown."
+    news = sleep("ann")
+    won = news.lines()
+      .filter(line => line.contains(" favors ann's "))
+      .map(line => line.first_bytes(1))
+    expect won == ["B", "H"] and news.contains(" steps away: 4 renown.\n{result}\nToday ")
+
+    kill()
+    start([])
+    connect("again")
+    _ = send("again", login)
+    expect send("again", "champions") == result and send("again", "dawn") == news
+    expect send("again", "season") == "Season 2, day 1 of 10.\nNobody has any renown yet."
+    expect send("again", "me") == "ann has 674 coins, and keeps tea at A7.\nRenown this season: 0."
+
+    expect not sleep("again").contains("Season")
+    expect send("again", "me").ends_with("\nRenown this season: 6.")
+    expect send("again", "champions") == result
+  })
+}
+
+test "a keeper who's away still gains renown" {
+  with_server(() => {
+    _ = join("ann")
+    for line in ["open A7 silk", "quit"] { _ = send("ann", line) }
+    _ = join("bo")
+    expect sleep("bo").contains("\nB Bellmoor favors ann's silk at A7")
+    expect send("bo", "season") == "Season 1, day 2 of 10.\nann  2"
   })
 }

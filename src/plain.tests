@@ -7,6 +7,7 @@ import ./districts { Plot, Square }
 import ./favors { Favor }
 import ./layout { Layout }
 import ./players { Name }
+import ./seasons { Result }
 import ./shops { Shop }
 import ./sliding { Position }
 import ./trips { Purpose, Trip }
@@ -310,4 +311,13 @@ pub fn renown(won: [Favor], name: Name) -> Int {
   won
     .filter(favor => favor.shop.owner == name)
     .sum(favor => [4, 2, 3, 1, 1, 2, 2, 4][favor.district])
+}
+
+// The names are all of the players', in order.
+pub fn result(won: [Favor], names: [Name]) -> Result {
+  champions = names.filter(name => {
+    renown(won, name) > 0 and names.all(other => renown(won, other) <= renown(won, name))
+  })
+
+  Result { champions, renown: champions.first().map(name => renown(won, name)) else 0 }
 }

@@ -10,6 +10,7 @@ pub type Query =
   | me
   | top
   | season
+  | champions
   | today
   | map
   | dawn
@@ -48,6 +49,7 @@ pub fn parse(line: Str) -> Request fails Refusal {
     ["me"] => :query(:me)
     ["top"] => :query(:top)
     ["season"] => :query(:season)
+    ["champions"] => :query(:champions)
     ["today"] => :query(:today)
     ["map"] => :query(:map)
     ["districts"] => :query(:districts)

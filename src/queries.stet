@@ -18,6 +18,7 @@ import ./takings
 import ./trips
 
 const top_size = 10
+const results_shown = 10
 
 pub fn run(state: State, reader: Name?, query: Query) -> Text {
   match query {
@@ -26,6 +27,7 @@ pub fn run(state: State, reader: Name?, query: Query) -> Text {
     :me => describe_player(state, reader else fail Refusal.not_signed_in)
     :top => list_richest(state)
     :season => describe_season(state)
+    :champions => list_champions(state)
     :today =>
       "Day {state.city.day}. {clock.describe(state.city.day)}\n{gazette.list_festivals(state.city)}"
     :map => chart.draw(state.city)
@@ -87,6 +89,12 @@ fn describe_season(state: State) -> Text {
 fn list_top(ranked: [Name], score: fn(Name) -> Int) -> Text {
   rows: List<List<Text>> = ranked.first_items(top_size).map(name => [name, "{score(name)}"])
   unicode.format_table(rows, [:left, :right])
+}
+
+fn list_champions(state: State) -> Text {
+  latest = state.results.all().reversed().limit(results_shown).to_list()
+  if latest.is_empty() { return "No season has ended yet." }
+  latest.map(((season, result)) => result.describe(season)).join("\n")
 }
 
 fn describe_walk(city: City, from: Plot, to: Plot) -> Text {

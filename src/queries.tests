@@ -2,7 +2,7 @@ import ./clock { Hall, Presence }
 import ./commands
 import ./day
 import ./favors { Favor }
-import ./helpers { bridge, plot, with_ann }
+import ./helpers { bridge, play, plot, with_ann }
 import ./protocol { Command }
 
 with Hall = Presence.new()
@@ -26,6 +26,7 @@ fn replies(state: State, reader: Name?) -> List<Text> {
     "scout A8 tea", "scout A7 silk", "forecast A8 C", "walk A8 C1", "open A8 tea", "open A7 tea",
     "close A8", "close C1", "bridge G1 B8", "bridge A1 H8", "unbridge G1 B8", "festival A8 C",
     "festival C1 A", "forecast A7 C", "forecast A7 C tea", "favors", "favors A7 tea", "season",
+    "champions",
   ]
   lines.map(line => reply(copy state, reader, protocol.parse(line)) catch refusal {
     refusal.explain()
@@ -135,4 +136,39 @@ test "the ten with the most renown are ranked, and in a tie by their names" {
   state.standings.add("kkkjihgfedcba".char_list().map(letter => amber_favor(Name("{letter}"))))
   expect season_lines(state)[1..]
     == ["k  12", "a   4", "b   4", "c   4", "d   4", "e   4", "f   4", "g   4", "h   4", "i   4"]
+}
+
+test "those who tie share a season, and nobody wins one without renown" {
+  set_time_limit(120s)
+  var state = State.new()
+  for name in ["bo", "ann"] { state.join(Name(name), "key") }
+  expect run(state, none, :champions) == "No season has ended yet."
+  for today in 1..=19 { day.end(edit state, today) }
+  play(edit state, "bo", ["open B2 bread"])
+  play(edit state, "ann", ["open C3 fish"])
+  day.end(edit state, 20)
+
+  keepers = state.dawn?.favors.map(favor => favor.shop.keeper()) else panic("no dawn")
+  expect keepers == ["bo", "ann", "(town)", "(town)", "(town)", "bo", "(town)", "ann"]
+  expect run(state, none, :champions)
+    == "Season 2 went to ann and bo, with 6 renown.\nSeason 1 went to nobody."
+}
+
+test "everyone with the most renown is champion, however many they are, and nobody else is" {
+  var state = State.new()
+  state.standings.add("lkjihgfedcbazlkjihgfedcba".char_list().map(it => amber_favor(Name("{it}"))))
+  state.settle(1)
+  expect run(state, none, :champions)
+    == "Season 1 went to {"abcdefghijkl".char_list().map(it => "{it}").join(" and ")}, with 8 renown."
+}
+
+test "the latest ten results are listed, newest first" {
+  var state = State.new()
+  for season in 1..=12 {
+    state.standings.add([amber_favor(Name("p{season}"))])
+    state.settle(season)
+  }
+
+  expect run(state, none, :champions)
+    == List.filled_by(10, i => "Season {12 - i} went to p{12 - i}, with 4 renown.").join("\n")
 }

@@ -5,7 +5,7 @@ import ./city { City }
 import ./dawn { Dawn }
 import ./players { Coins, Name, Player }
 import ./refusal { Refusal }
-import ./seasons { Standings }
+import ./seasons { Result, Season, Standings }
 
 const max_players = 100_000
 
@@ -14,6 +14,7 @@ pub type State {
   pub dawn: Dawn? = none,  // none on the first day
   pub readonly players: store.Table<Name, Player> = store.Table(max_rows: max_players),
   pub standings: Standings = Standings.new(),  // this season's
+  pub readonly results: store.Table<Season, Result> = store.Table(),
 }
 
 pub State is store.Tables
@@ -70,6 +71,12 @@ pub fn State.is_key_of(self, name: Name, key: Str) -> Bool {
 
 pub fn State.player(self, name: Name) -> Player {
   @players.get(name) else panic("players are never removed")
+}
+
+// Records how a season ended, and starts the next one with no renown.
+pub fn State.settle(edit self, season: Season) {
+  @results.insert(season, @standings.result())
+  @standings = Standings.new()
 }
 
 // ## Purses, which only `earn` and `spend` can change
