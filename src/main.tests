@@ -1,5 +1,6 @@
 // These tests run the real main on a simulated network, disk and clock.
 import tasks
+import server/rules
 import server/scenarios {
   checkpoint, close, kill, power_loss, send_sigterm, set_disk_fault, start, wait, write_bytes,
 }
@@ -633,5 +634,43 @@ test "a keeper who's away still gains renown" {
     _ = join("bo")
     expect sleep("bo").contains("\nB Bellmoor favors ann's silk at A7")
     expect send("bo", "season") == "Season 1, day 2 of 10.\nann  2"
+  })
+}
+
+// Moves a new city on to day 10, which is quicker than playing nine nights.
+fn skip_to_last_day() {
+  with saved_state.Store = database.open_in("data") {
+    while database.state().city.day < 10 {
+      database.change(rules.no_caller(), (state, _) => { state.city.day += 1 })
+    }
+  }
+}
+
+fn main_on_last_day() -> u8 {
+  skip_to_last_day() catch _ { return 1 }
+  main()
+}
+
+// This runs many times, with a crash, a power loss or a bad disk at each step of the night.
+test "whatever fails, a season is settled once or is still going on, and a result that was seen is kept" {
+  set_time_limit(300s)
+  scenarios.run(main_on_last_day, settings: ["--listen", "127.0.0.1:8090"], () => {
+    login = join("ann")
+    _ = send("ann", "open A8 silk")
+    wait(2s)
+    seen = simulate(() => send("ann", "sleep") + receive("ann"))
+    power_loss()
+    start([])
+
+    connect("again")
+    _ = send("again", login)
+    if send("again", "season") == "Season 1, day 10 of 10.\nNobody has any renown yet." {
+      expect not seen.contains("Dawn") and send("again", "champions") == "No season has ended yet."
+      _ = sleep("again")
+    }
+
+    expect send("again", "season") == "Season 2, day 1 of 10.\nNobody has any renown yet."
+    expect send("again", "champions") == "Season 1 went to ann, with 3 renown."
+    expect send("again", "dawn").count("\nSeason 1 went to ann, with 3 renown.\n") == 1
   })
 }

@@ -41,6 +41,25 @@ pub State is saved_state.Stored {
     )
     proved require kept_layout
 
+    kept_renown = tx.keeps_rule(
+      "renown only changes at night",
+      nights == 1 or after.standings == before.standings,
+    )
+    proved require kept_renown
+
+    // A result is only ever added, and only by its season's last night.
+    is_season_over = nights == 1 and seasons.is_last_day(before.city.day)
+    season = seasons.season_of(before.city.day)
+    settles_once = after.results.all_changes(
+      before.results,
+      (changed, was, _) => was is none and is_season_over and changed == season,
+    )
+    kept_results = tx.keeps_rule(
+      "a season is settled on its last night, and its result never changes",
+      settles_once and (after.results.has(season) or not is_season_over),
+    )
+    proved require kept_results
+
     bridges_stand = after.city.bridges.all(bridge => bridge.span(after.city.layout) is not none)
     tx.guard_rule("every bridge reaches both of its ends", bridges_stand)
 

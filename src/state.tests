@@ -1,10 +1,15 @@
 // These tests break each rule in `State.rules` on purpose, which the game never does.
+import ./favors { Favor }
 import ./helpers { bridge }
+import ./shops { Shop }
 
-fn is_allowed(make_edit: fn(edit State)) -> Bool {
+const nobody = Result { champions: [], renown: 0 }
+
+fn is_allowed(make_edit: fn(edit State), today: city.Day = 2) -> Bool {
   var before = State.new()
   before.players.insert("ann", Player("key"))
-  before.city.day = 2
+  before.city.day = today
+  for season in 1..seasons.season_of(today) { before.results.insert(season, nobody) }
 
   var after = copy before, tx = saved_state.fake_tx("", Moment.epoch())
   make_edit(edit after)
@@ -33,6 +38,47 @@ test "days pass one at a time, and rafts move only between them" {
   expect is_allowed(state => {
     state.city.day = 3
     move_a_raft(edit state)
+  })
+}
+
+fn win_a_favor(edit state: State) {
+  shop = Shop { plot: 8, good: :bread, owner: "ann" }
+  state.standings.add([Favor { district: 0, shop, steps: 48 }])
+}
+
+test "renown changes only between days" {
+  expect not is_allowed(win_a_favor)
+  expect is_allowed(state => {
+    state.city.day = 3
+    win_a_favor(edit state)
+  })
+}
+
+fn may_settle(today: city.Day, tomorrow: city.Day, settled: [Season]) -> Bool {
+  is_allowed(today: today, make_edit: state => {
+    state.city.day = tomorrow
+    for season in settled { state.settle(season) }
+  })
+}
+
+test "a season is settled on its last night, and on no other" {
+  expect may_settle(20, 21, [2]) and may_settle(19, 20, [])
+  expect not may_settle(20, 21, []) and not may_settle(20, 21, [2, 3])
+  expect not may_settle(19, 20, [2]) and not may_settle(20, 20, [2])
+}
+
+test "a result is never changed or removed, even as another season ends" {
+  is_removed = each(false, true)
+  expect not is_allowed(today: 20, make_edit: state => {
+    if each(false, true) {
+      state.city.day = 21
+      state.settle(2)
+    }
+
+    state.results.remove(1)
+    if not is_removed {
+      state.results.put(1, Result { champions: ["ann"], renown: 4 })
+    }
   })
 }
 
