@@ -674,3 +674,29 @@ test "whatever fails, a season is settled once or is still going on, and a resul
     expect send("again", "dawn").count("\nSeason 1 went to ann, with 3 renown.\n") == 1
   })
 }
+
+// The last build without seasons wrote these. Ann joined, typed `open A7 tea` and `festival A7 C`,
+// and slept ten times.
+const old_store = embed "../test/before_seasons/data/"
+const old_dawn: [u8] = embed "../test/before_seasons/dawn.txt"
+const old_login = "login ann 905dcf6700c9359943b7e23b806a05e7"
+
+test "a city that was saved before there were seasons carries on, with no renown and no results" {
+  paths = old_store.map(((name, _)) => "data/{name}")
+  files = List.filled_by(paths.size, i => (paths[i][..], old_store[i].1))
+  scenarios.run(main, settings: ["--listen", "127.0.0.1:8090"], files: files, scene: () => {
+    connect("ann")
+    expect send("ann", old_login) == "Welcome back, ann. You have 674 coins."
+    expect send("ann", "me") == "ann has 674 coins, and keeps tea at A7.\nRenown this season: 0."
+    expect send("ann", "dawn") == old_dawn.utf8_lossy().trim_end()
+    expect send("ann", "champions") == "No season has ended yet."
+    expect send("ann", "season") == "Season 2, day 1 of 10.\nNobody has any renown yet."
+
+    _ = sleep("ann")
+    kill()
+    start([])
+    connect("again")
+    _ = send("again", old_login)
+    expect send("again", "me").ends_with("\nRenown this season: 6.")
+  })
+}

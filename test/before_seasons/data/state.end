@@ -1,0 +1,2 @@
+
+2363186529 7225 17 2 2361
