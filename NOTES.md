@@ -26,7 +26,7 @@ None.
 14. Each season is settled once, and its result never changes.
 
 ## Other rules that a player would notice
-- Each season may have a champion, but the city goes on for good.
+- The seasons never run out, and the city goes on for good.
 - A day's trips are all worked out at dusk, in the city as it then stands. So a shop or a bridge
   counts for the whole day however late it opened, and for nothing if it closed before dusk.
 - A command that arrives while the night is being saved counts for the next day, though its reply may
@@ -69,9 +69,9 @@ None.
   `me` no longer does.
 - `season` ranks up to ten who have renown, with ties by name, even if they own nothing.
 - `champions` gives the latest ten results, though every one stays saved.
-- A city that was saved before there were seasons carries on in the season that its day falls in,
-  with no renown and no results. That season is settled on its usual night, however little of it is
-  left. The saved dawn reads as it did, with no favors.
+- A city that was saved before there were seasons carries on in the season that its day falls in.
+  That season is settled on its usual night, however little of it is left. The saved dawn reads as
+  it did, with no favors.
 - The town's five stalls pay no rent and never close. Its festivals begin on day 2.
 - Shops earn and pay rent while their keepers are away, if somebody else is playing.
 - A day lasts at least a second. Its clock starts over after a restart, or when everyone has left.

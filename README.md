@@ -3,7 +3,8 @@
 A game about a city of eight rafts, served over TCP. By day, residents walk to the nearest shops.
 Overnight the rafts slide toward the places that their residents visited, which breaks bridges and
 changes every shop's customers. You open shops, run footbridges for tolls, and hold festivals to tug
-a wealthy district to your door.
+a wealthy district to your door. Whoever wins the most favor from the districts is the season's
+champion.
 
 ## Running it
 
@@ -11,8 +12,11 @@ a wealthy district to your door.
     tmp/main --listen 127.0.0.1:7000 --data data --day 2m
 
 Connect with any line-by-line client, such as `nc 127.0.0.1 7000`. The city is saved in the `--data`
-folder. Days pass only while a player is signed in, and one ends early when they've all gone to
-`sleep`, so you can play alone at your own pace. Nothing is encrypted, including your login key.
+folder. One that was saved before there were seasons carries on with no renown and no results, but
+after its next night that older version can't open it.
+
+Days pass only while a player is signed in, and one ends early when they've all gone to `sleep`, so
+you can play alone at your own pace. Nothing is encrypted, including your login key.
 
 **One address can take every free plot.** One person may have several names, and the 60 that an
 address can join with in an hour are more than enough. So only let people that you trust reach the
@@ -51,6 +55,7 @@ The dawn map shows that Coral Row has come around to your shop, and says why. Th
 | Learn | `help`, `rules` |
 | Sign in or out | `join NAME`, `login NAME KEY`, `quit` |
 | Look | `map`, `districts`, `shops`, `bridges`, `today`, `dawn`, `me`, `top` |
+| See who's winning | `season`, `champions`, `favors`, `favors PLOT GOOD` |
 | Plan | `walk PLOT PLOT`, `scout PLOT GOOD`, `forecast PLOT DISTRICT`, `forecast PLOT DISTRICT GOOD` |
 | Build | `open PLOT GOOD`, `close PLOT`, `bridge PLOT PLOT`, `unbridge PLOT PLOT` |
 | Tug a district | `festival PLOT DISTRICT` |
@@ -58,11 +63,30 @@ The dawn map shows that Coral Row has come around to your shop, and says why. Th
 
 `forecast PLOT DISTRICT` says how near a festival would bring that district to a plot that has a
 shop. For an empty plot, add the good that you'd sell there, as in `forecast A1 C tea`. That shop
-then counts both with the festival and without.
+then counts both with the festival and without. A forecast ends with each district whose favor the
+festival would move to another shop.
 
 `rules` gives the prices and distances, and NOTES.md has the finer points. Every reply, and every
 dawn that's sent to you, ends with an empty line. A refusal begins with `No:`, and a change that
 couldn't be saved for certain begins with `Trouble:`.
+
+## Winning
+
+Each night, once the rafts have moved, every district favors one shop on another raft: the one with
+the shortest average walk from its eight households. Every shop that was open at dusk competes, and
+so do the town's stalls. In a tie the older shop wins. Its keeper gains renown equal to what the
+district pays, which `districts` lists, and a shop may win several districts. The dawn has all eight:
+
+    A Amber Quay favors the town's bread at B5, 7.0 steps away.
+    B Bellmoor favors ann's tea at A7, 6.5 steps away: 2 renown.
+
+Days 1 to 10 are season 1, and so on. After its last night's favors, whoever has the most renown is
+champion. Those who tie share it, and nobody is champion if nobody has any. Then everyone's renown
+returns to 0, while coins, shops, bridges and rafts carry on. Renown can't be spent.
+
+`favors` says how tonight would go as things stand, and `favors PLOT GOOD` says how it would go if
+that shop opened. `me` has your renown, `season` has the ten who have the most, and `champions` has
+the latest ten results.
 
 ## What's proved
 

@@ -2,6 +2,7 @@
 import unicode
 import ./bridges
 import ./city
+import ./seasons
 import ./shops
 import ./sliding
 import ./takings
@@ -64,5 +65,14 @@ pub fn rules() -> Text {
                shop today. They buy nothing, but they pay tolls and pull their raft.
     NIGHT      A raft slides up to {sliding.reach} squares, if that shortens its own residents'
                trips and also the whole day's. Those on the edge move most easily.
+    FAVOR      Once the rafts have moved, each district favors one shop on another
+               raft: the one with the shortest average walk from its households,
+               however far. Every shop that was open at dusk competes, and so do the
+               town's stalls. In a tie, the older shop wins, and the stalls are oldest.
+    RENOWN     A favored shop's keeper gains renown equal to what the district pays,
+               even while away. It can't be spent, and stays if the shop closes.
+    SEASONS    A season is {seasons.length} days. After its last night's favors, whoever has the
+               most renown is champion. Those who tie share it, and nobody is if nobody
+               has any. Then renown returns to 0, and everything else carries on.
     """
 }

@@ -172,3 +172,13 @@ test "the latest ten results are listed, newest first" {
   expect run(state, none, :champions)
     == List.filled_by(10, i => "Season {12 - i} went to p{12 - i}, with 4 renown.").join("\n")
 }
+
+test "the help and the rules say how to win" {
+  forms = run(State.new(), none, :help).lines().map(line => "{line.cut_text("  ").0}")
+  expect forms.has(each("season", "champions", "favors", "favors PLOT GOOD"))
+
+  rules = run(State.new(), none, :rules).replace("\n", " ").words().list().join(" ")
+  expect rules.contains("each district favors one shop on another raft")
+  expect rules.contains("gains renown equal to what the district pays")
+  expect rules.contains("A season is 10 days.") and rules.contains("most renown is champion")
+}
