@@ -1,13 +1,15 @@
 #!/usr/bin/env python3
-"""Plays the built server at its largest: a shop on every plot, bridges and festivals, and hundreds
-of onlookers. Then it checks a kill, that no key is on the disk, a client that leaves work behind,
-a web page's POST, a clean stop, and more visitors than a small machine has room for."""
+"""Plays the built server at its largest for over a season: a shop on every plot, bridges and
+festivals, and hundreds of onlookers. Then it checks a kill, that no key is on the disk, a client
+that leaves work behind, a web page's POST, a clean stop, and more visitors than a small machine has
+room for."""
 import os
 import re
 import resource
 import socket
 import subprocess
 import time
+from collections import Counter
 from concurrent.futures import ThreadPoolExecutor
 from pathlib import Path
 
@@ -44,16 +46,19 @@ class Client:
 
 def fill_city(players):
     """Gives each free plot's shop to a player of its own, who also tries a bridge and a festival.
-    On each raft's last plot, opening the shop mustn't change the forecast that they had for it."""
+    On each raft's last plot, opening the shop mustn't change the forecast or the favors that they
+    had for it."""
     trades = dict(re.findall(r"^(\w) [\w ]+? +\d  (\w+),", players[0].send("districts"), re.M))
     taken = re.findall(r" at (\w\d) ", players[0].send("shops"))
     for number, (player, plot) in enumerate(zip(players, [p for p in PLOTS if p not in taken])):
         good, guests = trades[plot[0]], "ABCDEFGH".replace(plot[0], "")[number % 7]
         promise = player.send(f"forecast {plot} {guests} {good}") if plot[1] == "8" else None
+        favors = player.send(f"favors {plot} {good}") if plot[1] == "8" else None
         assert player.send(f"open {plot} {good}").startswith("You opened")
         if promise is not None:
             assert promise.startswith("As things stand"), promise
             assert player.send(f"forecast {plot} {guests}") == promise
+            assert player.send("favors") == favors
         assert player.send(f"festival {plot} {guests}").startswith("You invited")
         any(player.send(f"bridge {plot} {other}").startswith("You built") for other in PLOTS)
 
@@ -64,6 +69,31 @@ def check_dawn(report, day):
     assert sorted(re.findall(r"[A-H][1-8]", chart)) == PLOTS, report
     for before, after in re.findall(r"from (\d+) steps to (\d+)", report):
         assert int(after) < int(before), report
+
+
+def play_season(players, onlookers):
+    """Plays eleven nights. Each dawn has the favors that were foretold, and renown is their sum."""
+    renown = Counter()
+    for day in range(2, 13):
+        foretold = re.findall(r"would favor (.+) steps away", onlookers[0].send("favors"))
+        for player in players:
+            assert player.send("sleep").startswith("You turn in.")
+        for client in players + onlookers:
+            check_dawn(report := client.read(), day)
+            assert len(foretold) == 8 and re.findall(r"'s (.+) steps away", report) == foretold
+
+        for name, gain in re.findall(r"favors (\w+)'s .+: (\d) renown", report):
+            renown[name] += int(gain)
+        ranking = sorted(renown.items(), key=lambda entry: (-entry[1], entry[0]))
+        if day == 11:
+            most = ranking[0][1]
+            champions = " and ".join(name for name, total in ranking if total == most)
+            result = f"Season 1 went to {champions}, with {most} renown.\n"
+            assert result in report and onlookers[0].send("champions") == result
+            renown, ranking = Counter(), []
+
+        listed = re.findall(r"^(\w+) +(\d+)$", onlookers[0].send("season"), re.M)
+        assert [(name, int(total)) for name, total in listed] == ranking[:10]
 
 
 def check_leaving(login, witness):
@@ -96,7 +126,7 @@ def check_full_harbor():
     assert len(visitors) >= 400
     assert player.send("sleep").startswith("You turn in.")
     for client in [player] + visitors:
-        check_dawn(client.read(), 6)
+        check_dawn(client.read(), 13)
     server.kill()
     server.wait()
 
@@ -113,19 +143,16 @@ def main():
     assert len(players[0].send("shops").splitlines()) == 1 + 64
 
     with ThreadPoolExecutor(20) as pool:
-        for query in ["map", "shops", "bridges", "top", "walk A1 H8", "forecast B5 H"]:
+        for query in ["map", "shops", "bridges", "top", "walk A1 H8", "forecast B5 H", "favors"]:
             began = time.monotonic()
             replies = set(pool.map(lambda client: client.send(query), onlookers[:40]))
             assert len(replies) == 1 and not replies.pop().startswith("No:"), query
             print(f"40 of {query}: {time.monotonic() - began:.2f}s")
 
-    for day in range(2, 6):
-        for player in players:
-            assert player.send("sleep").startswith("You turn in.")
-        for client in players + onlookers:
-            check_dawn(client.read(), day)
+    play_season(players, onlookers)
 
-    saved = [players[0].send(query) for query in ["me", "dawn", "shops"]]
+    lasting = ["me", "dawn", "shops", "season", "champions"]
+    saved = [players[0].send(query) for query in lasting]
     server.kill()
     server.wait()
     on_disk = b"".join(path.read_bytes() for path in Path("data").rglob("*") if path.is_file())
@@ -133,7 +160,7 @@ def main():
     server = start()
     player = Client()
     assert player.send(logins[0]).startswith("Welcome back")
-    assert [player.send(query) for query in ["me", "dawn", "shops"]] == saved
+    assert [player.send(query) for query in lasting] == saved
     check_leaving(logins[1], player)
 
     try:
