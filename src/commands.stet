@@ -44,7 +44,7 @@ pub fn run(edit state: State, player: Name, command: Command) -> Text {
   claim players.is_key_kept(was.players.row(player), state.players.row(player))
   claim if was.city.is_sound() { state.city.is_sound() }
   claim state.city.day == was.city.day and state.city.layout == was.city.layout
-  claim identical(state.dawn, was.dawn)
+  claim identical(state.dawn, was.dawn) and state.keeps_seasons(was)
   claim state.purse(player)
     == was.purse(player) - if succeeds { price_of(command, was, player) } else { 0 }
 

@@ -6,9 +6,9 @@ import ./city { City, Day }
 import ./dawn { Dawn, Receipt }
 import ./districts
 import ./drift
-import ./favors
+import ./favors { Favor }
 import ./players { Name }
-import ./seasons
+import ./seasons { Result, Season, Standings }
 import ./shops { Shop }
 import ./sliding { Position }
 import ./state { State }
@@ -32,6 +32,19 @@ spec fn closes_only_unpaid(open_shops: [Shop], state: State) -> Bool {
 spec fn keeps_keys(was: State, now: State) -> Bool {
   now.players.has_same_origin(was.players) and every name: Name {
     players.is_key_kept(was.players.row(name), now.players.row(name))
+  }
+}
+
+spec fn renown_after(name: Name, standings: Standings, awarded: [Favor]) -> Int {
+  standings.of(name) + seasons.won_by(name, awarded)
+}
+
+// The result has the most renown that anyone had, and its champions are all who had that, if it's
+// more than none.
+spec fn crowns_the_best(settled: Result, standings: Standings, awarded: [Favor]) -> Bool {
+  settled.champions.is_empty() == (settled.renown == 0) and every name: Name {
+    renown = renown_after(name, standings, awarded)
+    renown <= settled.renown and settled.champions.has(name) == (0 < renown == settled.renown)
   }
 }
 
@@ -63,6 +76,7 @@ pub fn end(edit state: State, day: Day) {
       and news.dusk_layout == was.city.layout
       and news.trips == made.sum(trip => trip.times)
       and news.rafts == night.map(turn => dawn.explain(turn, made))
+      and news.favors == favors.award(drift.morning(night), was.city.shops)
   }
 
   // The city never wakes up changed and no better off.
@@ -71,6 +85,33 @@ pub fn end(edit state: State, day: Day) {
     before = Position { layout: was.city.layout, bridges: was.city.bridges }
     after = Position { layout: state.city.layout, bridges: state.city.bridges }
     after == before or drift.total_steps(after, made) < drift.total_steps(before, made)
+  }
+
+  // Renown grows by just the favors in the dawn. On every tenth night it then decides the season,
+  // and returns to 0.
+  claim if was.city.day == day {
+    state.dawn is some(news)
+      and if day % 10 == 0 {
+        state.results.row(day / 10) is some(settled)
+          and crowns_the_best(settled, was.standings, news.favors)
+          and every name: Name { state.standings.of(name) == 0 }
+      } else {
+        every name: Name {
+          state.standings.of(name) == renown_after(name, was.standings, news.favors)
+        }
+      }
+  }
+
+  // Nobody loses renown during a season, and nobody gains any without a shop.
+  claim every name: Name {
+    (had, has) = (was.standings.of(name), state.standings.of(name))
+    (has >= had or day % 10 == 0) and (has <= had or was.city.shop_count(name) > 0)
+  }
+
+  // No other result is added, and none is changed.
+  claim state.results.has_same_origin(was.results) and every season: Season {
+    state.results.row(season) == was.results.row(season)
+      or (day == 10 * season and was.results.row(season) is none)
   }
 
   // A shop closes only if its keeper is left without enough for its rent.
@@ -111,6 +152,7 @@ pub fn end(edit state: State, day: Day) {
 
 fn collect_tolls(edit state: State, today: [Trip]) -> List<Receipt> {
   claim state.city == (old state).city and keeps_keys(old state, state)
+  claim state.keeps_seasons(old state)
   claim every name: Name {
     state.purse(name) == (old state).purse(name) + tolls_of(name, state.city.bridges, today)
   }
@@ -144,7 +186,7 @@ fn settle_shops(edit state: State, today: [Trip]) -> List<Receipt> {
   }
 
   claim closes_only_unpaid((old state).city.shops, state)
-  claim keeps_keys(old state, state)
+  claim keeps_keys(old state, state) and state.keeps_seasons(old state)
   claim if (old state).city.is_sound() { state.city.is_sound() }
 
   open_shops = copy state.city.shops

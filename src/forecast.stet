@@ -1,12 +1,14 @@
 // Tells a shopkeeper what tonight would bring, and what a festival would do before they pay for it.
 // Other players can still change the answer before dusk.
 import ./city { City, Festival }
+import ./day
 import ./districts
 import ./drift { Turn }
 import ./favors { Favor }
 import ./gazette
 import ./refusal { Refusal }
 import ./sliding { Position }
+import ./state { State }
 import ./trips
 import ./walking { Paths }
 
@@ -16,6 +18,16 @@ data Outlook { turns: List<Turn>, favors: List<Favor> }
 fn look_ahead(city: City) -> Outlook {
   turns = drift.night(Position { layout: city.layout, bridges: city.bridges }, trips.of_day(city))
   Outlook { turns, favors: favors.award(drift.morning(turns), city.shops) }
+}
+
+// The favors that are foreseen for a city are those that its night awards. Nothing calls this,
+// which isn't a `proof fn` only because a claim can't end a day.
+pub fn favors_come_true(edit state: State) -> Bool {
+  claim result
+
+  foreseen = look_ahead(state.city).favors
+  day.end(edit state, state.city.day)
+  state.dawn?.favors == foreseen
 }
 
 pub fn describe_favors(city: City) -> Text {

@@ -1,6 +1,7 @@
 // The seasons, and the renown that players win in each.
 import server/store
 import ./city { Day }
+import ./districts
 import ./favors { Favor }
 import ./players { Name }
 
@@ -25,8 +26,23 @@ pub fn Standings.new() -> Standings { Standings {} }
 
 pub fn Standings.of(self, name: Name) -> Int { @renown.get(name) else 0 }
 
+// Each favor that one of the player's shops won counts once, for what its district pays.
+pub spec fn won_by(name: Name, awarded: [Favor]) -> Int {
+  awarded.sum(favor => if favor.shop.owner == name {
+    districts.charters[favor.district].wealth
+  } else {
+    0
+  })
+}
+
 pub fn Standings.add(edit self, awarded: [Favor]) {
-  for favor in awarded {
+  claim every name: Name { @of(name) == (old self).of(name) + won_by(name, awarded) }
+
+  for at, favor in awarded {
+    invariant every name: Name {
+      @of(name) == (old self).of(name) + won_by(name, awarded[..at])
+    }
+
     keeper = favor.shop.owner else continue
     @renown[keeper] = @of(keeper) + favor.renown()
   }
@@ -41,6 +57,13 @@ pub fn Standings.ranking(self) -> List<Name> {
 pub data Result { champions: List<Name>, renown: Int }
 
 pub fn Standings.result(self) -> Result {
+  claim every name: Name { @of(name) <= result.renown }
+  claim every name: Name {
+    result.champions.has(name) == (0 < @of(name) == result.renown)
+  }
+
+  claim result.champions.is_empty() == (result.renown == 0)
+
   most = @renown.values().max() else 0
   Result { champions: @renown.keys().filter(name => @of(name) == most).sorted(), renown: most }
 }

@@ -76,6 +76,7 @@ pub fn State.join(edit self, name: Name, key: Str) {
   claim if succeeds { (old self).players.row(name) is none }
   claim identical(@city, (old self).city) and identical(@dawn, (old self).dawn)
   claim @players.differs_only_at((old self).players, name)
+  claim @keeps_seasons(old self)
 
   if @players.has(name) { fail Refusal.name_taken }
   if @players.size() >= max_players { fail Refusal.too_many_players }
@@ -90,6 +91,13 @@ pub fn State.is_key_of(self, name: Name, key: Str) -> Bool {
 
 pub fn State.player(self, name: Name) -> Player {
   @players.get(name) else panic("players are never removed")
+}
+
+// ## Seasons
+
+// Everyone's renown and every result are as they were.
+pub spec fn State.keeps_seasons(self, was: State) -> Bool {
+  identical(@standings, was.standings) and identical(@results, was.results)
 }
 
 // Records how a season ended, and starts the next one with no renown.
@@ -120,6 +128,7 @@ pub fn State.spend(edit self, name: Name, price: Coins) {
 pub spec fn State.changes_only_purse(self, was: State, name: Name) -> Bool {
   identical(@city, was.city)
     and identical(@dawn, was.dawn)
+    and @keeps_seasons(was)
     and @players.differs_only_at(was.players, name)
     and players.is_key_kept(was.players.row(name), @players.row(name))
 }
