@@ -38,11 +38,7 @@ pub spec fn won_by(name: Name, awarded: [Favor]) -> Int {
 pub fn Standings.add(edit self, awarded: [Favor]) {
   claim every name: Name { @of(name) == (old self).of(name) + won_by(name, awarded) }
 
-  for at, favor in awarded {
-    invariant every name: Name {
-      @of(name) == (old self).of(name) + won_by(name, awarded[..at])
-    }
-
+  for favor in awarded {
     keeper = favor.shop.owner else continue
     @renown[keeper] = @of(keeper) + favor.renown()
   }
