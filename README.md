@@ -135,31 +135,48 @@ They cover the calls that don't panic, and they trust the store to keep its rows
   it. Signing in takes a new name, or a key that passes the check for that name, and the connection
   is then that player and no other. Reading the line, that check, and whose receipts a dawn shows
   are only tested.
-- A question, such as a forecast, changes nothing that's saved, so it costs nothing. That a forecast
-  comes true is only tested.
+- A question, such as a forecast or `favors`, changes nothing that's saved, so it costs nothing.
+  That a forecast comes true is only tested.
 - Joining leaves the city and every other player as they were. Neither joining nor a command changes
   the saved dawn.
 - A player is never removed or given another key. Only src/players.stet can read a key's hash, which
   the compiler enforces.
 
+**Favor and seasons**
+- Each night, every district favors just one of the shops that were open at dusk. It's on another
+  raft, and has the shortest average walk once the rafts have moved, or is the oldest of those that
+  do. The saved dawn has those eight favors, with their true distances.
+- A night adds to a player's renown just what each district that favored one of their shops pays.
+  Nobody gains any without a shop, or loses any before the season ends. Nothing but a night changes
+  it, so no command does.
+- Every tenth night settles its season, after its own favors. The champions are just those with the
+  most renown, or nobody if nobody has any, and everyone's renown is then 0. No result is added at
+  any other time, and none is ever changed or removed.
+- The favors that are worked out ahead for a city are those that its night awards. That `favors` and
+  `forecast` ask about the right city, with the new shop or the festival in it, is only tested.
+- All the words that players read are only tested, including the order and the figures in `season`,
+  `champions` and `me`.
+
 ## What's checked at run time
 
 Nothing is saved if a bridge wouldn't reach both of its ends. The proved rules about days, moves by
-day and keys are also checked at each save.
+day, renown by day, results and keys are also checked at each save.
 
 ## What's only tested
 
 Everything else.
 - Random games are compared with a plain model (src/plain.tests). It works out the distances, the
-  trips, every receipt, the places that each raft can reach, and each raft's move or reason for
-  staying. Where the rules allow several shortest walks or slides, it checks that the game took one
-  of them, and counts the tolls and the broken bridges from that.
-- In random games, forecasts and scouts are compared with what happens when a player really opens
-  the shop and holds the festival.
+  trips, every receipt, the places that each raft can reach, each raft's move or reason for staying,
+  the favors, renown and a season's result. Where the rules allow several shortest walks or slides,
+  it checks that the game took one of them, and counts the tolls and the broken bridges from that.
+- In random games, forecasts, scouts and `favors` are compared with what happens when a player
+  really opens the shop and holds the festival.
 - Examples cover the dawn's words and arrows, and that no reply to one player depends on another's
   key or receipts.
 - Simulations cover players who act at once, shutdowns, and crashes and disk faults during a join, a
-  command or a night. Those that play a night are slow, so the gate tries only some of their faults
-  and orders.
-- test/crowd.py plays the built server with a shop on every plot and 359 connections, and checks
-  that no key is on the disk. It also fills a server that has 64 MB with visitors.
+  command, a night or the end of a season. Those that play a night are slow, so the gate tries only
+  some of their faults and orders.
+- A city that was saved before there were seasons (test/before_seasons) is opened and played on.
+- test/crowd.py plays the built server for over a season, with a shop on every plot and 359
+  connections, and checks that no key is on the disk. It also fills a server that has 64 MB with
+  visitors.
