@@ -3,8 +3,8 @@
 A game about a city of eight rafts, served over TCP. By day, residents walk to the nearest shops.
 Overnight the rafts slide toward the places that their residents visited, which breaks bridges and
 changes every shop's customers. You open shops, run footbridges for tolls, and hold festivals to tug
-a wealthy district to your door. Whoever wins the most favor from the districts is the season's
-champion.
+a wealthy district to your door. The districts' favor brings renown, and whoever has the most is the
+season's champion.
 
 ## Running it
 
@@ -75,7 +75,8 @@ couldn't be saved for certain begins with `Trouble:`.
 Each night, once the rafts have moved, every district favors one shop on another raft: the one with
 the shortest average walk from its eight households. Every shop that was open at dusk competes, and
 so do the town's stalls. In a tie the older shop wins. Its keeper gains renown equal to what the
-district pays, which `districts` lists, and a shop may win several districts. The dawn has all eight:
+district pays, which `districts` lists, and a shop may win several districts. The dawn has a line
+for each district:
 
     A Amber Quay favors the town's bread at B5, 7.0 steps away.
     B Bellmoor favors ann's tea at A7, 6.5 steps away: 2 renown.
