@@ -1,7 +1,10 @@
 # Notes
 
 ## Open questions about the spec
-None.
+- **May `reopen` put a cheap shop beside another?** Read by itself, the ticket for `reopen` allows
+  it: close your shop, open another for what you can pay, and reopen the first. Someone with no
+  coins would get four shops that way, against rule 9. So that one `reopen` is refused, until the
+  other shop is closed. If such shops are meant to be had, rule 9 needs an exception.
 
 ## Rules that must always hold
 1. Every district keeps its shape, and no two districts ever overlap.
@@ -24,6 +27,8 @@ None.
 13. My renown is exactly the favors that my shops have won this season, each counted once, crash or
     not. No command changes it.
 14. Each season is settled once, and its result never changes.
+15. A shop that I've reopened is just as it would be if I'd never closed it.
+16. Only I can reopen my shop, and only on the day that I closed it.
 
 ## Other rules that a player would notice
 - The seasons never run out, and the city goes on for good.
@@ -47,6 +52,13 @@ None.
   a slide where it can't stand. Bridges have no upkeep, and may pass over one another.
 - A shop costs what you can pay, up to 60 coins, only if you keep no shop and run no bridge.
   Otherwise it costs 60. Whoever takes down or loses all that they own may have the cheap shop.
+- A shop that cost less than 60 coins can't be open together with one that was closed when it was
+  bought. `reopen` refuses whichever would be the second, and the chance to reopen it remains.
+- `reopen` looks first for a shop to reopen, then at the limit of four, and then at cheap shops.
+- A shop that's waiting to be reopened doesn't count as kept, for the cheap shop or anything else.
+  The keeper's own new shop on its plot ends the chance too, but an `open` that's refused doesn't.
+- `scout`, `favors` and `forecast` treat such a plot as empty, so their shop there is the newest.
+- A city that was saved before there was `reopen` has nothing to reopen.
 - Nothing is refunded for a shop that closes or a bridge that's lost. A festival goes on even if its
   shop closes.
 - Takings come in before rent is due. If the purse runs short, the newest shops close.
