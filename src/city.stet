@@ -1,5 +1,6 @@
 // The city as it stands today, and what players may add to it.
 import random
+import server/store
 import ./bridges { Bridge }
 import ./districts { District, Good, Plot, district_of }
 import ./layout { Layout }
@@ -26,6 +27,27 @@ pub data City {
   bridges: List<Bridge> = [],
   festivals: List<Festival> = [],
 }
+
+pub City is store.Row {
+  version = 2
+
+  fn upgrade(take old: CityV1) -> City {
+    CityV1 { day, layout, shops, bridges, festivals } = take old
+    numbered = List.filled_by(shops.size, number => Shop { ..shops[number], number })
+    City { day, layout, shops: numbered, bridges, festivals }
+  }
+}
+
+// The city as it was saved before shops had numbers, when only their order gave their ages.
+data CityV1 {
+  day: Day = 1,
+  layout: Layout = layout.first(),
+  shops: List<Shop> = shops.town_stalls,
+  bridges: List<Bridge> = [],
+  festivals: List<Festival> = [],
+}
+
+pub CityV1 is store.Row
 
 pub fn City.paths(self) -> Paths { Paths(@layout, @bridges) }
 
@@ -78,10 +100,12 @@ pub fn City.with_shop(self, shop: Shop) -> City {
   City { ..self, shops: @shops + [shop] }
 }
 
+fn City.next_shop_number(self) -> Int { (@shops.map(shop => shop.number).max() else 0) + 1 }
+
 pub fn City.add_shop(edit self, player: Name, plot: Plot, good: Good) -> Shop {
   @check_site(plot, good)
   if @shop_count(player) >= max_shops_each { fail Refusal.too_many_shops }
-  shop = Shop { plot, good, owner: player }
+  shop = Shop { plot, good, owner: player, number: @next_shop_number() }
   @shops.push(shop)
   shop
 }

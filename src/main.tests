@@ -11,6 +11,13 @@ fn with_server(scenario: fn(), day: Str = "5m") {
   scenarios.run(main, settings: ["--listen", "127.0.0.1:8090", "--day", day], scenario)
 }
 
+// Starts the server on the files that an older build left in its data folder.
+fn with_saved_city(saved: [(Str, [u8])], scenario: fn()) {
+  paths = saved.map(((name, _)) => "data/{name}")
+  files = List.filled_by(paths.size, i => (paths[i][..], saved[i].1))
+  scenarios.run(main, settings: ["--listen", "127.0.0.1:8090"], files: files, scene: scenario)
+}
+
 // Sends a line on the named connection, which stays open, and returns what arrives within a second.
 fn send(connection: Str, line: Str) -> Text {
   write_bytes(connection, "{line}\n", 1s).bytes().utf8_lossy().trim_end()
@@ -682,9 +689,7 @@ const old_dawn: [u8] = embed "../test/before_seasons/dawn.txt"
 const old_login = "login ann 905dcf6700c9359943b7e23b806a05e7"
 
 test "a city that was saved before there were seasons carries on, with no renown and no results" {
-  paths = old_store.map(((name, _)) => "data/{name}")
-  files = List.filled_by(paths.size, i => (paths[i][..], old_store[i].1))
-  scenarios.run(main, settings: ["--listen", "127.0.0.1:8090"], files: files, scene: () => {
+  with_saved_city(old_store, () => {
     connect("ann")
     expect send("ann", old_login) == "Welcome back, ann. You have 674 coins."
     expect send("ann", "me") == "ann has 674 coins, and keeps tea at A7.\nRenown this season: 0."
@@ -698,5 +703,27 @@ test "a city that was saved before there were seasons carries on, with no renown
     connect("again")
     _ = send("again", old_login)
     expect send("again", "me").ends_with("\nRenown this season: 6.")
+  })
+}
+
+// ## Reopening
+
+// The coins that `shops` gives for the shop on a plot, if it lists one.
+fn listed_coins(connection: Str, site: Str) -> Int? {
+  listing = send(connection, "shops")
+  line = try listing.lines().first_where(it => it.contains(" at {site} "))
+  line.words().get(4)?.to_int()
+}
+
+// The last build without `reopen` wrote this. Ann typed `open G4 tea`, Bo typed `open G6 tea`, and
+// Ann typed `open A7 tea` and `close A7`.
+const store_before_reopening = embed "../test/before_reopening/"
+const login_before_reopening = "login ann 76271a971e0b7cedf8b8d3f490952400"
+
+test "a city that was saved before there was reopening carries on, with its shops as old as they were" {
+  with_saved_city(store_before_reopening, () => {
+    connect("ann")
+    expect send("ann", login_before_reopening) == "Welcome back, ann. You have 30 coins."
+    expect listed_coins("ann", "G4") == 98 and listed_coins("ann", "G6") == 0
   })
 }

@@ -6,7 +6,12 @@ pub const full_price = 60
 pub const rent = 10  // each night
 
 // A shop with no owner is one of the town's stalls, which pay no rent and never close.
-pub data Shop { plot: Plot, good: Good, owner: Name? = none }
+pub data Shop {
+  plot: Plot,
+  good: Good,
+  owner: Name? = none,
+  number: Int = 0,  // An older shop has a lower one.
+}
 
 pub fn Shop.name(self) -> Text { "{@good.name} at {districts.plot_name(@plot)}" }
 
@@ -14,11 +19,11 @@ pub fn Shop.keeper(self) -> Text { @owner else "(town)" }
 
 // One for each good, so that residents have somewhere to go before any player arrives.
 pub const town_stalls: List<Shop> = [
-  Shop { plot: 12, good: :bread },  // B5
-  Shop { plot: 36, good: :fish },   // E5
-  Shop { plot: 55, good: :tea },    // G8
-  Shop { plot: 27, good: :rope },   // D4
-  Shop { plot: 20, good: :silk },   // C5
+  Shop { plot: 12, good: :bread, number: 0 },  // B5
+  Shop { plot: 36, good: :fish, number: 1 },   // E5
+  Shop { plot: 55, good: :tea, number: 2 },    // G8
+  Shop { plot: 27, good: :rope, number: 3 },   // D4
+  Shop { plot: 20, good: :silk, number: 4 },   // C5
 ]
 
 // A player who owns nothing pays what they can, so that nobody is ever out of the game.

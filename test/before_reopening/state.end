@@ -1,0 +1,2 @@
+
+2510004081 3563 10 2 2718
