@@ -24,6 +24,7 @@ pub data City {
   day: Day = 1,
   layout: Layout = layout.first(),
   shops: List<Shop> = shops.town_stalls,  // oldest first
+  closed_shops: List<Shop> = [],          // those that their keepers closed today, and may reopen
   bridges: List<Bridge> = [],
   festivals: List<Festival> = [],
 }
@@ -100,16 +101,25 @@ pub fn City.with_shop(self, shop: Shop) -> City {
   City { ..self, shops: @shops + [shop] }
 }
 
-fn City.next_shop_number(self) -> Int { (@shops.map(shop => shop.number).max() else 0) + 1 }
-
-pub fn City.add_shop(edit self, player: Name, plot: Plot, good: Good) -> Shop {
+fn City.check_room(self, player: Name, plot: Plot, good: Good) {
   @check_site(plot, good)
   if @shop_count(player) >= max_shops_each { fail Refusal.too_many_shops }
+}
+
+// A new shop is newer than the closed ones too, since they may come back.
+fn City.next_shop_number(self) -> Int {
+  ((@shops + @closed_shops).map(shop => shop.number).max() else 0) + 1
+}
+
+pub fn City.add_shop(edit self, player: Name, plot: Plot, good: Good) -> Shop {
+  @check_room(player, plot, good)
   shop = Shop { plot, good, owner: player, number: @next_shop_number() }
+  @closed_shops.retain(closed => closed.plot != plot)
   @shops.push(shop)
   shop
 }
 
+// Removes a shop for good.
 pub fn City.remove_shop(edit self, player: Name, plot: Plot) -> Shop {
   claim succeeds == (old @shops).any(shop => shop.plot == plot and shop.owner == player)
   claim every shop in old @shops { shop.owner == player or @shops.has(shop) }
@@ -117,6 +127,21 @@ pub fn City.remove_shop(edit self, player: Name, plot: Plot) -> Shop {
   at = @shops.find_where(shop => shop.plot == plot and shop.owner == player)
     else fail Refusal.not_your_shop
   @shops.remove(at)
+}
+
+pub fn City.close_shop(edit self, player: Name, plot: Plot) -> Shop {
+  shop = @remove_shop(player, plot)
+  @closed_shops.push(shop)
+  shop
+}
+
+pub fn City.reopen_shop(edit self, player: Name, plot: Plot) -> Shop {
+  at = @closed_shops.find_where(shop => shop.plot == plot and shop.owner == player)
+    else fail Refusal.nothing_to_reopen
+  @check_room(player, plot, @closed_shops[at].good)
+  shop = @closed_shops.remove(at)
+  @shops.insert(@shops.find_where(other => other.number > shop.number) else @shops.size, shop)
+  shop
 }
 
 // ## Bridges

@@ -29,7 +29,7 @@ spec fn price_of(command: Command, state: State, player: Name) -> Int {
       30 + 10 * ((end.x - start.x).abs() + (end.y - start.y).abs() - 1)
     }
     :festival(_, _) => 50
-    :close(_) | :unbridge(_, _) => 0
+    :close(_) | :reopen(_) | :unbridge(_, _) => 0
   }
 }
 
@@ -60,7 +60,8 @@ pub fn run(edit state: State, player: Name, command: Command) -> Text {
       shop = state.city.add_shop(player, plot, good)
       "You opened {shop.name()} {pay(edit state, player, price)}"
     }
-    :close(plot) => "You closed {state.city.remove_shop(player, plot).name()}."
+    :close(plot) => "You closed {state.city.close_shop(player, plot).name()}."
+    :reopen(plot) => "You reopened {state.city.reopen_shop(player, plot).name()}."
     :bridge(from, to) => {
       bridge = Bridge { from, to, owner: player }
       price = state.city.add_bridge(bridge)

@@ -140,6 +140,7 @@ pub fn end(edit state: State, day: Day) {
   state.city.layout = morning.layout
   state.city.bridges = morning.bridges
   state.city.day += 1
+  state.city.closed_shops.clear()
   state.city.festivals = city.town_festivals(state.city.day)
   state.dawn = Dawn {
     dusk_layout: dusk.layout,

@@ -52,6 +52,21 @@ test "a shop closes if its keeper can't pay the rent" {
 
   expect state.city.shop_count("ann") == if purse == 9 { 1 } else { 0 }
   expect state.player("ann").coins == if purse == 9 { 0 } else { 9 }
+  expect state.city.reopen_shop("ann", plot("D3")) fails :nothing_to_reopen
+}
+
+test "a shop that was reopened isn't the newest when the rent runs short" {
+  // With rivals on every side, Ann's shops take 2 coins between them.
+  var state = state_with_ann(8)
+  state.join("bo", "key")
+  for site in ["D1", "D5", "D6", "D7"] { _ = state.city.add_shop("bo", plot(site), :rope) }
+  older = state.city.add_shop("ann", plot("D3"), :rope)
+  _ = state.city.close_shop("ann", older.plot)
+  _ = state.city.add_shop("ann", plot("D8"), :rope)
+  _ = state.city.reopen_shop("ann", older.plot)
+  end(edit state, 1)
+
+  expect state.city.shops.filter(shop => shop.owner == "ann") == [older]
 }
 
 test "the town's stalls stay open, and the rafts move, with no players at all" {

@@ -29,6 +29,7 @@ const usages: List<(Text, Text)> = [
   ("favors PLOT GOOD", "the same with a new shop, as in: favors A7 tea"),
   ("open PLOT GOOD", "open a shop"),
   ("close PLOT", "close it"),
+  ("reopen PLOT", "bring back a shop that you closed today, for nothing"),
   ("bridge PLOT PLOT", "build a footbridge, as in: bridge B8 G1"),
   ("unbridge PLOT PLOT", "take it down"),
   ("forecast PLOT DISTRICT", "what a festival would change, as in: forecast B5 C"),

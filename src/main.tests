@@ -715,6 +715,121 @@ fn listed_coins(connection: Str, site: Str) -> Int? {
   line.words().get(4)?.to_int()
 }
 
+const nothing_to_reopen = "No: you have no shop to reopen there."
+
+test "a shop that's reopened costs nothing, and goes on to earn as any other does" {
+  with_server(() => {
+    _ = join("ann")
+    _ = send("ann", "open A7 tea")
+    expect send("ann", "close A7") == "You closed tea at A7."
+    expect listed_coins("ann", "A7") is none
+    expect send("ann", "reopen A7") == "You reopened tea at A7."
+    expect send("ann", "me").starts_with("ann has 90 coins, and keeps tea at A7.")
+    expect send("ann", "reopen A7") == nothing_to_reopen
+
+    _ = send("ann", "festival A7 C")
+    _ = sleep("ann")
+    expect send("ann", "me") == "ann has 94 coins, and keeps tea at A7.\nRenown this season: 6."
+  })
+}
+
+test "a shop that's reopened wins its ties again, even after a kill" {
+  with_server(() => {
+    logins = [join("ann"), join("bo")]
+    _ = send("ann", "open G4 tea")
+    _ = send("bo", "open G6 tea")
+    expect listed_coins("ann", "G4") == 98 and listed_coins("ann", "G6") == 0
+    views = [send("ann", "shops"), send("ann", "favors")]
+    _ = send("ann", "close G4")
+    expect listed_coins("ann", "G6") == 98
+
+    kill()
+    start([])
+    for i, connection in ["ann again", "bo again"] {
+      connect(connection)
+      _ = send(connection, logins[i])
+    }
+
+    expect send("ann again", "reopen G4") == "You reopened tea at G4."
+    expect [send("ann again", "shops"), send("ann again", "favors")] == views
+
+    _ = send("bo again", "sleep")
+    _ = sleep("ann again")
+    _ = receive("bo again")
+    expect send("ann again", "me")
+      == "ann has 178 coins, and keeps tea at G4.\nRenown this season: 5."
+    expect send("bo again", "me") == "bo has 80 coins, and keeps tea at G6.\nRenown this season: 0."
+  })
+}
+
+test "shops keep their ages, in whatever order they're closed and reopened" {
+  with_server(() => {
+    _ = join("ann")
+    for line in ["open A7 tea", "open A1 silk"] { _ = send("ann", line) }
+    for (first, second) in [("A7", "A1"), ("A1", "A7")] {
+      for line in ["close {first}", "close {second}", "reopen {first}", "reopen {second}"] {
+        expect send("ann", line).starts_with("You ")
+      }
+
+      expect send("ann", "me").starts_with("ann has 30 coins, and keeps tea at A7, silk at A1.")
+    }
+  })
+}
+
+test "reopening takes a player, a plot and a shop that they closed there" {
+  with_server(() => {
+    connect("visitor")
+    expect send("visitor", "reopen A7") == "No: join or log in first."
+    _ = join("ann")
+    for site in ["A7", "B5"] { expect send("ann", "reopen {site}") == nothing_to_reopen }
+    expect send("ann", "reopen") == "No: it's written like this: reopen PLOT"
+    expect send("ann", "reopen Z9") == send("ann", "close Z9")
+    expect send("ann", "me").starts_with("ann has 150 coins, and keeps nothing yet.")
+  })
+}
+
+test "only its keeper can reopen a shop, and only until another opens on its plot" {
+  with_server(() => {
+    for name in ["ann", "bo"] { _ = join(name) }
+    for line in ["open A7 tea", "close A7"] { _ = send("ann", line) }
+    expect send("bo", "reopen A7") == nothing_to_reopen
+    for line in ["open A7 silk", "close A7"] {
+      expect send("bo", line).starts_with("You ")
+      expect send("ann", "reopen A7") == nothing_to_reopen
+    }
+
+    expect send("bo", "reopen A7") == "You reopened silk at A7."
+    for name in ["ann", "bo"] { expect send(name, "me").starts_with("{name} has 90 coins") }
+  })
+}
+
+test "a shop that's still closed at dusk takes nothing, pays nothing and can't be reopened" {
+  with_server(() => {
+    _ = join("ann")
+    for line in ["open A7 tea", "close A7"] { _ = send("ann", line) }
+    expect sleep("ann").starts_with("Dawn of day 2.")
+    expect send("ann", "reopen A7") == nothing_to_reopen
+    expect send("ann", "me") == "ann has 90 coins, and keeps nothing yet.\nRenown this season: 0."
+  })
+}
+
+test "a player who keeps four shops can reopen another once they've closed one" {
+  set_time_limit(120s)
+  with_server(() => {
+    _ = join("ann")
+    for line in ["open A7 tea", "festival A7 C"] { _ = send("ann", line) }
+    for _ in 0..10 { _ = sleep("ann") }
+    for line in ["open A1 tea", "open A2 tea", "open A3 tea", "close A7", "open A4 tea"] {
+      _ = send("ann", line)
+    }
+
+    expect send("ann", "reopen A7") == "No: a player may keep 4 shops at most."
+    for line in ["close A1", "reopen A7"] { _ = send("ann", line) }
+    expect send("ann", "me")
+      .starts_with("ann has 434 coins, and keeps tea at A7, tea at A2, tea at A3, tea at A4.")
+  })
+}
+
 // The last build without `reopen` wrote this. Ann typed `open G4 tea`, Bo typed `open G6 tea`, and
 // Ann typed `open A7 tea` and `close A7`.
 const store_before_reopening = embed "../test/before_reopening/"
@@ -724,6 +839,10 @@ test "a city that was saved before there was reopening carries on, with its shop
   with_saved_city(store_before_reopening, () => {
     connect("ann")
     expect send("ann", login_before_reopening) == "Welcome back, ann. You have 30 coins."
+    expect listed_coins("ann", "G4") == 98 and listed_coins("ann", "G6") == 0
+
+    expect send("ann", "reopen A7") == nothing_to_reopen
+    for line in ["close G4", "reopen G4"] { expect send("ann", line).starts_with("You ") }
     expect listed_coins("ann", "G4") == 98 and listed_coins("ann", "G6") == 0
   })
 }

@@ -25,6 +25,7 @@ pub type Query =
 pub type Command =
   | open(Plot, Good)
   | close(Plot)
+  | reopen(Plot)
   | bridge(from: Plot, to: Plot)
   | unbridge(from: Plot, to: Plot)
   | festival(Plot, guests: District)
@@ -65,6 +66,7 @@ pub fn parse(line: Str) -> Request fails Refusal {
     ["walk", from, to] => :query(:walk(parse_plot(from), parse_plot(to)))
     ["open", plot, good] => :command(:open(parse_plot(plot), parse_good(good)))
     ["close", plot] => :command(:close(parse_plot(plot)))
+    ["reopen", plot] => :command(:reopen(parse_plot(plot)))
     ["bridge", from, to] => :command(:bridge(parse_plot(from), parse_plot(to)))
     ["unbridge", from, to] => :command(:unbridge(parse_plot(from), parse_plot(to)))
     ["festival", plot, guests] => :command(:festival(parse_plot(plot), parse_district(guests)))

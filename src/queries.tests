@@ -26,7 +26,7 @@ fn replies(state: State, reader: Name?) -> List<Text> {
     "scout A8 tea", "scout A7 silk", "forecast A8 C", "walk A8 C1", "open A8 tea", "open A7 tea",
     "close A8", "close C1", "bridge G1 B8", "bridge A1 H8", "unbridge G1 B8", "festival A8 C",
     "festival C1 A", "forecast A7 C", "forecast A7 C tea", "favors", "favors A7 tea", "season",
-    "champions",
+    "champions", "reopen A8", "reopen C1",
   ]
   lines.map(line => reply(copy state, reader, protocol.parse(line)) catch refusal {
     refusal.explain()

@@ -23,6 +23,7 @@ pub type Refusal =
   | not_licensed(District)
   | too_many_shops
   | not_your_shop
+  | nothing_to_reopen
   | cannot_span
   | bridged_already
   | too_many_bridges
@@ -54,6 +55,7 @@ pub fn Refusal.explain(self) -> Text {
     }
     :too_many_shops => "a player may keep {city.max_shops_each} shops at most."
     :not_your_shop => "you have no shop there."
+    :nothing_to_reopen => "you have no shop to reopen there."
     :cannot_span =>
       "a bridge runs straight between two rafts, over at most {bridges.max_span} squares of water."
     :bridged_already => "there's a bridge there already."
