@@ -52,8 +52,8 @@
   a slide where it can't stand. Bridges have no upkeep, and may pass over one another.
 - A shop costs what you can pay, up to 60 coins, only if you keep no shop and run no bridge.
   Otherwise it costs 60. Whoever takes down or loses all that they own may have the cheap shop.
-- A shop that cost less than 60 coins can't be open together with one that was closed when it was
-  bought. `reopen` refuses whichever would be the second, and the chance to reopen it remains.
+- A shop that cost less than 60 coins can't be kept together with an older one. `reopen` refuses
+  whichever would be the second, and the chance to reopen it remains.
 - `reopen` looks first for a shop to reopen, then at the limit of four, and then at cheap shops.
 - A shop that's waiting to be reopened doesn't count as kept, for the cheap shop or anything else.
   The keeper's own new shop on its plot ends the chance too, but an `open` that's refused doesn't.

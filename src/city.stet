@@ -111,9 +111,15 @@ fn City.next_shop_number(self) -> Int {
   ((@shops + @closed_shops).map(shop => shop.number).max() else 0) + 1
 }
 
-pub fn City.add_shop(edit self, player: Name, plot: Plot, good: Good) -> Shop {
+pub fn City.add_shop(
+  edit self,
+  player: Name,
+  plot: Plot,
+  good: Good,
+  is_cheap: Bool = false,
+) -> Shop {
   @check_room(player, plot, good)
-  shop = Shop { plot, good, owner: player, number: @next_shop_number() }
+  shop = Shop { plot, good, owner: player, number: @next_shop_number(), is_cheap }
   @closed_shops.retain(closed => closed.plot != plot)
   @shops.push(shop)
   shop
@@ -138,8 +144,13 @@ pub fn City.close_shop(edit self, player: Name, plot: Plot) -> Shop {
 pub fn City.reopen_shop(edit self, player: Name, plot: Plot) -> Shop {
   at = @closed_shops.find_where(shop => shop.plot == plot and shop.owner == player)
     else fail Refusal.nothing_to_reopen
-  @check_room(player, plot, @closed_shops[at].good)
-  shop = @closed_shops.remove(at)
+  shop = @closed_shops[at]
+  @check_room(player, plot, shop.good)
+  if @shops.any(other => other.owner == player and not shop.can_be_kept_with(other)) {
+    fail Refusal.cheap_shop_with_older
+  }
+
+  @closed_shops.remove(at)
   @shops.insert(@shops.find_where(other => other.number > shop.number) else @shops.size, shop)
   shop
 }

@@ -57,7 +57,7 @@ pub fn run(edit state: State, player: Name, command: Command) -> Text {
   match command {
     :open(plot, good) => {
       price = shops.price(state.player(player).coins, state.city.has_anything_of(player))
-      shop = state.city.add_shop(player, plot, good)
+      shop = state.city.add_shop(player, plot, good, is_cheap: price < shops.full_price)
       "You opened {shop.name()} {pay(edit state, player, price)}"
     }
     :close(plot) => "You closed {state.city.close_shop(player, plot).name()}."

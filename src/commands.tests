@@ -1,3 +1,4 @@
+import ./day
 import ./helpers { set_coins }
 import ./refusal { Refusal }
 
@@ -69,6 +70,50 @@ test "another player's bridge doesn't stand in the way of a cheap shop" {
 
   expect play(edit state, "ann", "open A3 tea")
     == "You opened tea at A3 for 30 coins, and have 0 left."
+}
+
+const cheap_refusal =
+  "a shop that cost less than 60 coins can't be kept together with an older one."
+
+test "closing and reopening doesn't get anyone a second shop for less than its price" {
+  purse = each(0, 59, 60, 119)
+  var state = new_state()
+  set_coins(edit state, "ann", purse)
+  for line in ["open A1 tea", "close A1"] { _ = play(edit state, "ann", line) }
+  expect play(edit state, "ann", "open A2 silk").ends_with("and have 0 left.")
+  expect play(edit state, "ann", "reopen A1") == cheap_refusal
+
+  // She can still have either one.
+  _ = play(edit state, "ann", "close A2")
+  expect play(edit state, "ann", "reopen A1") == "You reopened tea at A1."
+  expect play(edit state, "ann", "reopen A2") == cheap_refusal
+  _ = play(edit state, "ann", "close A1")
+  expect play(edit state, "ann", "reopen A2") == "You reopened silk at A2."
+}
+
+test "a shop that took its keeper's last 60 coins isn't a cheap one" {
+  var state = new_state()
+  set_coins(edit state, "ann", 120)
+  for line in ["open A1 tea", "close A1", "open A2 silk"] { _ = play(edit state, "ann", line) }
+  expect play(edit state, "ann", "reopen A1") == "You reopened tea at A1."
+}
+
+test "a cheap shop can be reopened beside its keeper's later shops, and other players' older ones" {
+  var state = new_state()
+  _ = play(edit state, "bo", "open A1 tea")
+  set_coins(edit state, "ann", 0)
+  _ = play(edit state, "ann", "open G4 tea")
+  day.end(edit state, 1)
+  for line in ["open A2 silk", "close G4", "close A2"] {
+    expect play(edit state, "ann", line).starts_with("You ")
+  }
+
+  for site in each(["G4", "A2"], ["A2", "G4"]) {
+    expect play(edit state, "ann", "reopen {site}").starts_with("You reopened")
+  }
+
+  _ = play(edit state, "bo", "close A1")
+  expect play(edit state, "bo", "reopen A1") == "You reopened tea at A1."
 }
 
 test "a player may have four shops and four bridges" {

@@ -10,7 +10,8 @@ pub data Shop {
   plot: Plot,
   good: Good,
   owner: Name? = none,
-  number: Int = 0,  // An older shop has a lower one.
+  number: Int = 0,         // An older shop has a lower one.
+  is_cheap: Bool = false,  // Its keeper paid less than the full price.
 }
 
 pub fn Shop.name(self) -> Text { "{@good.name} at {districts.plot_name(@plot)}" }
@@ -29,6 +30,13 @@ pub const town_stalls: List<Shop> = [
 // A player who owns nothing pays what they can, so that nobody is ever out of the game.
 pub fn price(purse: Coins, owns_anything: Bool) -> Coins {
   if owns_anything { full_price } else { min(purse, full_price) }
+}
+
+// A cheap shop is bought while its keeper has no other open. If it could then be kept together with
+// an older one, closing and reopening would get anyone four shops for nothing.
+pub fn Shop.can_be_kept_with(self, other: Shop) -> Bool {
+  newer = if @number > other.number { self } else { other }
+  not newer.is_cheap
 }
 
 expect town_stalls.map(stall => stall.good) == Good.all
