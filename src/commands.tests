@@ -1,5 +1,8 @@
+import random
 import ./day
+import ./districts { Plot }
 import ./helpers { set_coins }
+import ./plain
 import ./refusal { Refusal }
 
 fn new_state() -> State {
@@ -150,4 +153,57 @@ test "a player can't hold a festival where the town has one" {
   _ = play(edit state, "ann", "open A1 tea")
   expect play(edit state, "ann", "festival A1 {each("H", "C")}")
     == "there's a festival there today already."
+}
+
+test "only an open that succeeds ends the chance to reopen, even if it's the keeper's own" {
+  var state = new_state()
+  for line in ["open A1 tea", "close A1"] { _ = play(edit state, "ann", line) }
+  _ = play(edit state, "bo", "bridge A8 B1")
+  set_coins(edit state, "bo", 59)
+  expect play(edit state, "bo", "open A1 silk") == "that costs 60 coins, and you have 59."
+  expect play(edit state, "ann", "reopen A1") == "You reopened tea at A1."
+
+  for line in ["close A1", "open A1 silk", "close A1"] { _ = play(edit state, "ann", line) }
+  expect play(edit state, "ann", "reopen A1") == "You reopened silk at A1."
+  expect play(edit state, "ann", "reopen A1") == "you have no shop to reopen there."
+}
+
+// Two players contend for the plots of raft A, each of them rich or poor.
+test "random openings, closings and reopenings agree with a plain model" {
+  set_time_limit(120s)
+  var state = new_state(), register = plain.Register.new(), rng = random.new(each(0..12))
+  for today in 1..=3 {
+    for name in ["ann", "bo"] {
+      set_coins(edit state, Name(name), [0, 150, 2000][rng.below(3)])
+    }
+
+    for _ in 0..400 {
+      player = Name(["ann", "bo"][rng.below(2)])
+      site = Plot(rng.below(8))
+      purse = state.player(player).coins
+      match rng.below(5) {
+        0 => {
+          good = districts.charter_of(site).trades[rng.below(2)]
+          if play(edit state, player, "open A{site + 1} {good.name}").starts_with("You") {
+            register.open(site, good, player, paid: purse - state.player(player).coins)
+          }
+        }
+        1 => if play(edit state, player, "close A{site + 1}").starts_with("You") {
+          register.close(site)
+        }
+        else => {
+          expect play(edit state, player, "reopen A{site + 1}") == register.reopen(site, player)
+          expect state.player(player).coins == purse
+        }
+      }
+
+      expect state.city.shops[..5] == shops.town_stalls
+      expect state.city.shops[5..].map(it => (it.plot, it.good, it.owner else panic("no keeper")))
+        == register.open_shops()
+    }
+
+    at_dusk = state.city.shops.map(shop => shop.plot)
+    day.end(edit state, today)
+    register.end_day(closed_for_rent: at_dusk.filter(site => state.city.shop_at(site) is none))
+  }
 }

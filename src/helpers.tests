@@ -42,10 +42,13 @@ pub fn play_at_random(edit state: State, edit rng: random.Rng) {
     player = Name("p{rng.below(3)}")
     site = Plot(rng.below(64))
     own_site = rng.choice(state.city.shops.filter(shop => shop.owner == player))?.plot else site
-    command: protocol.Command = match rng.below(7) {
+    command: protocol.Command = match rng.below(8) {
       0 | 1 => :open(site, districts.charter_of(site).trades[rng.below(2)])
       2 => :close(own_site)
       3 | 4 => :festival(own_site, rng.below(8))
+      5 => :reopen(
+        rng.choice(state.city.closed_shops.filter(it => it.owner == player))?.plot else site
+      )
       else => {
         ends = List
           .filled_by(64, to => Bridge { from: site, to, owner: player })

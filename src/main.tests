@@ -830,6 +830,75 @@ test "a player who keeps four shops can reopen another once they've closed one" 
   })
 }
 
+test "when a shop is reopened from two connections as a rival opens there, just one of them gets it" {
+  with_server(() => {
+    login = join("ann")
+    _ = join("bo")
+    connect("second")
+    _ = send("second", login)
+    for line in ["open A7 tea", "close A7"] { _ = send("ann", line) }
+
+    orders = each(
+      [("second", "reopen A7"), ("ann", "reopen A7"), ("bo", "open A7 silk")],
+      [("bo", "open A7 silk"), ("ann", "reopen A7"), ("second", "reopen A7")],
+    )
+    replies =
+      simulate(only: [], () => tasks.map(orders, ((from, line)) => send(from, line))).sorted()
+    if send("ann", "me").starts_with("ann has 90 coins, and keeps tea at A7.") {
+      expect replies
+        == ["No: there's a shop there already.", nothing_to_reopen, "You reopened tea at A7."]
+    } else {
+      expect replies == [
+        nothing_to_reopen,
+        nothing_to_reopen,
+        "You opened silk at A7 for 60 coins, and have 90 left.",
+      ]
+    }
+
+    expect send("ann", "shops").count(" at A7 ") == 1
+  })
+}
+
+test "a shop that's reopened as night falls is open for that day, or stays closed for good" {
+  with_server(() => {
+    for name in ["ann", "bo"] { _ = join(name) }
+    for line in ["open A8 silk", "close A8", "sleep"] { _ = send("ann", line) }
+    wait(2s)
+    orders = each([("bo", "sleep"), ("ann", "reopen A8")], [("ann", "reopen A8"), ("bo", "sleep")])
+    replies = simulate(only: [], () => tasks.map(orders, ((from, line)) => send(from, line)))
+    _ = receive("ann")
+
+    expect send("ann", "dawn").starts_with("Dawn of day 2.")
+    expect send("ann", "reopen A8") == nothing_to_reopen
+    expect send("ann", "me")
+      == if replies.any(reply => reply.contains("You reopened")) {
+        "ann has 140 coins, and keeps silk at A8.\nRenown this season: 3."
+      } else {
+        "ann has 90 coins, and keeps nothing yet.\nRenown this season: 0."
+      }
+  })
+}
+
+// This runs many times, with a crash, a power loss or a bad disk at each step of the command.
+test "whatever fails as a shop is closed or reopened, it isn't lost, and the reply is true" {
+  is_closing = each(true, false)
+  with_server(() => {
+    login = join("ann")
+    for line in ["open A7 tea", "open A1 silk"] { _ = send("ann", line) }
+    if not is_closing { _ = send("ann", "close A7") }
+    reply = simulate(() => send("ann", if is_closing { "close A7" } else { "reopen A7" }))
+    power_loss()
+    start([])
+
+    connect("again")
+    _ = send("again", login)
+    was_closed = send("again", "reopen A7") == "You reopened tea at A7."
+    expect send("again", "me").starts_with("ann has 30 coins, and keeps tea at A7, silk at A1.")
+    if reply.starts_with("You ") { expect was_closed == is_closing }
+    if reply.ends_with("nothing has changed.") { expect was_closed != is_closing }
+  })
+}
+
 // The last build without `reopen` wrote this. Ann typed `open G4 tea`, Bo typed `open G6 tea`, and
 // Ann typed `open A7 tea` and `close A7`.
 const store_before_reopening = embed "../test/before_reopening/"

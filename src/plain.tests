@@ -3,7 +3,7 @@
 import ./bridges { Bridge }
 import ./city { City }
 import ./dawn { Move, Outcome, Pull }
-import ./districts { Plot, Square }
+import ./districts { Good, Plot, Square }
 import ./favors { Favor }
 import ./layout { Layout }
 import ./players { Name }
@@ -320,4 +320,52 @@ pub fn result(won: [Favor], names: [Name]) -> Result {
   })
 
   Result { champions, renown: champions.first().map(name => renown(won, name)) else 0 }
+}
+
+// ## Closing and reopening
+
+// A shop that's open or may be reopened. `closed_when_cheap` has the ids of those that its keeper
+// had closed when they bought this one, if they paid less than 60 coins.
+data Entry { id: Int, shop: (Plot, Good, Name), is_open: Bool, closed_when_cheap: List<Int> }
+
+// The players' shops, oldest first. Closing one only marks it, so it never leaves its place.
+pub type Register { entries: List<Entry> = [], opened: Int = 0 }
+
+pub fn Register.new() -> Register { Register {} }
+
+pub fn Register.open_shops(self) -> List<(Plot, Good, Name)> {
+  @entries.filter(entry => entry.is_open).map(entry => entry.shop)
+}
+
+pub fn Register.open(edit self, plot: Plot, good: Good, keeper: Name, paid: Int) {
+  @entries.retain(entry => entry.shop.0 != plot)
+  closed_when_cheap =
+    @entries.filter(entry => paid < 60 and entry.shop.2 == keeper).map(entry => entry.id)
+  @entries.push(Entry { id: @opened, shop: (plot, good, keeper), is_open: true, closed_when_cheap })
+  @opened += 1
+}
+
+pub fn Register.close(edit self, plot: Plot) {
+  for edit entry in @entries {
+    if entry.shop.0 == plot { entry.is_open = false }
+  }
+}
+
+// Returns the reply, for a plot on raft A.
+pub fn Register.reopen(edit self, plot: Plot, keeper: Name) -> Text {
+  kept = @entries.filter(entry => entry.is_open and entry.shop.2 == keeper)
+  edit entry = @entries.first_where(
+    it => it.shop.0 == plot and it.shop.2 == keeper and not it.is_open
+  ) else return "you have no shop to reopen there."
+  if kept.size == 4 { return "a player may keep 4 shops at most." }
+  if kept.any(it => it.closed_when_cheap.has(entry.id) or entry.closed_when_cheap.has(it.id)) {
+    return "a shop that cost less than 60 coins can't be kept together with an older one."
+  }
+
+  entry.is_open = true
+  "You reopened {entry.shop.1.name} at A{plot + 1}."
+}
+
+pub fn Register.end_day(edit self, closed_for_rent: [Plot]) {
+  @entries.retain(entry => entry.is_open and not closed_for_rent.has(entry.shop.0))
 }
