@@ -12,8 +12,9 @@ season's champion.
     tmp/main --listen 127.0.0.1:7000 --data data --day 2m
 
 Connect with any line-by-line client, such as `nc 127.0.0.1 7000`. The city is saved in the `--data`
-folder. One that was saved before there were seasons carries on with no renown and no results, but
-after its next night that older version can't open it.
+folder. One that an older version saved carries on, with its shops as old as they were and nothing
+to reopen, and with no renown and no results if it's from before there were seasons. Back it up
+first if you may want to go back, since the older version can't open what this one saves.
 
 Days pass only while a player is signed in, and one ends early when they've all gone to `sleep`, so
 you can play alone at your own pace. Nothing is encrypted, including your login key.
@@ -57,7 +58,7 @@ The dawn map shows that Coral Row has come around to your shop, and says why. Th
 | Look | `map`, `districts`, `shops`, `bridges`, `today`, `dawn`, `me`, `top` |
 | See who's winning | `season`, `champions`, `favors`, `favors PLOT GOOD` |
 | Plan | `walk PLOT PLOT`, `scout PLOT GOOD`, `forecast PLOT DISTRICT`, `forecast PLOT DISTRICT GOOD` |
-| Build | `open PLOT GOOD`, `close PLOT`, `bridge PLOT PLOT`, `unbridge PLOT PLOT` |
+| Build | `open PLOT GOOD`, `close PLOT`, `reopen PLOT`, `bridge PLOT PLOT`, `unbridge PLOT PLOT` |
 | Tug a district | `festival PLOT DISTRICT` |
 | End your day | `sleep` |
 
@@ -65,6 +66,12 @@ The dawn map shows that Coral Row has come around to your shop, and says why. Th
 shop. For an empty plot, add the good that you'd sell there, as in `forecast A1 C tea`. That shop
 then counts both with the festival and without. A forecast ends with each district whose favor the
 festival would move to another shop.
+
+`reopen PLOT` brings back the shop that you closed there today, for nothing. It has its good and its
+age, so it wins the ties that it won before. Until then it's closed in every way, and the chance
+ends at dusk, or as soon as anyone opens another shop on that plot. You still may keep only four,
+and a shop that cost less than 60 coins can't be kept together with an older one. A shop that closed
+for rent never comes back, and bridges and festivals can't be taken back this way.
 
 `rules` gives the prices and distances, and NOTES.md has the finer points. Every reply, and every
 dawn that's sent to you, ends with an empty line. A refusal begins with `No:`, and a change that

@@ -58,6 +58,10 @@ pub fn rules() -> Text {
     SHOPS      A shop costs {shops.full_price} coins. If you keep no shop and run no bridge, it costs
                what you can pay, up to {shops.full_price}. Its takings come in at dusk, and it closes
                if you can't pay {shops.rent} in rent. You may keep {city.max_shops_each}.
+    REOPENING  A shop that you closed today can be reopened for nothing, as old as it
+               was, until dusk or until anyone opens another on its plot. You still
+               may keep only {city.max_shops_each}, and one that cost less than {shops.full_price} can't be kept together
+               with an older one. Bridges and festivals can't be taken back this way.
     BRIDGES    A bridge runs straight between two rafts, and is walked like a row
                of plots. It costs {bridges.price(0)} coins, or up to {bridges.price(bridges.max_span)} over {bridges.max_span} squares of water,
                and takes {takings.toll} from each trip. It breaks if its ends stop facing each

@@ -182,3 +182,22 @@ test "the help and the rules say how to win" {
   expect rules.contains("gains renown equal to what the district pays")
   expect rules.contains("A season is 10 days.") and rules.contains("most renown is champion")
 }
+
+test "the help and the rules say how to reopen a shop" {
+  expect run(State.new(), none, :help).contains("\nreopen PLOT ")
+
+  rules = run(State.new(), none, :rules).replace("\n", " ").words().list().join(" ")
+  expect rules.contains(
+    "A shop that you closed today can be reopened for nothing, as old as it was, until dusk or until anyone opens another on its plot."
+  )
+  expect rules.contains("one that cost less than 60 can't be kept together with an older one")
+}
+
+test "asking about a closed shop's plot is asking about a new shop there" {
+  var state = with_ann(["open G4 tea"])
+  state.join("bo", "key")
+  play(edit state, "bo", ["open G6 tea"])
+  play(edit state, "ann", ["close G4"])
+  expect run(state, "ann", :scout(plot("G4"), :tea))
+    == "Today tea at G4 would take 0 coins. Customers: nobody."
+}
