@@ -50,6 +50,13 @@ data CityV1 {
 
 pub CityV1 is store.Row
 
+// An older city has the same shops in the same order, and nothing to reopen.
+pub proof fn an_upgrade_keeps_ages(saved: CityV1) {
+  spec city = City.upgrade(saved)
+  claim city.is_in_order() and city.closed_shops.is_empty() and city.shops.size == saved.shops.size
+  claim every at, shop in saved.shops { city.shops[at] == Shop { ..shop, number: at } }
+}
+
 pub fn City.paths(self) -> Paths { Paths(@layout, @bridges) }
 
 // Nothing is listed twice. A second shop on a plot, or a second bridge between two, would be paid
@@ -74,6 +81,29 @@ spec fn has_no_twin_festivals(held: [Festival]) -> Bool {
   every i in 0..held.size {
     every j in 0..i {
       held[i].plot != held[j].plot or held[i].guests != held[j].guests
+    }
+  }
+}
+
+// The open shops are in the order of their numbers, and no closed shop shares its number. So
+// there's just one way to list any of them that are open, however they came to be.
+pub spec fn City.is_in_order(self) -> Bool {
+  every i in 0..@shops.size {
+    every j in 0..i { @shops[j].number < @shops[i].number }
+  }
+    and every i in 0..@closed_shops.size {
+      every j in 0..i { @closed_shops[j].number != @closed_shops[i].number }
+    }
+    and every closed in @closed_shops {
+      every shop in @shops { closed.number != shop.number }
+    }
+}
+
+// Of the shops that a player keeps, only the oldest may have cost less than the full price.
+pub spec fn City.has_no_extra_cheap_shop(self) -> Bool {
+  every cheap in @shops {
+    every other in @shops {
+      if cheap.is_cheap and other.owner == cheap.owner { cheap.number <= other.number }
     }
   }
 }

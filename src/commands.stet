@@ -5,7 +5,7 @@ import ./city { City, Festival }
 import ./districts
 import ./players { Coins, Name }
 import ./protocol { Command }
-import ./shops
+import ./shops { Shop }
 import ./state { State }
 
 // Whatever belongs to another player or to the town is as it was, and in the same order.
@@ -18,6 +18,22 @@ spec fn spares_others(was: City, now: City, player: Name) -> Bool {
 
 spec fn owns_nothing(city: City, player: Name) -> Bool {
   city.shops.all(it => it.owner != player) and city.bridges.all(it => it.owner != player)
+}
+
+// The shop is open, or closed and waiting to be reopened.
+spec fn is_known(shop: Shop, city: City) -> Bool {
+  city.shops.has(shop) or city.closed_shops.has(shop)
+}
+
+// The rules for shops allow this one to be open as well.
+spec fn has_room_for(shop: Shop, city: City) -> Bool {
+  own = city.shops.filter(it => it.owner == shop.owner)
+  city.shops.all(it => it.plot != shop.plot)
+    and districts.charter_of(shop.plot).trades.has(shop.good)
+    and own.size < 4
+    and every it in own {
+      not (if it.number < shop.number { shop.is_cheap } else { it.is_cheap })
+    }
 }
 
 // The prices that `rules` tells players.
@@ -53,6 +69,49 @@ pub fn run(edit state: State, player: Name, command: Command) -> Text {
     succeeds
       == (was.city.shops.all(it => it.plot != plot) and districts.charter_of(plot).trades.has(good))
   }
+
+  // No command alters a shop or its age. One is only added by `open`, and only lost to an `open` on
+  // its plot.
+  claim if was.city.is_in_order() { state.city.is_in_order() }
+  claim every shop: Shop {
+    is_known(shop, state.city) == is_known(shop, was.city)
+      or (command is :open(plot, _) and shop.plot == plot)
+  }
+
+  // A new shop is the newest, and leaves nothing to reopen on its plot.
+  claim if succeeds and command is :open(plot, good) {
+    state.city.shops.last() is some(newest)
+      and state.city.shops == was.city.shops + [newest]
+      and newest.plot == plot
+      and newest.good == good
+      and newest.owner == player
+      and newest.is_cheap == (state.purse(player) > was.purse(player) - 60)
+      and every shop: Shop {
+        if is_known(shop, was.city) { shop.number < newest.number }
+      }
+      and every shop in state.city.closed_shops { shop.plot != plot }
+  }
+
+  // Only its keeper's `close` makes a shop one to reopen, and only their `reopen` brings it back.
+  claim every shop in state.city.closed_shops {
+    was.city.closed_shops.has(shop) or (command == :close(shop.plot) and shop.owner == player)
+  }
+
+  claim if command is :reopen(plot) {
+    match was.city.closed_shops.first_where(it => it.plot == plot and it.owner == player) {
+      some(shop) =>
+        succeeds == has_room_for(shop, was.city) and (fails or state.city.shops.has(shop))
+      none => fails
+    }
+  }
+
+  claim every shop in state.city.shops {
+    was.city.shops.has(shop)
+      or command is :open(_, _)
+      or (command == :reopen(shop.plot) and shop.owner == player)
+  }
+
+  claim if was.city.has_no_extra_cheap_shop() { state.city.has_no_extra_cheap_shop() }
 
   match command {
     :open(plot, good) => {

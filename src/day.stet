@@ -117,6 +117,11 @@ pub fn end(edit state: State, day: Day) {
   // A shop closes only if its keeper is left without enough for its rent.
   claim closes_only_unpaid(was.city.shops, state)
 
+  // No shop can be reopened on a later day, even one that closed tonight.
+  claim if was.city.day == day { state.city.closed_shops.is_empty() }
+  claim every shop in state.city.shops { was.city.shops.has(shop) }
+  claim if was.city.is_in_order() { state.city.is_in_order() }
+
   claim keeps_keys(was, state)
   claim if was.city.is_sound() { state.city.is_sound() }
 
@@ -189,6 +194,8 @@ fn settle_shops(edit state: State, today: [Trip]) -> List<Receipt> {
   claim closes_only_unpaid((old state).city.shops, state)
   claim keeps_keys(old state, state) and state.keeps_seasons(old state)
   claim if (old state).city.is_sound() { state.city.is_sound() }
+  claim every shop in state.city.shops { (old state).city.shops.has(shop) }
+  claim if (old state).city.is_in_order() { state.city.is_in_order() }
 
   open_shops = copy state.city.shops
   for at, shop in open_shops {

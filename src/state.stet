@@ -66,11 +66,18 @@ pub State is saved_state.Stored {
     // Only tests skip this, to break the rules on purpose.
     if not tx.skips_proof {
       proved require if before.city.is_sound() { after.city.is_sound() }
+      proved require if before.city.is_in_order() { after.city.is_in_order() }
+      proved require if before.city.has_no_extra_cheap_shop() {
+        after.city.has_no_extra_cheap_shop()
+      }
     }
   }
 }
 
-pub proof fn a_new_city_is_sound() { claim City {}.is_sound() }
+pub proof fn a_new_city_is_sound() {
+  claim City {}.is_sound()
+  claim City {}.is_in_order() and City {}.has_no_extra_cheap_shop()
+}
 
 pub fn State.join(edit self, name: Name, key: Str) {
   claim if succeeds { (old self).players.row(name) is none }
