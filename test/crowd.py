@@ -1,8 +1,8 @@
 #!/usr/bin/env python3
 """Plays the built server at its largest for over a season: a shop on every plot, bridges and
-festivals, and hundreds of onlookers. Then it checks a kill, that no key is on the disk, a client
-that leaves work behind, a web page's POST, a clean stop, and more visitors than a small machine has
-room for."""
+festivals, and hundreds of onlookers. Every shop is closed and reopened first. Then it checks a
+kill, that no key is on the disk, a client that leaves work behind, a web page's POST, a clean stop,
+and more visitors than a small machine has room for."""
 import os
 import re
 import resource
@@ -61,6 +61,20 @@ def fill_city(players):
             assert player.send("favors") == favors
         assert player.send(f"festival {plot} {guests}").startswith("You invited")
         any(player.send(f"bridge {plot} {other}").startswith("You built") for other in PLOTS)
+
+
+def check_reopening(players):
+    """Everyone closes their shop at once, and then reopens it, with the newest going first."""
+    views = [players[0].send(query) for query in ["shops", "favors"]]
+    keepers = [(p, re.search(r" at (\w\d)", p.send("me"))[1]) for p in reversed(players)]
+    for verb, reply, listed in [("close", "You closed", 5), ("reopen", "You reopened", 64)]:
+        began = time.monotonic()
+        with ThreadPoolExecutor(20) as pool:
+            replies = list(pool.map(lambda keeper: keeper[0].send(f"{verb} {keeper[1]}"), keepers))
+        print(f"{len(keepers)} of {verb}: {time.monotonic() - began:.2f}s")
+        assert all(it.startswith(reply) for it in replies), replies
+        assert len(players[0].send("shops").splitlines()) == 1 + listed
+    assert [players[0].send(query) for query in ["shops", "favors"]] == views
 
 
 def check_dawn(report, day):
@@ -141,6 +155,7 @@ def main():
     onlookers = [Client() for _ in range(300)]
     fill_city(players)
     assert len(players[0].send("shops").splitlines()) == 1 + 64
+    check_reopening(players)
 
     with ThreadPoolExecutor(20) as pool:
         for query in ["map", "shops", "bridges", "top", "walk A1 H8", "forecast B5 H", "favors"]:
