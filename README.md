@@ -132,11 +132,11 @@ They cover the calls that don't panic, and they trust the store to keep its rows
 - A night adds to a purse just one sale for each errand to its shops and one toll for each trip over
   each of its bridges, and takes just the rent of the shops that stay open. A shop closes at night
   only if its keeper is left with less than the rent. That the newest close first is only tested.
-- A command that builds, closes or invites leaves the coins, shops, bridges and festivals of every
-  other player, and of the town, as they were. It costs exactly its price, or nothing if it's
-  refused. That it builds what was asked for, and that a refused one builds nothing, are only
-  tested.
-- A shop costs 60 coins to anyone who keeps a shop or runs a bridge. Whoever owns nothing pays what
+- A command that builds, closes, reopens or invites leaves the coins, open shops, bridges and
+  festivals of every other player, and of the town, as they were. It costs exactly its price, or
+  nothing if it's refused. That a bridge or a festival is the one that was asked for, and that a
+  refused command builds nothing, are only tested.
+- A new shop costs 60 coins to anyone who keeps a shop or runs a bridge. Whoever owns nothing pays what
   they can, up to 60, and is never refused a shop that a free plot allows. That any other fair
   command is accepted is only tested.
 - A connection gives those commands, and asks its questions, only as the player who's signed in on
@@ -149,6 +149,19 @@ They cover the calls that don't panic, and they trust the store to keep its rows
   the saved dawn.
 - A player is never removed or given another key. Only src/players.stet can read a key's hash, which
   the compiler enforces.
+
+**Reopening**
+- No command alters a shop's plot, good, keeper or age, whether it's open or closed. A new shop is
+  newer than all the others, and the open shops are always in the order of their ages. So one that's
+  reopened has its old place, whatever has opened, closed or reopened since.
+- Only its keeper's `close` makes a shop one to reopen, and only their `reopen` brings it back,
+  for nothing. That `close` takes the shop out of the day's business is only tested.
+- A new shop on its plot ends the chance to reopen, and no other command loses it. A night leaves
+  nothing to reopen, not even a shop that closed for rent.
+- A player who has a shop to reopen is refused only if the rules for shops leave no room for it.
+- In a new city, nobody ever keeps a shop that cost less than 60 coins together with an older one.
+- A city that an older version saved has its shops in the same order, and nothing to reopen. Reading
+  it from the disk is only tested.
 
 **Favor and seasons**
 - Each night, every district favors just one of the shops that were open at dusk. It's on another
@@ -177,6 +190,8 @@ Everything else.
   trips, every receipt, the places that each raft can reach, each raft's move or reason for staying,
   the favors, renown and a season's result. Where the rules allow several shortest walks or slides,
   it checks that the game took one of them, and counts the tolls and the broken bridges from that.
+- Random openings, closings and reopenings are compared with a plain list in which a closed shop
+  never leaves its place.
 - In random games, forecasts, scouts and `favors` are compared with what happens when a player
   really opens the shop and holds the festival.
 - Examples cover the dawn's words and arrows, and that no reply to one player depends on another's
@@ -184,7 +199,8 @@ Everything else.
 - Simulations cover players who act at once, shutdowns, and crashes and disk faults during a join, a
   command, a night or the end of a season. Those that play a night are slow, so the gate tries only
   some of their faults and orders.
-- A city that was saved before there were seasons (test/before_seasons) is opened and played on.
+- Cities that were saved before there were seasons (test/before_seasons) and before there was
+  `reopen` (test/before_reopening) are opened and played on.
 - test/crowd.py plays the built server for over a season, with a shop on every plot and 359
-  connections, and checks that no key is on the disk. It also fills a server that has 64 MB with
-  visitors.
+  connections, and checks that no key is on the disk. It closes and reopens all those shops at once,
+  and also fills a server that has 64 MB with visitors.
