@@ -99,23 +99,25 @@ the latest ten results.
 ## What's proved
 
 The proofs take the distances and routes as given, since finding the shortest walk is only tested.
-They cover the calls that don't panic, and they trust the store to keep its rows.
+They cover the calls that don't panic, and they trust the store to keep its rows. It's proved that a
+refused command costs nothing and harms nobody else's open shops, bridges or festivals. That it
+changes nothing at all is only tested.
 
 **The rafts**
 - Districts keep their shapes.
 - No two plots are ever on one square, and no group of rafts is ever cut off from the rest. This is
   checked on every step that a raft tries and when a saved city is read. It's proved that the check
   can't be skipped, and that what passes it has no overlap and no island.
-- Rafts move only when a day ends, and no day is repeated or skipped. The night is given that day's
-  trips, and the rafts and bridges are saved as it leaves them. When a day ends is only tested.
-- Each raft has one turn. It moves only if the total of the day's trips gets strictly shorter, and
-  that of its own residents' trips to other districts does too. A total has each trip's length once,
-  times how often it was made.
+- Rafts move only when a day ends, and no day is repeated or skipped. It's that day's trips that
+  pull them, and the rafts and bridges are saved as the night leaves them. When a day ends is only
+  tested.
+- Each raft has one turn a night. It moves only if that shortens both the whole city's trips and its
+  own residents' trips to other districts. Each trip counts as many times as it was made.
 - Of the places that were found for it and would help its residents, a raft takes one that's best
   for the city, and stays only if none would help the city. Finding those places, breaking a tie and
   the order of the turns are only tested.
-- A night adds no bridge, and if a raft moves, every bridge that's left passes the test for
-  standing. That test, and that no other bridge is lost, are only tested.
+- A night adds no bridge, and if a raft moves, every bridge that's left can still stand. Judging
+  whether a bridge can stand, and that a night breaks no bridge without cause, are only tested.
 - The saved dawn has how far each raft really went, the totals before and after, and the bridges
   that it broke, or else a reason for staying that's true of the places that were found. Its figures
   for each pull, its receipts, and the words and the map that players read are only tested.
@@ -124,21 +126,20 @@ They cover the calls that don't panic, and they trust the store to keep its rows
 - Each household goes for every good that it wants and can get within 20 steps, as often as it wants
   it, and for nothing else. It goes to the nearest shop with that good, or the oldest of the
   nearest. No errand is listed twice.
-- Each household that's invited to a festival makes its trips there once over, and no other does.
-- A new city never comes to have two shops on a plot, two bridges between the same plots, or two
-  festivals with the same plot and guests, any of which would count a trip twice.
+- Each household that's invited to a festival makes six trips to it, and no other makes any.
+- A city that began on this version never has two shops on a plot, two bridges between the same
+  plots, or two festivals with the same plot and guests, any of which would count a trip twice.
 
 **The players**
 - A night adds to a purse just one sale for each errand to its shops and one toll for each trip over
   each of its bridges, and takes just the rent of the shops that stay open. A shop closes at night
   only if its keeper is left with less than the rent. That the newest close first is only tested.
 - A command that builds, closes, reopens or invites leaves the coins, open shops, bridges and
-  festivals of every other player, and of the town, as they were. It costs exactly its price, or
-  nothing if it's refused. That a bridge or a festival is the one that was asked for, and that a
-  refused command builds nothing, are only tested.
-- A new shop costs 60 coins to anyone who keeps a shop or runs a bridge. Whoever owns nothing pays what
-  they can, up to 60, and is never refused a shop that a free plot allows. That any other fair
-  command is accepted is only tested.
+  festivals of every other player, and of the town, as they were. It costs exactly its price. What
+  it does to the player's own bridges and festivals is only tested.
+- A new shop costs 60 coins to anyone who has an open shop or a bridge. Anyone else pays what they
+  can, up to 60, and is never refused a shop that a free plot allows. When any other `open` is
+  refused, as for a fifth shop, is only tested. So is when a bridge or a festival is refused.
 - A connection gives those commands, and asks its questions, only as the player who's signed in on
   it. Signing in takes a new name, or a key that passes the check for that name, and the connection
   is then that player and no other. Reading the line, that check, and whose receipts a dawn shows
@@ -158,8 +159,10 @@ They cover the calls that don't panic, and they trust the store to keep its rows
   for nothing. That `close` takes the shop out of the day's business is only tested.
 - A new shop on its plot ends the chance to reopen, and no other command loses it. A night leaves
   nothing to reopen, not even a shop that closed for rent.
-- A player who has a shop to reopen is refused only if the rules for shops leave no room for it.
-- In a new city, nobody ever keeps a shop that cost less than 60 coins together with an older one.
+- In a city that began on this version, nobody ever keeps a shop that cost less than 60 coins
+  together with an older one.
+- A player who has a shop to reopen is refused just when they already keep four, it would put such a
+  cheap shop with an older one, or its plot is taken or doesn't allow its good.
 - A city that an older version saved has its shops in the same order, and nothing to reopen. Reading
   it from the disk is only tested.
 
