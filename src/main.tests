@@ -915,3 +915,53 @@ test "a city that was saved before there was reopening carries on, with its shop
     expect listed_coins("ann", "G4") == 98 and listed_coins("ann", "G6") == 0
   })
 }
+
+// ## Bridges in a forecast
+
+test "a forecast names the bridge that its festival would break" {
+  with_server(() => {
+    _ = join("ann")
+    for line in ["open A1 tea", "bridge C1 B3"] { _ = send("ann", line) }
+    expect send("ann", "forecast A1 B").lines() == [
+      "As things stand, B Bellmoor would wake 8.8 steps from A1 with the festival, and 9.8 without.",
+      "The festival would break ann's bridge C1-B3.",
+      "A Amber Quay would favor bread at B5 instead of fish at E5.",
+      "B Bellmoor would favor tea at A1 instead of silk at C5.",
+      "C Coral Row would favor rope at D4 instead of bread at B5.",
+    ]
+
+    harmless = send("ann", "forecast A1 C")
+    expect harmless.starts_with("As things stand") and not harmless.contains("bridge")
+
+    _ = send("ann", "festival A1 B")
+    _ = sleep("ann")
+    expect send("ann", "bridges") == "There are no bridges."
+  })
+}
+
+test "a forecast names anyone's bridge that would be spared or broken, but not one that breaks anyway" {
+  with_server(() => {
+    for name in ["ann", "bo"] { _ = join(name) }
+    _ = send("bo", "bridge E1 A5")
+    for ends in ["H3 D7", "C1 B3"] { _ = send("ann", "bridge {ends}") }
+
+    connect("visitor")
+    harmless = send("visitor", "forecast A1 C tea")
+    expect harmless.starts_with("As things stand") and not harmless.contains("bridge")
+    promise = send("visitor", "forecast A1 E tea")
+    lines = promise.lines()
+    expect lines[..4] == [
+      "As things stand, E Eel Corner would wake 4.3 steps from A1 with the festival, and 9.3 without.",
+      "It wouldn't move: nowhere that it can reach is better for its residents.",
+      "The festival would spare bo's bridge E1-A5.",
+      "The festival would break ann's bridge H3-D7.",
+    ]
+
+    expect lines.size == 8 and lines[4..].all(line => line.contains(" would favor "))
+
+    for line in ["open A1 tea", "festival A1 E", "sleep"] { _ = send("bo", line) }
+    _ = sleep("ann")
+    expect send("ann", "bridges").lines()[1..].map(line => line.first_bytes(5))
+      == ["E1-A5", "C1-B3"]
+  })
+}
