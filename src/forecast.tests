@@ -1,4 +1,5 @@
 import random
+import ./bridges { Bridge }
 import ./clock { Hall, Presence }
 import ./commands
 import ./day
@@ -142,6 +143,15 @@ fn what_happens(state: State, host: Name, festival: Festival) -> Text {
     lines.push("It wouldn't move: {gazette.describe_hindrance(reason)}.")
   }
 
+  for bridge in state.city.bridges {
+    name = "{bridge.owner}'s bridge {bridge.name()}"
+    match (is_broken(bridge, held), is_broken(bridge, without)) {
+      (true, false) => lines.push("The festival would break {name}.")
+      (false, true) => lines.push("The festival would spare {name}.")
+      else => {}
+    }
+  }
+
   (won, lost) = (dawn_favors(held), dawn_favors(without))
   changes = won.filter(it => it.shop.plot != lost[it.district].shop.plot).map(it => {
     "{districts.title(it.district)} would favor {it.shop.name()} instead of "
@@ -150,6 +160,12 @@ fn what_happens(state: State, host: Name, festival: Festival) -> Text {
 
   if changes.is_empty() { lines.push("It would change no district's favor.") }
   (lines + changes).join("\n")
+}
+
+// Whether the dawn says that a raft broke the bridge.
+fn is_broken(bridge: Bridge, morning: State) -> Bool {
+  rafts = morning.dawn?.rafts else panic("no dawn")
+  rafts.any(raft => raft.outcome is :moved(move) and move.broken.has(bridge))
 }
 
 fn dawn_favors(morning: State) -> List<Favor> { morning.dawn?.favors else panic("no dawn") }
@@ -220,4 +236,41 @@ test "in any city, a forecast, a scout and favors say what opening the shop woul
     goods = if rng.below(6) == 0 { Good.all[..] } else { districts.charter_of(site).trades[..] }
     expect_true_answers(copy state, site, rng.below(8), goods[rng.below(goods.size)])
   }
+}
+
+// A new city, in which each of three players runs up to four bridges.
+fn city_of_bridges(edit rng: random.Rng) -> State {
+  var state = State.new()
+  sites = List
+    .filled_by(64 * 64, i => Bridge { from: i / 64, to: i % 64, owner: "p0" })
+    .filter(bridge => bridge.span(state.city.layout) is not none)
+  for i in 0..3 {
+    owner = Name("p{i}")
+    state.join(owner, "key")
+    for site in rng.sample(sites, 4) {
+      _ = state.city.add_bridge(Bridge { ..site, owner }) catch :bridged_already { continue }
+    }
+  }
+
+  state
+}
+
+test "in cities with many bridges, a festival breaks and spares just those that its forecast named" {
+  set_time_limit(120s)
+  var told = ""
+  for seed in 0..12 {
+    var rng = random.new(seed), state = city_of_bridges(edit rng)
+    site = rng.choice(List.filled_by(64, i => Plot(i)).filter(it => state.city.shop_at(it) is none))
+      else panic("most plots are free")
+    good = districts.charter_of(site).trades[rng.below(2)]
+    festival = Festival { plot: site, guests: (site / 8 + rng.between(1, 7)) % 8 }
+    question = "forecast {districts.plot_name(site)} {districts.letter(festival.guests)}"
+    promise = ask(state, "{question} {good.name}")
+
+    _ = commands.run(edit state, "p0", :open(site, good))
+    expect promise == what_happens(state, "p0", festival) and ask(state, question) == promise
+    told.add(promise)
+  }
+
+  expect told.count("would break") >= 5 and told.count("would spare") >= 5
 }
