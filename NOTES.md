@@ -29,6 +29,8 @@
 14. Each season is settled once, and its result never changes.
 15. A shop that I've reopened is just as it would be if I'd never closed it.
 16. Only I can reopen my shop, and only on the day that I closed it.
+17. If nothing else changes before dusk, a festival breaks and spares just the bridges that its
+    forecast named.
 
 ## Other rules that a player would notice
 - The seasons never run out, and the city goes on for good.

@@ -64,8 +64,9 @@ The dawn map shows that Coral Row has come around to your shop, and says why. Th
 
 `forecast PLOT DISTRICT` says how near a festival would bring that district to a plot that has a
 shop. For an empty plot, add the good that you'd sell there, as in `forecast A1 C tea`. That shop
-then counts both with the festival and without. A forecast ends with each district whose favor the
-festival would move to another shop.
+then counts both with the festival and without. A forecast goes on to each bridge, whoever runs it,
+that the festival would break or spare, in the order of `bridges`. It leaves out one that would stand
+or break either way. It ends with each district whose favor the festival would move to another shop.
 
 `reopen PLOT` brings back the shop that you closed there today, for nothing. It has its good and its
 age, so it wins the ties that it won before. Until then it's closed in every way, and the chance
@@ -176,8 +177,9 @@ changes nothing at all is only tested.
 - Every tenth night settles its season, after its own favors. The champions are just those with the
   most renown, or nobody if nobody has any, and everyone's renown is then 0. No result is added at
   any other time, and none is ever changed or removed.
-- The favors that are worked out ahead for a city are those that its night awards. That `favors` and
-  `forecast` ask about the right city, with the new shop or the festival in it, is only tested.
+- The favors that are worked out ahead for a city are those that its night awards, and the bridges
+  are those that it leaves standing. That `favors` and `forecast` ask about the right city, with the
+  shop or the festival in it, is only tested. So is which bridges a forecast names.
 - All the words that players read are only tested, including the order and the figures in `season`,
   `champions` and `me`.
 
@@ -196,7 +198,7 @@ Everything else.
 - Random openings, closings and reopenings are compared with a plain list in which a closed shop
   never leaves its place.
 - In random games, forecasts, scouts and `favors` are compared with what happens when a player
-  really opens the shop and holds the festival.
+  really opens the shop and holds the festival, including the bridges that break.
 - Examples cover the dawn's words and arrows, and that no reply to one player depends on another's
   key or receipts.
 - Simulations cover players who act at once, shutdowns, and crashes and disk faults during a join, a

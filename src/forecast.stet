@@ -1,5 +1,6 @@
 // Tells a shopkeeper what tonight would bring, and what a festival would do before they pay for it.
 // Other players can still change the answer before dusk.
+import ./bridges { Bridge }
 import ./city { City, Festival }
 import ./day
 import ./districts
@@ -13,21 +14,22 @@ import ./trips
 import ./walking { Paths }
 
 // What tonight brings, if the city stays as it is until dusk.
-data Outlook { turns: List<Turn>, favors: List<Favor> }
+data Outlook { turns: List<Turn>, morning: Position, favors: List<Favor> }
 
 fn look_ahead(city: City) -> Outlook {
   turns = drift.night(Position { layout: city.layout, bridges: city.bridges }, trips.of_day(city))
-  Outlook { turns, favors: favors.award(drift.morning(turns), city.shops) }
+  morning = drift.morning(turns)
+  Outlook { turns, morning, favors: favors.award(morning, city.shops) }
 }
 
-// The favors that are foreseen for a city are those that its night awards. Nothing calls this,
-// which isn't a `proof fn` only because a claim can't end a day.
-pub fn favors_come_true(edit state: State) -> Bool {
+// The bridges and favors that are foreseen for a city are those that its night leaves. Nothing
+// calls this, which isn't a `proof fn` only because a claim can't end a day.
+pub fn outlook_comes_true(edit state: State) -> Bool {
   claim result
 
-  foreseen = look_ahead(state.city).favors
+  foreseen = look_ahead(state.city)
   day.end(edit state, state.city.day)
-  state.dawn?.favors == foreseen
+  state.city.bridges == foreseen.morning.bridges and state.dawn?.favors == foreseen.favors
 }
 
 pub fn describe_favors(city: City) -> Text {
@@ -44,16 +46,29 @@ pub fn describe(city: City, festival: Festival) -> Text {
   without = look_ahead(city)
 
   var text = "As things stand, {districts.title(festival.guests)} would wake "
-    + "{average_steps(drift.morning(held.turns), festival)} steps from "
+    + "{average_steps(held.morning, festival)} steps from "
     + "{districts.plot_name(festival.plot)} with the festival, and "
-    + "{average_steps(drift.morning(without.turns), festival)} without.\n"
+    + "{average_steps(without.morning, festival)} without.\n"
   turn =
     held.turns.first_where(it => it.district == festival.guests) else panic("every raft has a turn")
   if turn.choice is :stay(hindrance) {
     text.add("It wouldn't move: {gazette.describe_hindrance(hindrance)}.\n")
   }
 
-  text + describe_changes(held.favors, without.favors)
+  text
+    + describe_bridges(city.bridges, held.morning, without.morning)
+    + describe_changes(held.favors, without.favors)
+}
+
+// Has a line for each bridge that would stand on only one of the two mornings.
+fn describe_bridges(standing: [Bridge], held: Position, without: Position) -> Text {
+  standing
+    .filter(bridge => held.bridges.has(bridge) != without.bridges.has(bridge))
+    .map(bridge => {
+      verb = if held.bridges.has(bridge) { "spare" } else { "break" }
+      "The festival would {verb} {bridge.owner}'s bridge {bridge.name()}.\n"
+    })
+    .join("")
 }
 
 fn describe_changes(held: [Favor], without: [Favor]) -> Text {

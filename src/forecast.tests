@@ -256,9 +256,9 @@ fn city_of_bridges(edit rng: random.Rng) -> State {
 }
 
 test "in cities with many bridges, a festival breaks and spares just those that its forecast named" {
-  set_time_limit(120s)
+  set_time_limit(300s)
   var told = ""
-  for seed in 0..12 {
+  for seed in 0..24 {
     var rng = random.new(seed), state = city_of_bridges(edit rng)
     site = rng.choice(List.filled_by(64, i => Plot(i)).filter(it => state.city.shop_at(it) is none))
       else panic("most plots are free")
@@ -272,5 +272,6 @@ test "in cities with many bridges, a festival breaks and spares just those that 
     told.add(promise)
   }
 
+  // Most festivals change no bridge, so this checks that enough cities were drawn.
   expect told.count("would break") >= 5 and told.count("would spare") >= 5
 }
