@@ -965,3 +965,56 @@ test "a forecast names anyone's bridge that would be spared or broken, but not o
       == ["E1-A5", "C1-B3"]
   })
 }
+
+// ## Asking about a closed shop
+
+const for_closed_tea = "This is for your closed tea at G4, if you reopen it."
+
+// Ann's tea at G4 would win its ties with Bo's at G6, but she has closed it.
+fn close_older_tea() {
+  for name in ["ann", "bo"] { _ = join(name) }
+  for (name, line) in [("ann", "open G4 tea"), ("bo", "open G6 tea"), ("ann", "close G4")] {
+    expect send(name, line).starts_with("You ")
+  }
+}
+
+test "a keeper who asks about their closed shop is answered for that shop, which stays closed" {
+  with_server(() => {
+    close_older_tea()
+    expect send("ann", "scout G4 tea")
+      == "{for_closed_tea}\nToday tea at G4 would take 98 coins. Customers: C 6, D 8, E 8, H 16."
+
+    favored = send("ann", "favors G4 tea")
+    expect favored.starts_with("{for_closed_tea}\nA Amber Quay would favor ")
+    expect favored.ends_with("\nH High Tide would favor tea at G4, 7.5 steps away.")
+
+    promise = send("ann", "forecast G4 D tea")
+    expect promise.starts_with("{for_closed_tea}\nAs things stand, ")
+    expect promise.ends_with("\nIt would change no district's favor.")
+    expect listed_coins("ann", "G4") is none
+  })
+}
+
+test "for anyone else, another good or a later day, a closed shop's plot is just an empty one" {
+  with_server(() => {
+    close_older_tea()
+    connect("visitor")
+    for asker in ["bo", "visitor"] {
+      expect send(asker, "scout G4 tea") == "Today tea at G4 would take 0 coins. Customers: nobody."
+      promise = send(asker, "forecast G4 D tea")
+      expect promise.starts_with("As things stand, ")
+      expect promise.ends_with("\nH High Tide would favor tea at G8 instead of tea at G6.")
+    }
+
+    expect send("ann", "scout G4 bread")
+      == "Today bread at G4 would take 56 coins. Customers: E 8, F 8, H 8."
+    expect send("ann", "forecast G4 G tea")
+      == "No: a raft can't be tugged toward itself. Invite another district."
+
+    _ = send("bo", "sleep")
+    _ = sleep("ann")
+    _ = receive("bo")
+    scouted = send("ann", "scout G4 tea")
+    expect scouted.lines().size == 1 and scouted == send("bo", "scout G4 tea")
+  })
+}

@@ -192,12 +192,3 @@ test "the help and the rules say how to reopen a shop" {
   )
   expect rules.contains("one that cost less than 60 can't be kept together with an older one")
 }
-
-test "asking about a closed shop's plot is asking about a new shop there" {
-  var state = with_ann(["open G4 tea"])
-  state.join("bo", "key")
-  play(edit state, "bo", ["open G6 tea"])
-  play(edit state, "ann", ["close G4"])
-  expect run(state, "ann", :scout(plot("G4"), :tea))
-    == "Today tea at G4 would take 0 coins. Customers: nobody."
-}
