@@ -172,6 +172,9 @@ pub fn City.close_shop(edit self, player: Name, plot: Plot) -> Shop {
 }
 
 pub fn City.reopen_shop(edit self, player: Name, plot: Plot) -> Shop {
+  // The open shops are then those that a question about this one supposed, in the same order.
+  claim if succeeds { @shops == (old self).with_shop(result).shops }
+
   at = @closed_shops.find_where(shop => shop.plot == plot and shop.owner == player)
     else fail Refusal.nothing_to_reopen
   shop = @closed_shops[at]

@@ -10,14 +10,15 @@ import ./players { Name }
 import ./protocol
 import ./queries
 import ./state { State }
+import ./takings
 
 with Hall = Presence.new()
 
-// Returns what a visitor is told.
-fn ask(state: State, line: Str) -> Text {
+// Returns what a player is told, or else a visitor.
+fn ask(state: State, line: Str, asker: Name? = none) -> Text {
   {
     :query(query) = protocol.parse(line) else panic("{line} isn't a query")
-    queries.run(state, none, query)
+    queries.run(state, asker, query)
   } catch refusal {
     "No: {refusal.explain()}"
   }
@@ -274,4 +275,87 @@ test "in cities with many bridges, a festival breaks and spares just those that 
 
   // Most festivals change no bridge, so this checks that enough cities were drawn.
   expect told.count("would break") >= 5 and told.count("would spare") >= 5
+}
+
+// ## Closed shops
+
+// Three players fill a raft with shops of one good, so that their ages decide many ties. Then they
+// close some, in any order.
+fn city_of_rivals(edit rng: random.Rng) -> State {
+  var state = State.new()
+  for i in 0..3 {
+    state.join(Name("p{i}"), "key")
+    state.earn(Name("p{i}"), 1000)
+  }
+
+  raft = District(rng.below(8))
+  good = districts.charters[raft].trades[rng.below(2)]
+  sites = districts.plots_of(raft).filter(site => state.city.shop_at(site) is none)
+  opened = rng.sample(sites, 7)
+  for i, site in opened {
+    _ = commands.run(edit state, Name("p{i % 3}"), :open(site, good))
+  }
+
+  for site in rng.sample(opened, 3) {
+    keeper = state.city.shop_at(site)?.owner else panic("a player opened it")
+    _ = commands.run(edit state, keeper, :close(site))
+  }
+
+  state
+}
+
+test "in cities full of ties, a keeper is told of a closed shop just what reopening it brings" {
+  set_time_limit(300s)
+  var times_age_mattered = 0
+  for seed in 0..12 {
+    var rng = random.new(seed), state = city_of_rivals(edit rng)
+    shop = rng.choice(state.city.closed_shops) else panic("some are closed")
+    keeper = shop.owner else panic("the town closes nothing")
+    festival = Festival { plot: shop.plot, guests: (shop.plot / 8 + rng.between(1, 7)) % 8 }
+    (site, good) = (districts.plot_name(shop.plot), shop.good.name)
+    questions = [
+      "scout {site} {good}",
+      "favors {site} {good}",
+      "forecast {site} {districts.letter(festival.guests)} {good}",
+    ]
+    answers = questions.map(question => ask(state, question, keeper))
+    as_new = ask(state, questions[0])
+
+    _ = commands.run(edit state, keeper, :reopen(shop.plot))
+    morning = next_morning(state)
+    receipt = morning.dawn?.receipts.first_where(it => it.source == "{good} shop at {site}")
+      else panic("it was open at dusk")
+    customers = takings.describe_customers(trips.of_day(state.city), shop)
+    brought = [
+      "Today {good} at {site} would take {players.coins_text(receipt.takings.coins)}. "
+        + "Customers: {customers}.",
+      foretold(morning).join("\n"),
+      what_happens(state, keeper, festival),
+    ]
+
+    for i, answer in answers {
+      expect answer == "This is for your closed {good} at {site}, if you reopen it.\n{brought[i]}"
+    }
+
+    if as_new != brought[0] { times_age_mattered += 1 }
+  }
+
+  expect times_age_mattered >= 3
+}
+
+test "a keeper is told of a closed shop even while they can't reopen it" {
+  var state = helpers.with_ann(["open G4 tea"])
+  state.join("bo", "key")
+  helpers.play(edit state, "bo", ["open G6 tea"])
+  (purse, others) = each((0, ["A1"][..]), (240, ["A1", "A2", "A3", "A4"][..]))
+  helpers.set_coins(edit state, "ann", purse)
+  helpers.play(edit state, "ann", ["close G4"])
+  for site in others { helpers.play(edit state, "ann", ["open {site} silk"]) }
+
+  expect ask(state, "scout G4 tea", "ann").lines() == [
+    "This is for your closed tea at G4, if you reopen it.",
+    "Today tea at G4 would take 98 coins. Customers: C 6, D 8, E 8, H 16.",
+  ]
+
+  expect commands.run(edit state, "ann", :reopen(plot("G4"))) fails _
 }
