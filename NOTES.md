@@ -5,6 +5,9 @@
   it: close your shop, open another for what you can pay, and reopen the first. Someone with no
   coins would get four shops that way, against rule 9. So that one `reopen` is refused, until the
   other shop is closed. If such shops are meant to be had, rule 9 needs an exception.
+- **Should an answer about a closed shop leave out the shops that block its `reopen`?** It doesn't:
+  it's for the city as it stands, with that one shop added, since a player who keeps four could close
+  any of them. So closing another shop to make room can change what the reopened one takes.
 
 ## Rules that must always hold
 1. Every district keeps its shape, and no two districts ever overlap.
@@ -31,6 +34,7 @@
 16. Only I can reopen my shop, and only on the day that I closed it.
 17. If nothing else changes before dusk, a festival breaks and spares just the bridges that its
     forecast named.
+18. If nothing else changes, what I'm told about my closed shop is what I get by reopening it.
 
 ## Other rules that a player would notice
 - The seasons never run out, and the city goes on for good.
@@ -59,7 +63,7 @@
 - `reopen` looks first for a shop to reopen, then at the limit of four, and then at cheap shops.
 - A shop that's waiting to be reopened doesn't count as kept, for the cheap shop or anything else.
   The keeper's own new shop on its plot ends the chance too, but an `open` that's refused doesn't.
-- `scout`, `favors` and `forecast` treat such a plot as empty, so their shop there is the newest.
+- A forecast for such a plot needs the good, even from its keeper, since the plot is empty.
 - A city that was saved before there was `reopen` has nothing to reopen.
 - Nothing is refunded for a shop that closes or a bridge that's lost. A festival goes on even if its
   shop closes.
@@ -67,18 +71,20 @@
 - Guests go to a festival however far it is. A plot has one festival a day at most, though the
   town may invite two districts to the same one.
 - A festival's guests pay tolls, even if that repays its host.
-- Forecasts have no limit, and nobody has to sign in for one. The asker's coins and shops don't
-  matter.
-- A forecast for an empty plot takes its shop to be the newest. It's refused where `scout` is, and
-  then where a forecast at that shop would be. Without a good, it's refused before anything else
-  about the plot or the district is looked at.
+- Forecasts have no limit, and nobody has to sign in for one. The asker needn't be able to pay
+  for the shop or the festival, or have room for another shop.
+- `scout`, `favors PLOT GOOD` and a forecast for an empty plot take their shop to be the newest,
+  unless it's the asker's own closed shop.
+- A forecast for an empty plot is refused where `scout` is, and then where a forecast at that shop
+  would be. Without a good, it's refused before anything else about the plot or the district is
+  looked at.
 - A district's favor goes to a shop whatever it sells and however far away it is, and even if the
   shop closes for rent that night. The walk is measured over the bridges that outlast the night.
 - For a tie over a favor, the town's stalls are the oldest shops, in the order B5, E5, G8, D4, C5.
   The town gains no renown.
 - A keeper gains renown whether or not they're signed in, and keeps it when a shop closes.
 - `favors` has no limit, and nobody has to sign in for it, or for `season` or `champions`.
-- `favors PLOT GOOD` takes its shop to be the newest, and is refused where `scout` is.
+- `favors PLOT GOOD` is refused where `scout` is.
 - The favors of a season's last night count for that season. So the next dawn shows renown that
   `me` no longer does.
 - `season` ranks up to ten who have renown, with ties by name, even if they own nothing.

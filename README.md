@@ -74,6 +74,11 @@ ends at dusk, or as soon as anyone opens another shop on that plot. You still ma
 and a shop that cost less than 60 coins can't be kept together with an older one. A shop that closed
 for rent never comes back, and bridges and festivals can't be taken back this way.
 
+If you name the plot and the good of a shop that's waiting for you to reopen it, `scout`, `favors`
+and `forecast` answer for that shop, at its own age, even if `reopen` would be refused just now. Your
+other shops count as they stand. The answer begins "This is for your closed tea at G4, if you reopen
+it." For anyone else, or another good, it's for a new shop.
+
 `rules` gives the prices and distances, and NOTES.md has the finer points. Every reply, and every
 dawn that's sent to you, ends with an empty line. A refusal begins with `No:`, and a change that
 couldn't be saved for certain begins with `Trouble:`.
@@ -164,6 +169,8 @@ changes nothing at all is only tested.
   together with an older one.
 - A player who has a shop to reopen is refused just when they already keep four, it would put such a
   cheap shop with an older one, or its plot is taken or doesn't allow its good.
+- Reopening a shop leaves the open shops just as a question about that shop supposes them, in the
+  same order. That `scout`, `favors` and `forecast` pick the right shop is only tested.
 - A city that an older version saved has its shops in the same order, and nothing to reopen. Reading
   it from the disk is only tested.
 
@@ -198,7 +205,8 @@ Everything else.
 - Random openings, closings and reopenings are compared with a plain list in which a closed shop
   never leaves its place.
 - In random games, forecasts, scouts and `favors` are compared with what happens when a player
-  really opens the shop and holds the festival, including the bridges that break.
+  really opens the shop and holds the festival, including the bridges that break. In cities with
+  ties, the answers about a closed shop are compared with really reopening it.
 - Examples cover the dawn's words and arrows, and that no reply to one player depends on another's
   key or receipts.
 - Simulations cover players who act at once, shutdowns, and crashes and disk faults during a join, a

@@ -128,7 +128,13 @@ fn City.check_site(self, plot: Plot, good: Good) {
 // Returns the city as it would be just after this shop had opened, whoever could pay for it.
 pub fn City.with_shop(self, shop: Shop) -> City {
   @check_site(shop.plot, shop.good)
-  City { ..self, shops: @shops + [shop] }
+  var city = copy self
+  city.insert_by_age(shop)
+  city
+}
+
+fn City.insert_by_age(edit self, shop: Shop) {
+  @shops.insert(@shops.find_where(other => other.number > shop.number) else @shops.size, shop)
 }
 
 fn City.check_room(self, player: Name, plot: Plot, good: Good) {
@@ -137,7 +143,7 @@ fn City.check_room(self, player: Name, plot: Plot, good: Good) {
 }
 
 // A new shop is newer than the closed ones too, since they may come back.
-fn City.next_shop_number(self) -> Int {
+pub fn City.next_shop_number(self) -> Int {
   ((@shops + @closed_shops).map(shop => shop.number).max() else 0) + 1
 }
 
@@ -184,7 +190,7 @@ pub fn City.reopen_shop(edit self, player: Name, plot: Plot) -> Shop {
   }
 
   @closed_shops.remove(at)
-  @shops.insert(@shops.find_where(other => other.number > shop.number) else @shops.size, shop)
+  @insert_by_age(shop)
   shop
 }
 

@@ -279,7 +279,7 @@ test "in cities with many bridges, a festival breaks and spares just those that 
 
 // ## Closed shops
 
-// Three players fill a raft with shops of one good, so that their ages decide many ties. Then they
+// Three players fill a raft with shops of one good, so that their ages decide some ties. Then they
 // close some, in any order.
 fn city_of_rivals(edit rng: random.Rng) -> State {
   var state = State.new()
@@ -304,10 +304,10 @@ fn city_of_rivals(edit rng: random.Rng) -> State {
   state
 }
 
-test "in cities full of ties, a keeper is told of a closed shop just what reopening it brings" {
+test "in cities with ties, a keeper is told of a closed shop just what reopening it brings" {
   set_time_limit(300s)
   var times_age_mattered = 0
-  for seed in 0..12 {
+  for seed in 0..100 {
     var rng = random.new(seed), state = city_of_rivals(edit rng)
     shop = rng.choice(state.city.closed_shops) else panic("some are closed")
     keeper = shop.owner else panic("the town closes nothing")
@@ -318,14 +318,17 @@ test "in cities full of ties, a keeper is told of a closed shop just what reopen
       "favors {site} {good}",
       "forecast {site} {districts.letter(festival.guests)} {good}",
     ]
-    answers = questions.map(question => ask(state, question, keeper))
-    as_new = ask(state, questions[0])
-
+    closed = copy state
     _ = commands.run(edit state, keeper, :reopen(shop.plot))
+    customers = takings.describe_customers(trips.of_day(state.city), shop)
+
+    // Nights are slow, so later cities are only played if a new shop would have other customers.
+    does_age_matter = not ask(closed, questions[0]).ends_with("Customers: {customers}.")
+    if does_age_matter { times_age_mattered += 1 } else if seed >= 12 { continue }
+
     morning = next_morning(state)
     receipt = morning.dawn?.receipts.first_where(it => it.source == "{good} shop at {site}")
       else panic("it was open at dusk")
-    customers = takings.describe_customers(trips.of_day(state.city), shop)
     brought = [
       "Today {good} at {site} would take {players.coins_text(receipt.takings.coins)}. "
         + "Customers: {customers}.",
@@ -333,11 +336,10 @@ test "in cities full of ties, a keeper is told of a closed shop just what reopen
       what_happens(state, keeper, festival),
     ]
 
-    for i, answer in answers {
-      expect answer == "This is for your closed {good} at {site}, if you reopen it.\n{brought[i]}"
+    for i, question in questions {
+      expect ask(closed, question, keeper)
+        == "This is for your closed {good} at {site}, if you reopen it.\n{brought[i]}"
     }
-
-    if as_new != brought[0] { times_age_mattered += 1 }
   }
 
   expect times_age_mattered >= 3

@@ -62,6 +62,8 @@ pub fn rules() -> Text {
                was, until dusk or until anyone opens another on its plot. You still
                may keep only {city.max_shops_each}, and one that cost less than {shops.full_price} can't be kept together
                with an older one. Bridges and festivals can't be taken back this way.
+               If you name its plot and its good, scout, favors and forecast answer
+               for that shop, and not for a new one.
     BRIDGES    A bridge runs straight between two rafts, and is walked like a row
                of plots. It costs {bridges.price(0)} coins, or up to {bridges.price(bridges.max_span)} over {bridges.max_span} squares of water,
                and takes {takings.toll} from each trip. It breaks if its ends stop facing each

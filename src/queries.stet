@@ -35,24 +35,14 @@ pub fn run(state: State, reader: Name?, query: Query) -> Text {
     :districts => list_districts()
     :shops => list_shops(state.city)
     :bridges => list_bridges(state.city)
-    :scout(plot, good) => scout(state.city, Shop { plot, good })
-    :forecast(plot, guests, new_good) => {
-      city = match new_good {
-        some(good) => state.city.with_shop(Shop { plot, good })
-        none => copy state.city
-      }
-
-      // This plays out two nights, so it mustn't hold up the other players.
-      cores.compute(() => forecast.describe(city, Festival { plot, guests })) else fail Refusal.busy
-    }
-    :favors(new_shop) => {
-      city = match new_shop {
-        some((plot, good)) => state.city.with_shop(Shop { plot, good })
-        none => copy state.city
-      }
-
-      cores.compute(() => forecast.describe_favors(city)) else fail Refusal.busy
-    }
+    :scout(plot, good) => suppose(state.city, reader, plot, good, scout)
+    :forecast(plot, guests, none) => forecast_festival(state.city, Festival { plot, guests })
+    :forecast(plot, guests, some(good)) => suppose(state.city, reader, plot, good, (city, _) => {
+      forecast_festival(city, Festival { plot, guests })
+    })
+    :favors(none) => foresee_favors(state.city)
+    :favors(some((plot, good))) =>
+      suppose(state.city, reader, plot, good, (city, _) => foresee_favors(city))
     :walk(from, to) => describe_walk(state.city, from, to)
   }
 }
@@ -137,9 +127,35 @@ fn list_bridges(city: City) -> Text {
   unicode.format_table(rows, [:left, :left, :right])
 }
 
-// Says what a shop would take if it opened now.
+// Answers for the city as it would be with one more shop. That's the one that the reader could
+// reopen, if they've named its plot and its good, and otherwise a new one.
+fn suppose(
+  city: City,
+  reader: Name?,
+  plot: Plot,
+  good: Good,
+  answer: fn(City, Shop) -> Text fails Refusal,
+) -> Text {
+  closed =
+    city.closed_shops.first_where(it => it.plot == plot and it.good == good and it.owner == reader)
+  shop = closed else Shop { plot, good, number: city.next_shop_number() }
+  text = answer(city.with_shop(shop), shop)
+  if closed is none { return text }
+  "This is for your closed {shop.name()}, if you reopen it.\n{text}"
+}
+
+// Says what one of the city's shops would take.
 fn scout(city: City, shop: Shop) -> Text {
-  today = trips.of_day(city.with_shop(shop))
+  today = trips.of_day(city)
   coins = players.coins_text(takings.of_shop(today, shop).coins)
   "Today {shop.name()} would take {coins}. Customers: {takings.describe_customers(today, shop)}."
+}
+
+// This plays out two nights, so it mustn't hold up the other players.
+fn forecast_festival(city: City, festival: Festival) -> Text {
+  cores.compute(() => forecast.describe(city, festival)) else fail Refusal.busy
+}
+
+fn foresee_favors(city: City) -> Text {
+  cores.compute(() => forecast.describe_favors(city)) else fail Refusal.busy
 }

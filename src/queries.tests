@@ -191,4 +191,5 @@ test "the help and the rules say how to reopen a shop" {
     "A shop that you closed today can be reopened for nothing, as old as it was, until dusk or until anyone opens another on its plot."
   )
   expect rules.contains("one that cost less than 60 can't be kept together with an older one")
+  expect rules.contains("scout, favors and forecast answer for that shop")
 }
