@@ -1018,3 +1018,44 @@ test "for anyone else, another good or a later day, a closed shop's plot is just
     expect scouted.lines().size == 1 and scouted == send("bo", "scout G4 tea")
   })
 }
+
+// ## Cheap shops that shut out older ones
+
+const cheap_refusal =
+  "No: a shop that cost less than 60 coins can't be kept together with an older one."
+
+test "a player is warned that a cheap shop shuts out their closed one, and told what to close" {
+  with_server(() => {
+    _ = join("ann")
+    for line in ["open G4 tea", "festival G4 A", "close G4"] { _ = send("ann", line) }
+    warning = "While it's open, you can't reopen tea at G4."
+    expect send("ann", "open A7 tea")
+      == "You opened tea at A7 for 40 coins, and have 0 left.\n{warning}"
+    expect send("ann", "reopen G4") == "{cheap_refusal} Close A7 first."
+    expect send("ann", "scout G4 tea").starts_with("{for_closed_tea}\n")
+
+    _ = send("ann", "close A7")
+    expect send("ann", "open A7 silk")
+      == "You opened silk at A7 for 0 coins, and have 0 left.\n{warning}"
+  })
+}
+
+test "the shops that are shut out, and those to close, are listed oldest first" {
+  with_server(() => {
+    _ = join("ann")
+    for line in ["open G4 tea", "close G4"] { _ = send("ann", line) }
+    expect send("ann", "open A1 silk") == "You opened silk at A1 for 60 coins, and have 30 left."
+    _ = send("ann", "close A1")
+    expect send("ann", "open A7 tea").lines() == [
+      "You opened tea at A7 for 30 coins, and have 0 left.",
+      "While it's open, you can't reopen tea at G4, silk at A1.",
+    ]
+
+    for line in ["close A7", "reopen A1", "reopen G4"] { _ = send("ann", line) }
+    expect send("ann", "reopen A7") == "{cheap_refusal} Close G4, A1 first."
+    _ = send("ann", "close G4")
+    expect send("ann", "reopen A7") == "{cheap_refusal} Close A1 first."
+    _ = send("ann", "close A1")
+    expect send("ann", "reopen A7") == "You reopened tea at A7."
+  })
+}
