@@ -84,12 +84,12 @@ test "closing and reopening doesn't get anyone a second shop for less than its p
   set_coins(edit state, "ann", purse)
   for line in ["open A1 tea", "close A1"] { _ = play(edit state, "ann", line) }
   expect play(edit state, "ann", "open A2 silk").ends_with("and have 0 left.")
-  expect play(edit state, "ann", "reopen A1") == cheap_refusal
+  expect play(edit state, "ann", "reopen A1") == "{cheap_refusal} Close A2 first."
 
   // She can still have either one.
   _ = play(edit state, "ann", "close A2")
   expect play(edit state, "ann", "reopen A1") == "You reopened tea at A1."
-  expect play(edit state, "ann", "reopen A2") == cheap_refusal
+  expect play(edit state, "ann", "reopen A2") == "{cheap_refusal} Close A1 first."
   _ = play(edit state, "ann", "close A1")
   expect play(edit state, "ann", "reopen A2") == "You reopened silk at A2."
 }
@@ -168,6 +168,23 @@ test "only an open that succeeds ends the chance to reopen, even if it's the kee
   expect play(edit state, "ann", "reopen A1") == "you have no shop to reopen there."
 }
 
+// Closing the plots that a refusal lists has to be enough, and closing fewer of them mustn't be.
+fn expect_good_advice(state: State, player: Name, line: Str, refusal: Str) {
+  listed = refusal.strip_prefix("{cheap_refusal} Close ")?.strip_suffix(" first.")
+    else panic("the refusal doesn't say what to close")
+  sites = listed.split_text(", ").list()
+  for left_open in 0..=sites.size {
+    var trial = copy state
+    for i, site in sites {
+      if i != left_open {
+        expect play(edit trial, player, "close {site}").starts_with("You")
+      }
+    }
+
+    expect play(edit trial, player, line).starts_with("You") == (left_open == sites.size)
+  }
+}
+
 // Two players contend for the plots of raft A, each of them rich or poor.
 test "random openings, closings and reopenings agree with a plain model" {
   set_time_limit(120s)
@@ -184,15 +201,20 @@ test "random openings, closings and reopenings agree with a plain model" {
       match rng.below(5) {
         0 => {
           good = districts.charter_of(site).trades[rng.below(2)]
-          if play(edit state, player, "open A{site + 1} {good.name}").starts_with("You") {
-            register.open(site, good, player, paid: purse - state.player(player).coins)
+          reply = play(edit state, player, "open A{site + 1} {good.name}")
+          if reply.starts_with("You") {
+            paid = purse - state.player(player).coins
+            expect reply.lines()[1..].map(it => "{it}") == register.open(site, good, player, paid)
           }
         }
         1 => if play(edit state, player, "close A{site + 1}").starts_with("You") {
           register.close(site)
         }
         else => {
-          expect play(edit state, player, "reopen A{site + 1}") == register.reopen(site, player)
+          line = "reopen A{site + 1}"
+          reply = play(edit state, player, line)
+          if reply.starts_with(cheap_refusal) { expect_good_advice(state, player, line, reply) }
+          expect reply == register.reopen(site, player)
           expect state.player(player).coins == purse
         }
       }

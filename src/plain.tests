@@ -337,12 +337,16 @@ pub fn Register.open_shops(self) -> List<(Plot, Good, Name)> {
   @entries.filter(entry => entry.is_open).map(entry => entry.shop)
 }
 
-pub fn Register.open(edit self, plot: Plot, good: Good, keeper: Name, paid: Int) {
+// Returns the reply's lines after the first, for a plot on raft A.
+pub fn Register.open(edit self, plot: Plot, good: Good, keeper: Name, paid: Int) -> List<Text> {
   @entries.retain(entry => entry.shop.0 != plot)
-  closed_when_cheap =
-    @entries.filter(entry => paid < 60 and entry.shop.2 == keeper).map(entry => entry.id)
+  shut_out = @entries.filter(entry => paid < 60 and entry.shop.2 == keeper)
+  closed_when_cheap = shut_out.map(entry => entry.id)
   @entries.push(Entry { id: @opened, shop: (plot, good, keeper), is_open: true, closed_when_cheap })
   @opened += 1
+
+  names = shut_out.map(entry => "{entry.shop.1.name} at A{entry.shop.0 + 1}")
+  if names.is_empty() { [] } else { ["While it's open, you can't reopen {names.join(", ")}."] }
 }
 
 pub fn Register.close(edit self, plot: Plot) {
@@ -358,8 +362,12 @@ pub fn Register.reopen(edit self, plot: Plot, keeper: Name) -> Text {
     it => it.shop.0 == plot and it.shop.2 == keeper and not it.is_open
   ) else return "you have no shop to reopen there."
   if kept.size == 4 { return "a player may keep 4 shops at most." }
-  if kept.any(it => it.closed_when_cheap.has(entry.id) or entry.closed_when_cheap.has(it.id)) {
-    return "a shop that cost less than 60 coins can't be kept together with an older one."
+  to_close = kept
+    .filter(it => it.closed_when_cheap.has(entry.id) or entry.closed_when_cheap.has(it.id))
+    .map(it => "A{it.shop.0 + 1}")
+  if not to_close.is_empty() {
+    return "a shop that cost less than 60 coins can't be kept together with an older one. "
+      + "Close {to_close.join(", ")} first."
   }
 
   entry.is_open = true
