@@ -1,10 +1,6 @@
 # Notes
 
 ## Open questions about the spec
-- **May `reopen` put a cheap shop beside another?** Read by itself, the ticket for `reopen` allows
-  it: close your shop, open another for what you can pay, and reopen the first. Someone with no
-  coins would get four shops that way, against rule 9. So that one `reopen` is refused, until the
-  other shop is closed. If such shops are meant to be had, rule 9 needs an exception.
 - **Should an answer about a closed shop leave out the shops that block its `reopen`?** It doesn't:
   it's for the city as it stands, with that one shop added, since a player who keeps four could close
   any of them. So closing another shop to make room can change what the reopened one takes.
@@ -60,7 +56,8 @@
   Otherwise it costs 60. Whoever takes down or loses all that they own may have the cheap shop.
 - A shop that cost less than 60 coins can't be kept together with an older one. `reopen` refuses
   whichever would be the second, and the chance to reopen it remains.
-- `reopen` looks first for a shop to reopen, then at the limit of four, and then at cheap shops.
+- `reopen` looks first for a shop to reopen, then at the limit of four, and then at cheap shops. Only
+  the last of those refusals lists plots to close.
 - A shop that's waiting to be reopened doesn't count as kept, for the cheap shop or anything else.
   The keeper's own new shop on its plot ends the chance too, but an `open` that's refused doesn't.
 - A forecast for such a plot needs the good, even from its keeper, since the plot is empty.

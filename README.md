@@ -74,6 +74,10 @@ ends at dusk, or as soon as anyone opens another shop on that plot. You still ma
 and a shop that cost less than 60 coins can't be kept together with an older one. A shop that closed
 for rent never comes back, and bridges and festivals can't be taken back this way.
 
+When a shop opens for less than 60 coins, a second line lists any of yours that you can't reopen
+while it's open. A `reopen` that's refused for a cheap shop lists the plots to close first. Both
+lists begin with the oldest shop.
+
 If you name the plot and the good of a shop that's waiting for you to reopen it, `scout`, `favors`
 and `forecast` answer for that shop, at its own age, even if `reopen` would be refused just now. Your
 other shops count as they stand. The answer begins "This is for your closed tea at G4, if you reopen
@@ -203,7 +207,8 @@ Everything else.
   the favors, renown and a season's result. Where the rules allow several shortest walks or slides,
   it checks that the game took one of them, and counts the tolls and the broken bridges from that.
 - Random openings, closings and reopenings are compared with a plain list in which a closed shop
-  never leaves its place.
+  never leaves its place. That covers the warning about a cheap shop and the plots that a refusal
+  says to close, which are then really closed.
 - In random games, forecasts, scouts and `favors` are compared with what happens when a player
   really opens the shop and holds the festival, including the bridges that break. In cities with
   ties, the answers about a closed shop are compared with really reopening it.

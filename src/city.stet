@@ -185,8 +185,9 @@ pub fn City.reopen_shop(edit self, player: Name, plot: Plot) -> Shop {
     else fail Refusal.nothing_to_reopen
   shop = @closed_shops[at]
   @check_room(player, plot, shop.good)
-  if @shops.any(other => other.owner == player and not shop.can_be_kept_with(other)) {
-    fail Refusal.cheap_shop_with_older
+  in_the_way = shop.clashes(@shops)
+  if not in_the_way.is_empty() {
+    fail Refusal.cheap_shop_with_older(in_the_way.map(other => other.plot))
   }
 
   @closed_shops.remove(at)

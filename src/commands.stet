@@ -118,6 +118,7 @@ pub fn run(edit state: State, player: Name, command: Command) -> Text {
       price = shops.price(state.player(player).coins, state.city.has_anything_of(player))
       shop = state.city.add_shop(player, plot, good, is_cheap: price < shops.full_price)
       "You opened {shop.name()} {pay(edit state, player, price)}"
+        + warn_of(shop.clashes(state.city.closed_shops))
     }
     :close(plot) => "You closed {state.city.close_shop(player, plot).name()}."
     :reopen(plot) => "You reopened {state.city.reopen_shop(player, plot).name()}."
@@ -142,4 +143,10 @@ pub fn run(edit state: State, player: Name, command: Command) -> Text {
 fn pay(edit state: State, name: Name, price: Coins) -> Text {
   state.spend(name, price)
   "for {players.coins_text(price)}, and have {state.player(name).coins} left."
+}
+
+// Returns a further line for the reply, if a new shop keeps any closed ones from reopening.
+fn warn_of(shut_out: [Shop]) -> Text {
+  if shut_out.is_empty() { return "" }
+  "\nWhile it's open, you can't reopen {shut_out.map(shop => shop.name()).join(", ")}."
 }

@@ -71,8 +71,10 @@ test "another player's bridge doesn't stand in the way of a cheap shop" {
     _ = play(edit state, "ann", line)
   }
 
-  expect play(edit state, "ann", "open A3 tea")
-    == "You opened tea at A3 for 30 coins, and have 0 left."
+  expect play(edit state, "ann", "open A3 tea").lines() == [
+    "You opened tea at A3 for 30 coins, and have 0 left.",
+    "While it's open, you can't reopen tea at A1, silk at A2.",
+  ]
 }
 
 const cheap_refusal =
@@ -83,7 +85,8 @@ test "closing and reopening doesn't get anyone a second shop for less than its p
   var state = new_state()
   set_coins(edit state, "ann", purse)
   for line in ["open A1 tea", "close A1"] { _ = play(edit state, "ann", line) }
-  expect play(edit state, "ann", "open A2 silk").ends_with("and have 0 left.")
+  expect play(edit state, "ann", "open A2 silk")
+    .ends_with("and have 0 left.\nWhile it's open, you can't reopen tea at A1.")
   expect play(edit state, "ann", "reopen A1") == "{cheap_refusal} Close A2 first."
 
   // She can still have either one.

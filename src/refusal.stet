@@ -1,7 +1,7 @@
 // Why a command was refused. A refused command changes nothing.
 import ./bridges
 import ./city
-import ./districts { District, Good }
+import ./districts { District, Good, Plot }
 import ./players { Coins }
 import ./shops
 
@@ -25,7 +25,7 @@ pub type Refusal =
   | too_many_shops
   | not_your_shop
   | nothing_to_reopen
-  | cheap_shop_with_older
+  | cheap_shop_with_older(to_close: List<Plot>)
   | cannot_span
   | bridged_already
   | too_many_bridges
@@ -58,7 +58,8 @@ pub fn Refusal.explain(self) -> Text {
     :too_many_shops => "a player may keep {city.max_shops_each} shops at most."
     :not_your_shop => "you have no shop there."
     :nothing_to_reopen => "you have no shop to reopen there."
-    :cheap_shop_with_older => "a shop that cost less than {shops.full_price} coins can't be kept together with an older one."
+    :cheap_shop_with_older(to_close) => "a shop that cost less than {shops.full_price} coins can't be kept together with an older one. "
+      + "Close {to_close.map(plot => districts.plot_name(plot)).join(", ")} first."
     :cannot_span =>
       "a bridge runs straight between two rafts, over at most {bridges.max_span} squares of water."
     :bridged_already => "there's a bridge there already."

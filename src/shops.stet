@@ -34,9 +34,16 @@ pub fn price(purse: Coins, owns_anything: Bool) -> Coins {
 
 // A cheap shop is bought while its keeper has no other open. If it could then be kept together with
 // an older one, closing and reopening would get anyone four shops for nothing.
-pub fn Shop.can_be_kept_with(self, other: Shop) -> Bool {
+fn Shop.can_be_kept_with(self, other: Shop) -> Bool {
   newer = if @number > other.number { self } else { other }
   not newer.is_cheap
+}
+
+// Returns those of its keeper's shops that this one can't be kept with, oldest first.
+pub fn Shop.clashes(self, others: [Shop]) -> List<Shop> {
+  others
+    .filter(other => other.owner == @owner and not @can_be_kept_with(other))
+    .sorted_by(other => other.number)
 }
 
 expect town_stalls.map(stall => stall.good) == Good.all
