@@ -139,7 +139,7 @@ test "a festival is held at your own shop, once a day, for another district" {
   expect play(edit state, "bo", "festival {each("A1", "B5", "A2")} H") == "you have no shop there."
   expect play(edit state, "ann", "festival A1 A").starts_with("a raft can't be tugged")
   expect play(edit state, "ann", "festival A1 H")
-    == "You invited High Tide to a festival at A1 for 50 coins, and have 40 left."
+    == "You invited High Tide to a festival at A1 on day 1 for 50 coins, and have 40 left."
   expect play(edit state, "ann", "festival A1 C") == "there's a festival there today already."
 }
 

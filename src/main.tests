@@ -933,7 +933,8 @@ test "a forecast names the bridge that its festival would break" {
     harmless = send("ann", "forecast A1 C")
     expect harmless.starts_with("As things stand") and not harmless.contains("bridge")
 
-    _ = send("ann", "festival A1 B")
+    expect send("ann", "festival A1 B")
+      == "You invited Bellmoor to a festival at A1 on day 1 for 50 coins, and have 10 left."
     _ = sleep("ann")
     expect send("ann", "bridges") == "There are no bridges."
   })
@@ -1057,5 +1058,30 @@ test "the shops that are shut out, and those to close, are listed oldest first" 
     expect send("ann", "reopen A7") == "{cheap_refusal} Close A1 first."
     _ = send("ann", "close A1")
     expect send("ann", "reopen A7") == "You reopened tea at A7."
+  })
+}
+
+// ## The day of a festival
+
+const anns_festival = "Today A Amber Quay goes to ann's festival at G4."
+
+test "a festival that's sent as night falls is held the next day, and its reply says so" {
+  with_server(() => {
+    _ = join("ann")
+    _ = send("ann", "open G4 tea")
+    wait(2s)
+    is_night_slow = each(true, false)
+    if is_night_slow { set_disk_fault(:slow(300ms)) }
+    falling = send("ann", "sleep")
+    expect falling.starts_with("You turn in. Night is falling.")
+
+    seen = falling + send("ann", "festival G4 A") + receive("ann")
+    (before_reply, reply) = seen.cut_text("You invited ")
+    expect before_reply.contains("Dawn of day 2.") != is_night_slow
+    expect reply is some(text)
+      and text.starts_with(
+        "Amber Quay to a festival at G4 on day 2 for 50 coins, and have 128 left."
+      )
+    expect send("ann", "today").ends_with(anns_festival)
   })
 }
