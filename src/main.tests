@@ -1085,3 +1085,31 @@ test "a festival that's sent as night falls is held the next day, and its reply 
     expect send("ann", "today").ends_with(anns_festival)
   })
 }
+
+// This runs many times, in any order, and with a crash, a power loss or a bad disk at each step.
+test "whatever fails as a festival races the night, it's held on just the day that its reply names" {
+  set_time_limit(300s)
+  with_server(() => {
+    for name in ["ann", "bo"] { _ = join(name) }
+    for line in ["open A1 tea", "sleep"] { _ = send("ann", line) }
+    wait(2s)
+    orders =
+      each([("bo", "sleep"), ("ann", "festival A1 C")], [("ann", "festival A1 C"), ("bo", "sleep")])
+    seen = simulate(() => tasks.map(orders, ((from, line)) => send(from, line) + receive(from)))
+    power_loss()
+    start([])
+
+    connect("visitor")
+    (now, news) = (send("visitor", "today"), send("visitor", "dawn"))
+    var held_on = List<Int>()
+    if news.contains("its 48 trips for the festival at A1") { held_on.push(1) }
+    if now.contains("ann's festival") {
+      held_on.push(if now.starts_with("Day 1.") { 1 } else { 2 })
+    }
+
+    expect held_on.size <= 1
+    if seen.join("").cut_text("You invited ").1 is some(reply) {
+      expect held_on.any(day => reply.starts_with("Coral Row to a festival at A1 on day {day} for"))
+    }
+  })
+}
