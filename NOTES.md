@@ -31,6 +31,7 @@
 17. If nothing else changes before dusk, a festival breaks and spares just the bridges that its
     forecast named.
 18. If nothing else changes, what I'm told about my closed shop is what I get by reopening it.
+19. A festival is held on the day that its reply names.
 
 ## Other rules that a player would notice
 - The seasons never run out, and the city goes on for good.

@@ -68,6 +68,9 @@ then counts both with the festival and without. A forecast goes on to each bridg
 that the festival would break or spare, in the order of `bridges`. It leaves out one that would stand
 or break either way. It ends with each district whose favor the festival would move to another shop.
 
+The reply to `festival` names the day that it's held on. One that's sent just as night falls is held
+the next day, even if its reply comes before the dawn.
+
 `reopen PLOT` brings back the shop that you closed there today, for nothing. It has its good and its
 age, so it wins the ties that it won before. Until then it's closed in every way, and the chance
 ends at dusk, or as soon as anyone opens another shop on that plot. You still may keep only four,
@@ -215,8 +218,8 @@ Everything else.
 - Examples cover the dawn's words and arrows, and that no reply to one player depends on another's
   key or receipts.
 - Simulations cover players who act at once, shutdowns, and crashes and disk faults during a join, a
-  command, a night or the end of a season. Those that play a night are slow, so the gate tries only
-  some of their faults and orders.
+  command, a night or the end of a season. One has a festival race the night, and checks the day in
+  its reply. Those that play a night are slow, so the gate tries only some of their faults and orders.
 - Cities that were saved before there were seasons (test/before_seasons) and before there was
   `reopen` (test/before_reopening) are opened and played on.
 - test/crowd.py plays the built server for over a season, with a shop on every plot and 359

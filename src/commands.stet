@@ -134,7 +134,7 @@ pub fn run(edit state: State, player: Name, command: Command) -> Text {
     :festival(plot, guests) => {
       state.city.add_festival(Festival { plot, guests, host: player })
       "You invited {districts.charters[guests].name} to a festival at {districts.plot_name(plot)} "
-        + pay(edit state, player, city.festival_price)
+        + "on day {state.city.day} {pay(edit state, player, city.festival_price)}"
     }
   }
 }
