@@ -23,6 +23,23 @@ you can play alone at your own pace. Nothing is encrypted, including your login 
 address can join with in an hour are more than enough. So only let people that you trust reach the
 server.
 
+### Backups
+
+Stop the server cleanly before you copy its data:
+
+1. Press Ctrl-C, or send it SIGTERM, as a plain `kill` does. `kill -9` or closing its terminal isn't
+   a clean stop.
+2. Wait for it to exit with status 0. If it doesn't, or it had already crashed or been killed, start
+   it and stop it again.
+3. Copy the whole `--data` folder, including `state.end`, which records where the data ends.
+
+If that copy is cut short, the server refuses to start on it, and exits with status 4. Copy it again,
+and don't remove `state.end` to get past that.
+
+**A copy of a running, killed or crashed server's data has no such check,** and nor does one that
+lacks `state.end`. If it's cut short, the server may start on it anyway, without the latest changes.
+Players who had just joined are then gone, and their keys are refused.
+
 ## Playing
 
 In a new city, type these lines:
@@ -224,4 +241,5 @@ Everything else.
   `reopen` (test/before_reopening) are opened and played on.
 - test/crowd.py plays the built server for over a season, with a shop on every plot and 359
   connections, and checks that no key is on the disk. It closes and reopens all those shops at once,
-  and also fills a server that has 64 MB with visitors.
+  and also fills a server that has 64 MB with visitors. After a clean stop, it checks that a whole
+  copy of the data starts, and that one that's cut short doesn't.

@@ -2,10 +2,11 @@
 """Plays the built server at its largest for over a season: a shop on every plot, bridges and
 festivals, and hundreds of onlookers. Every shop is closed and reopened first. Then it checks a
 kill, that no key is on the disk, a client that leaves work behind, a web page's POST, a clean stop,
-and more visitors than a small machine has room for."""
+a backup, and more visitors than a small machine has room for."""
 import os
 import re
 import resource
+import shutil
 import socket
 import subprocess
 import time
@@ -18,10 +19,13 @@ PLOTS = [f"{district}{number}" for district in "ABCDEFGH" for number in range(1,
 servers = []
 
 
-def start(**settings):
-    command = [PROGRAM, "--listen", f"127.0.0.1:{PORT}", "--data", "data", "--day", "1h"]
+def command(data):
+    return [PROGRAM, "--listen", f"127.0.0.1:{PORT}", "--data", data, "--day", "1h"]
+
+
+def start(data="data", **settings):
     env = {**os.environ, **settings}
-    servers.append(subprocess.Popen(command, stdout=subprocess.PIPE, text=True, env=env))
+    servers.append(subprocess.Popen(command(data), stdout=subprocess.PIPE, text=True, env=env))
     assert servers[-1].stdout.readline().startswith("listening on")
     return servers[-1]
 
@@ -125,6 +129,19 @@ def check_leaving(login, witness):
         time.sleep(0.05)
 
 
+def check_backup(name, login):
+    """Copies the data after a clean stop, as README.md says to. The player is the latest to join."""
+    server = start(shutil.copytree("data", "whole"))
+    assert Client().send(login).startswith("Welcome back")
+    server.kill()
+    server.wait()
+
+    files = Path(shutil.copytree("data", "cut")).iterdir()
+    [log] = [path for path in files if name.encode() in path.read_bytes()]
+    os.truncate(log, log.read_bytes().rindex(name.encode()))
+    assert subprocess.run(command("cut"), timeout=30).returncode == 4
+
+
 def check_full_harbor():
     """Visitors are turned away before they use up the memory that the players need."""
     server = start(STET_MEMORY="64M")
@@ -182,12 +199,14 @@ def main():
         assert Client().send("POST / HTTP/1.1\r\nHost: a\r\n\r\njoin page") == ""
     except ConnectionResetError:
         pass  # The server closes the connection without reading all of it.
-    assert Client().send("join page").startswith("Welcome, page.")
+    welcome = Client().send("join page")
+    assert welcome.startswith("Welcome, page.")
 
     server.terminate()
     assert player.read() == "The server is shutting down.\n"
     assert server.wait(10) == 0
 
+    check_backup("page", welcome.split("with: ")[1].strip())
     check_full_harbor()
 
 
