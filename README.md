@@ -241,5 +241,5 @@ Everything else.
   `reopen` (test/before_reopening) are opened and played on.
 - test/crowd.py plays the built server for over a season, with a shop on every plot and 359
   connections, and checks that no key is on the disk. It closes and reopens all those shops at once,
-  and also fills a server that has 64 MB with visitors. After a clean stop, it checks that a whole
-  copy of the data starts, and that one that's cut short doesn't.
+  asks about a closed one, and also fills a server that has 64 MB with visitors. After a clean stop,
+  it checks that a whole copy of the data starts, and that one that's cut short doesn't.

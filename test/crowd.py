@@ -81,6 +81,25 @@ def check_reopening(players):
     assert [players[0].send(query) for query in ["shops", "favors"]] == views
 
 
+def check_closed_shop(keeper):
+    """What a keeper is told about their closed shop is what they were told while it was open."""
+    good, plot = re.search(r"keeps (\w+) at (\w\d)", keeper.send("me")).groups()
+    heading = f"This is for your closed {good} at {plot}, if you reopen it.\n"
+    guests = "B" if plot[0] == "A" else "A"
+    listed = re.search(rf"{good} at {plot} +\w+ +(\d+)  (.+)", keeper.send("shops"))
+    favors, promise = keeper.send("favors"), keeper.send(f"forecast {plot} {guests}")
+    assert keeper.send(f"close {plot}").startswith("You closed")
+
+    began = time.monotonic()
+    scouted = keeper.send(f"scout {plot} {good}")
+    assert scouted.startswith(f"{heading}Today {good} at {plot} would take {listed[1]} coin")
+    assert scouted.endswith(f"Customers: {listed[2]}.\n")
+    assert keeper.send(f"favors {plot} {good}") == heading + favors
+    assert keeper.send(f"forecast {plot} {guests} {good}") == heading + promise
+    print(f"three questions about a closed shop: {time.monotonic() - began:.2f}s")
+    assert keeper.send(f"reopen {plot}").startswith("You reopened")
+
+
 def check_dawn(report, day):
     assert report.startswith(f"Dawn of day {day}."), report
     chart = "".join(line for line in report.splitlines() if "|" in line)
@@ -93,6 +112,8 @@ def play_season(players, onlookers):
     """Plays eleven nights. Each dawn has the favors that were foretold, and renown is their sum."""
     renown = Counter()
     for day in range(2, 13):
+        if day == 3:  # Until now, every shop's plot has had a festival.
+            check_closed_shop(players[0])
         foretold = re.findall(r"would favor (.+) steps away", onlookers[0].send("favors"))
         for player in players:
             assert player.send("sleep").startswith("You turn in.")
