@@ -3,7 +3,9 @@
 ## Open questions about the spec
 - **Should an answer about a closed shop leave out the shops that block its `reopen`?** It doesn't:
   it's for the city as it stands, with that one shop added, since a player who keeps four could close
-  any of them. So closing another shop to make room can change what the reopened one takes.
+  any of them. Closing one to make room is another change, which rule 18 doesn't cover. After
+  `open G4 tea`, `festival G4 A`, `close G4` and `open A7 tea`, `scout G4 tea` says 72 coins. But G4
+  can only be reopened after `close A7`, and then `scout` says 98, which is what it takes.
 
 ## Rules that must always hold
 1. Every district keeps its shape, and no two districts ever overlap.
