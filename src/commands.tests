@@ -1,9 +1,8 @@
 import random
 import ./day
 import ./districts { Plot }
-import ./helpers { set_coins }
+import ./helpers { ask, cheap_refusal, play, reply_to, set_coins }
 import ./plain
-import ./refusal { Refusal }
 
 fn new_state() -> State {
   var state = State.new()
@@ -11,141 +10,128 @@ fn new_state() -> State {
   state
 }
 
-// Runs a line as the server does, keeping its edits only if it isn't refused.
-fn play(edit state: State, player: Name, line: Str) -> Text {
-  :command(command) = protocol.parse(line) else panic("{line} isn't a command")
-  var draft = copy state
-  reply = run(edit draft, player, command) catch Refusal(refusal) { return refusal.explain() }
-  state = draft
-  reply
-}
-
 test "a shop needs a free plot, in a district that allows its trade" {
   var state = new_state()
-  expect play(edit state, "ann", "open A1 fish") == "Amber Quay only allows tea and silk shops."
-  expect play(edit state, "ann", "open B5 rope") == "there's a shop there already."
-  expect play(edit state, "ann", "open A1 tea")
+  expect reply_to(edit state, "ann", "open A1 fish")
+    == "No: Amber Quay only allows tea and silk shops."
+  expect reply_to(edit state, "ann", "open B5 rope") == "No: there's a shop there already."
+  expect reply_to(edit state, "ann", "open A1 tea")
     == "You opened tea at A1 for 60 coins, and have 90 left."
-  expect play(edit state, "bo", "open A1 silk") == "there's a shop there already."
+  expect reply_to(edit state, "bo", "open A1 silk") == "No: there's a shop there already."
 }
 
 test "only its owner can close a shop" {
   var state = new_state()
-  _ = play(edit state, "ann", "open A1 tea")
-  expect play(edit state, "bo", "close {each("A1", "B5", "A2")}") == "you have no shop there."
-  expect play(edit state, "ann", "close A1") == "You closed tea at A1."
+  play(edit state, "ann", ["open A1 tea"])
+  expect reply_to(edit state, "bo", "close {each("A1", "B5", "A2")}")
+    == "No: you have no shop there."
+  expect reply_to(edit state, "ann", "close A1") == "You closed tea at A1."
   expect state.city.shops == shops.town_stalls
 }
 
 test "a player who owns nothing can always afford one shop, but not two" {
   var state = new_state()
   set_coins(edit state, "ann", 7)
-  expect play(edit state, "ann", "open A1 tea").ends_with("for 7 coins, and have 0 left.")
-  expect play(edit state, "ann", "open A2 tea") == "that costs 60 coins, and you have 0."
+  expect reply_to(edit state, "ann", "open A1 tea").ends_with("for 7 coins, and have 0 left.")
+  expect reply_to(edit state, "ann", "open A2 tea") == "No: that costs 60 coins, and you have 0."
 }
 
 test "a player who runs a bridge has no cheap shop until the last is taken down" {
   var state = new_state()
   all_ends = ["B8 D1", "B6 G4", "A8 B1"]
-  for ends in all_ends { _ = play(edit state, "ann", "bridge {ends}") }
+  for ends in all_ends { play(edit state, "ann", ["bridge {ends}"]) }
   for ends in all_ends {
-    expect play(edit state, "ann", "open A1 tea") == "that costs 60 coins, and you have 0."
-    _ = play(edit state, "ann", "unbridge {ends}")
+    expect reply_to(edit state, "ann", "open A1 tea") == "No: that costs 60 coins, and you have 0."
+    play(edit state, "ann", ["unbridge {ends}"])
   }
 
-  expect play(edit state, "ann", "open A1 tea")
+  expect reply_to(edit state, "ann", "open A1 tea")
     == "You opened tea at A1 for 0 coins, and have 0 left."
 }
 
 test "a player who runs a bridge can open a shop with their last 60 coins" {
   var state = new_state()
-  for ends in ["B8 D1", "A8 B1"] { _ = play(edit state, "ann", "bridge {ends}") }
-  expect play(edit state, "ann", "open A1 tea")
+  for ends in ["B8 D1", "A8 B1"] { play(edit state, "ann", ["bridge {ends}"]) }
+  expect reply_to(edit state, "ann", "open A1 tea")
     == "You opened tea at A1 for 60 coins, and have 0 left."
 }
 
 test "another player's bridge doesn't stand in the way of a cheap shop" {
   var state = new_state()
-  _ = play(edit state, "bo", "bridge A8 B1")
-  for line in ["open A1 tea", "open A2 silk", "close A1", "close A2"] {
-    _ = play(edit state, "ann", line)
-  }
+  play(edit state, "bo", ["bridge A8 B1"])
+  play(edit state, "ann", ["open A1 tea", "open A2 silk", "close A1", "close A2"])
 
-  expect play(edit state, "ann", "open A3 tea").lines() == [
+  expect reply_to(edit state, "ann", "open A3 tea").lines() == [
     "You opened tea at A3 for 30 coins, and have 0 left.",
     "While it's open, you can't reopen tea at A1, silk at A2.",
   ]
 }
 
-const cheap_refusal =
-  "a shop that cost less than 60 coins can't be kept together with an older one."
-
 test "closing and reopening doesn't get anyone a second shop for less than its price" {
   purse = each(0, 59, 60, 119)
   var state = new_state()
   set_coins(edit state, "ann", purse)
-  for line in ["open A1 tea", "close A1"] { _ = play(edit state, "ann", line) }
-  expect play(edit state, "ann", "open A2 silk")
+  play(edit state, "ann", ["open A1 tea", "close A1"])
+  expect reply_to(edit state, "ann", "open A2 silk")
     .ends_with("and have 0 left.\nWhile it's open, you can't reopen tea at A1.")
-  expect play(edit state, "ann", "reopen A1") == "{cheap_refusal} Close A2 first."
+  expect reply_to(edit state, "ann", "reopen A1") == "{cheap_refusal} Close A2 first."
 
   // She can still have either one.
-  _ = play(edit state, "ann", "close A2")
-  expect play(edit state, "ann", "reopen A1") == "You reopened tea at A1."
-  expect play(edit state, "ann", "reopen A2") == "{cheap_refusal} Close A1 first."
-  _ = play(edit state, "ann", "close A1")
-  expect play(edit state, "ann", "reopen A2") == "You reopened silk at A2."
+  play(edit state, "ann", ["close A2"])
+  expect reply_to(edit state, "ann", "reopen A1") == "You reopened tea at A1."
+  expect reply_to(edit state, "ann", "reopen A2") == "{cheap_refusal} Close A1 first."
+  play(edit state, "ann", ["close A1"])
+  expect reply_to(edit state, "ann", "reopen A2") == "You reopened silk at A2."
 }
 
 test "a shop that took its keeper's last 60 coins isn't a cheap one" {
   var state = new_state()
   set_coins(edit state, "ann", 120)
-  for line in ["open A1 tea", "close A1", "open A2 silk"] { _ = play(edit state, "ann", line) }
-  expect play(edit state, "ann", "reopen A1") == "You reopened tea at A1."
+  play(edit state, "ann", ["open A1 tea", "close A1", "open A2 silk"])
+  expect reply_to(edit state, "ann", "reopen A1") == "You reopened tea at A1."
 }
 
 test "a cheap shop can be reopened beside its keeper's later shops, and other players' older ones" {
   var state = new_state()
-  _ = play(edit state, "bo", "open A1 tea")
+  play(edit state, "bo", ["open A1 tea"])
   set_coins(edit state, "ann", 0)
-  _ = play(edit state, "ann", "open G4 tea")
+  play(edit state, "ann", ["open G4 tea"])
   day.end(edit state, 1)
-  for line in ["open A2 silk", "close G4", "close A2"] {
-    expect play(edit state, "ann", line).starts_with("You ")
-  }
-
+  play(edit state, "ann", ["open A2 silk", "close G4", "close A2"])
   for site in each(["G4", "A2"], ["A2", "G4"]) {
-    expect play(edit state, "ann", "reopen {site}").starts_with("You reopened")
+    expect reply_to(edit state, "ann", "reopen {site}").starts_with("You reopened")
   }
 
-  _ = play(edit state, "bo", "close A1")
-  expect play(edit state, "bo", "reopen A1") == "You reopened tea at A1."
+  play(edit state, "bo", ["close A1"])
+  expect reply_to(edit state, "bo", "reopen A1") == "You reopened tea at A1."
 }
 
 test "a player may have four shops and four bridges" {
   var state = new_state()
   set_coins(edit state, "ann", 1000)
-  for plot in ["A1", "A2", "A3", "A4"] { _ = play(edit state, "ann", "open {plot} tea") }
-  for ends in ["A5 E1", "A6 E2", "A7 E7", "A8 E8"] { _ = play(edit state, "ann", "bridge {ends}") }
+  for plot in ["A1", "A2", "A3", "A4"] { play(edit state, "ann", ["open {plot} tea"]) }
+  for ends in ["A5 E1", "A6 E2", "A7 E7", "A8 E8"] { play(edit state, "ann", ["bridge {ends}"]) }
   expect state.player("ann").coins == 1000 - 4 * 60 - 2 * 30 - 2 * 50
-  expect play(edit state, "ann", "open A5 tea") == "a player may keep 4 shops at most."
-  expect play(edit state, "ann", "bridge A8 B1") == "a player may run 4 bridges at most."
-  expect play(edit state, "bo", "bridge A8 B1").starts_with("You built")
+  expect reply_to(edit state, "ann", "open A5 tea") == "No: a player may keep 4 shops at most."
+  expect reply_to(edit state, "ann", "bridge A8 B1") == "No: a player may run 4 bridges at most."
+  expect reply_to(edit state, "bo", "bridge A8 B1").starts_with("You built")
 }
 
 test "a festival is held at your own shop, once a day, for another district" {
   var state = new_state()
-  _ = play(edit state, "ann", "open A1 tea")
-  expect play(edit state, "bo", "festival {each("A1", "B5", "A2")} H") == "you have no shop there."
-  expect play(edit state, "ann", "festival A1 A").starts_with("a raft can't be tugged")
-  expect play(edit state, "ann", "festival A1 H")
+  play(edit state, "ann", ["open A1 tea"])
+  expect reply_to(edit state, "bo", "festival {each("A1", "B5", "A2")} H")
+    == "No: you have no shop there."
+  expect reply_to(edit state, "ann", "festival A1 A").starts_with("No: a raft can't be tugged")
+  expect reply_to(edit state, "ann", "festival A1 H")
     == "You invited High Tide to a festival at A1 on day 1 for 50 coins, and have 40 left."
-  expect play(edit state, "ann", "festival A1 C") == "there's a festival there today already."
+  expect reply_to(edit state, "ann", "festival A1 C")
+    == "No: there's a festival there today already."
 }
 
 test "a festival goes on if its shop closes, and nothing is refunded" {
   var state = new_state()
-  for line in ["open A1 tea", "festival A1 H", "close A1"] { _ = play(edit state, "ann", line) }
+  play(edit state, "ann", ["open A1 tea", "festival A1 H", "close A1"])
   expect state.city.festivals == [Festival { plot: 0, guests: 7, host: "ann" }]
   expect state.player("ann").coins == 40
 }
@@ -153,22 +139,22 @@ test "a festival goes on if its shop closes, and nothing is refunded" {
 test "a player can't hold a festival where the town has one" {
   var state = new_state()
   state.city.festivals.push(Festival { plot: 0, guests: 7 })
-  _ = play(edit state, "ann", "open A1 tea")
-  expect play(edit state, "ann", "festival A1 {each("H", "C")}")
-    == "there's a festival there today already."
+  play(edit state, "ann", ["open A1 tea"])
+  expect reply_to(edit state, "ann", "festival A1 {each("H", "C")}")
+    == "No: there's a festival there today already."
 }
 
 test "only an open that succeeds ends the chance to reopen, even if it's the keeper's own" {
   var state = new_state()
-  for line in ["open A1 tea", "close A1"] { _ = play(edit state, "ann", line) }
-  _ = play(edit state, "bo", "bridge A8 B1")
+  play(edit state, "ann", ["open A1 tea", "close A1"])
+  play(edit state, "bo", ["bridge A8 B1"])
   set_coins(edit state, "bo", 59)
-  expect play(edit state, "bo", "open A1 silk") == "that costs 60 coins, and you have 59."
-  expect play(edit state, "ann", "reopen A1") == "You reopened tea at A1."
+  expect reply_to(edit state, "bo", "open A1 silk") == "No: that costs 60 coins, and you have 59."
+  expect reply_to(edit state, "ann", "reopen A1") == "You reopened tea at A1."
 
-  for line in ["close A1", "open A1 silk", "close A1"] { _ = play(edit state, "ann", line) }
-  expect play(edit state, "ann", "reopen A1") == "You reopened silk at A1."
-  expect play(edit state, "ann", "reopen A1") == "you have no shop to reopen there."
+  play(edit state, "ann", ["close A1", "open A1 silk", "close A1"])
+  expect reply_to(edit state, "ann", "reopen A1") == "You reopened silk at A1."
+  expect reply_to(edit state, "ann", "reopen A1") == "No: you have no shop to reopen there."
 }
 
 // Closing the plots that a refusal lists has to be enough, and closing fewer of them mustn't be.
@@ -179,12 +165,10 @@ fn expect_good_advice(state: State, player: Name, line: Str, refusal: Str) {
   for left_open in 0..=sites.size {
     var trial = copy state
     for i, site in sites {
-      if i != left_open {
-        expect play(edit trial, player, "close {site}").starts_with("You")
-      }
+      if i != left_open { play(edit trial, player, ["close {site}"]) }
     }
 
-    expect play(edit trial, player, line).starts_with("You") == (left_open == sites.size)
+    expect ask(trial, line, player).starts_with("You") == (left_open == sites.size)
   }
 }
 
@@ -204,18 +188,18 @@ test "random openings, closings and reopenings agree with a plain model" {
       match rng.below(5) {
         0 => {
           good = districts.charter_of(site).trades[rng.below(2)]
-          reply = play(edit state, player, "open A{site + 1} {good.name}")
+          reply = reply_to(edit state, player, "open A{site + 1} {good.name}")
           if reply.starts_with("You") {
             paid = purse - state.player(player).coins
             expect reply.lines()[1..].map(it => "{it}") == register.open(site, good, player, paid)
           }
         }
-        1 => if play(edit state, player, "close A{site + 1}").starts_with("You") {
+        1 => if reply_to(edit state, player, "close A{site + 1}").starts_with("You") {
           register.close(site)
         }
         else => {
           line = "reopen A{site + 1}"
-          reply = play(edit state, player, line)
+          reply = reply_to(edit state, player, line)
           if reply.starts_with(cheap_refusal) { expect_good_advice(state, player, line, reply) }
           expect reply == register.reopen(site, player)
           expect state.player(player).coins == purse

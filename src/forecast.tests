@@ -1,28 +1,13 @@
 import random
 import ./bridges { Bridge }
-import ./clock { Hall, Presence }
 import ./commands
 import ./day
 import ./districts { District, Good, Plot }
-import ./helpers { play_at_random, plot }
+import ./helpers { ask, play, play_at_random, plot, set_coins }
 import ./plain
 import ./players { Name }
-import ./protocol
-import ./queries
 import ./state { State }
 import ./takings
-
-with Hall = Presence.new()
-
-// Returns what a player is told, or else a visitor.
-fn ask(state: State, line: Str, asker: Name? = none) -> Text {
-  {
-    :query(query) = protocol.parse(line) else panic("{line} isn't a query")
-    queries.run(state, asker, query)
-  } catch refusal {
-    "No: {refusal.explain()}"
-  }
-}
 
 const coral_row_at_a7 = """
   As things stand, C Coral Row would wake 6.6 steps from A7 with the festival, and 13.4 without.
@@ -348,11 +333,11 @@ test "in cities with ties, a keeper is told of a closed shop just what reopening
 test "a keeper is told of a closed shop even while they can't reopen it" {
   var state = helpers.with_ann(["open G4 tea"])
   state.join("bo", "key")
-  helpers.play(edit state, "bo", ["open G6 tea"])
+  play(edit state, "bo", ["open G6 tea"])
   (purse, others) = each((0, ["A1"][..]), (240, ["A1", "A2", "A3", "A4"][..]))
-  helpers.set_coins(edit state, "ann", purse)
-  helpers.play(edit state, "ann", ["close G4"])
-  for site in others { helpers.play(edit state, "ann", ["open {site} silk"]) }
+  set_coins(edit state, "ann", purse)
+  play(edit state, "ann", ["close G4"])
+  for site in others { play(edit state, "ann", ["open {site} silk"]) }
 
   expect ask(state, "scout G4 tea", "ann").lines() == [
     "This is for your closed tea at G4, if you reopen it.",

@@ -1,11 +1,17 @@
 // Helpers that several modules' tests share.
 import random
 import ./bridges { Bridge }
+import ./clock { Hall, Presence }
 import ./commands
 import ./districts { Plot }
 import ./players { Coins, Name }
 import ./protocol
+import ./queries
+import ./refusal { Refusal }
 import ./state { State }
+
+pub const cheap_refusal =
+  "No: a shop that cost less than 60 coins can't be kept together with an older one."
 
 pub fn plot(name: Str) -> Plot {
   districts.parse_plot(name.lower_ascii()) else panic("{name} isn't a plot")
@@ -20,11 +26,34 @@ pub fn set_coins(edit state: State, name: Name, coins: Coins) {
   state.earn(name, coins)
 }
 
+// Answers a player's or a visitor's line as the server does, keeping a command's edits only if it
+// isn't refused.
+pub fn reply_to(edit state: State, sender: Name?, line: Str) -> Text {
+  var draft = copy state
+  reply = {
+    match protocol.parse(line) {
+      :query(query) => with Hall = Presence.new() { queries.run(draft, sender, query) }
+      :command(command) => commands.run(edit draft, sender else fail Refusal.not_signed_in, command)
+      else => panic("{line} needs a connection")
+    }
+  } catch refusal {
+    return "No: {refusal.explain()}"
+  }
+
+  state = draft
+  reply
+}
+
+// Returns the reply that a line would get, and leaves the city as it is.
+pub fn ask(state: State, line: Str, asker: Name? = none) -> Text {
+  var trial = copy state
+  reply_to(edit trial, asker, line)
+}
+
 // Has a player give commands, none of which may be refused.
 pub fn play(edit state: State, player: Name, lines: [Str]) {
   for line in lines {
-    :command(command) = protocol.parse(line) else panic("{line} isn't a command")
-    _ = commands.run(edit state, player, command)
+    expect reply_to(edit state, player, line).starts_with("You ")
   }
 }
 

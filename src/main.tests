@@ -4,6 +4,7 @@ import server/rules
 import server/scenarios {
   checkpoint, close, kill, power_loss, send_sigterm, set_disk_fault, start, wait, write_bytes,
 }
+import ./helpers { cheap_refusal }
 
 with scenarios
 
@@ -1021,9 +1022,6 @@ test "for anyone else, another good or a later day, a closed shop's plot is just
 }
 
 // ## Cheap shops that shut out older ones
-
-const cheap_refusal =
-  "No: a shop that cost less than 60 coins can't be kept together with an older one."
 
 test "a player is warned that a cheap shop shuts out their closed one, and told what to close" {
   with_server(() => {

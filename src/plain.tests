@@ -360,13 +360,13 @@ pub fn Register.reopen(edit self, plot: Plot, keeper: Name) -> Text {
   kept = @entries.filter(entry => entry.is_open and entry.shop.2 == keeper)
   edit entry = @entries.first_where(
     it => it.shop.0 == plot and it.shop.2 == keeper and not it.is_open
-  ) else return "you have no shop to reopen there."
-  if kept.size == 4 { return "a player may keep 4 shops at most." }
+  ) else return "No: you have no shop to reopen there."
+  if kept.size == 4 { return "No: a player may keep 4 shops at most." }
   to_close = kept
     .filter(it => it.closed_when_cheap.has(entry.id) or entry.closed_when_cheap.has(it.id))
     .map(it => "A{it.shop.0 + 1}")
   if not to_close.is_empty() {
-    return "a shop that cost less than 60 coins can't be kept together with an older one. "
+    return "No: a shop that cost less than 60 coins can't be kept together with an older one. "
       + "Close {to_close.join(", ")} first."
   }
 

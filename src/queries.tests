@@ -1,11 +1,6 @@
-import ./clock { Hall, Presence }
-import ./commands
 import ./day
 import ./favors { Favor }
-import ./helpers { bridge, play, plot, with_ann }
-import ./protocol { Command }
-
-with Hall = Presence.new()
+import ./helpers { ask, bridge, play, plot, with_ann }
 
 // The second day, in a city where Ann has a shop and a bridge, and Bo has a shop.
 fn second_day(anns_key: Str) -> State {
@@ -28,17 +23,7 @@ fn replies(state: State, reader: Name?) -> List<Text> {
     "festival C1 A", "forecast A7 C", "forecast A7 C tea", "favors", "favors A7 tea", "season",
     "champions", "reopen A8", "reopen C1",
   ]
-  lines.map(line => reply(copy state, reader, protocol.parse(line)) catch refusal {
-    refusal.explain()
-  })
-}
-
-fn reply(take state: State, reader: Name?, request: protocol.Request) -> Text {
-  match request {
-    :query(query) => run(state, reader, query)
-    :command(command) => commands.run(edit state, reader else fail Refusal.not_signed_in, command)
-    else => panic("that's for a session")
-  }
+  lines.map(line => ask(state, line, reader))
 }
 
 test "nothing that others are told depends on a player's key, or on the receipts in their dawn" {
@@ -54,7 +39,7 @@ test "nothing that others are told depends on a player's key, or on the receipts
 
 test "the list of bridges has the tolls that they go on to take" {
   var state = second_day("key")
-  listed = run(state, none, :bridges).lines()[1].words().list().map(word => "{word}")
+  listed = ask(state, "bridges").lines()[1].words().list().map(word => "{word}")
   day.end(edit state, 2)
   receipt = state.dawn?.receipts.first() else panic("Ann's bridge has a receipt")
   expect receipt.takings.coins > 0
@@ -69,16 +54,16 @@ test "the ten richest keepers are ranked, and in a tie by their names" {
   }
 
   state.earn("k", 1)
-  expect run(state, none, :top).lines().map(line => line.first_bytes(1)).join("") == "kabcdefghi"
+  expect ask(state, "top").lines().map(line => line.first_bytes(1)).join("") == "kabcdefghi"
 }
 
 test "each district is listed with what it pays, allows and wants" {
-  expect run(State.new(), none, :districts).lines()[1].words().list().join(" ")
+  expect ask(State.new(), "districts").lines()[1].words().list().join(" ")
     == "A Amber Quay 4 tea, silk bread, fish, fish, silk"
 }
 
 test "the rules say who has a cheap shop" {
-  expect run(State.new(), none, :rules)
+  expect ask(State.new(), "rules")
     .replace("\n", " ")
     .words()
     .list()
@@ -90,7 +75,7 @@ test "the rules say who has a cheap shop" {
 
 // ## Seasons
 
-fn season_lines(state: State) -> List<Text> { run(state, none, :season).lines().map(it => "{it}") }
+fn season_lines(state: State) -> List<Text> { ask(state, "season").lines().map(it => "{it}") }
 
 test "a season is ten days" {
   (today, heading) = each(
@@ -107,7 +92,7 @@ test "a season is ten days" {
 test "a keeper gains what each district that favors their shop pays, and the town gains nothing" {
   var state = with_ann(["open A7 tea", "festival A7 C"])
   day.end(edit state, 1)
-  expect run(state, "ann", :me) == "ann has 94 coins, and keeps tea at A7.\nRenown this season: 6."
+  expect ask(state, "me", "ann") == "ann has 94 coins, and keeps tea at A7.\nRenown this season: 6."
   expect season_lines(state) == ["Season 1, day 2 of 10.", "ann  6"]
 }
 
@@ -122,7 +107,7 @@ test "renown outlasts the shop that won it" {
   for today in 1..=2 {
     day.end(edit state, today)
     expect season_lines(state) == ["Season 1, day {today + 1} of 10.", "ann  1"]
-    expect run(state, none, :top) == "Nobody keeps a shop or a bridge yet."
+    expect ask(state, "top") == "Nobody keeps a shop or a bridge yet."
   }
 }
 
@@ -142,7 +127,7 @@ test "those who tie share a season, and nobody wins one without renown" {
   set_time_limit(120s)
   var state = State.new()
   for name in ["bo", "ann"] { state.join(Name(name), "key") }
-  expect run(state, none, :champions) == "No season has ended yet."
+  expect ask(state, "champions") == "No season has ended yet."
   for today in 1..=19 { day.end(edit state, today) }
   play(edit state, "bo", ["open B2 bread"])
   play(edit state, "ann", ["open C3 fish"])
@@ -150,7 +135,7 @@ test "those who tie share a season, and nobody wins one without renown" {
 
   keepers = state.dawn?.favors.map(favor => favor.shop.keeper()) else panic("no dawn")
   expect keepers == ["bo", "ann", "(town)", "(town)", "(town)", "bo", "(town)", "ann"]
-  expect run(state, none, :champions)
+  expect ask(state, "champions")
     == "Season 2 went to ann and bo, with 6 renown.\nSeason 1 went to nobody."
 }
 
@@ -158,7 +143,7 @@ test "everyone with the most renown is champion, however many they are, and nobo
   var state = State.new()
   state.standings.add("lkjihgfedcbazlkjihgfedcba".char_list().map(it => amber_favor(Name("{it}"))))
   state.settle(1)
-  expect run(state, none, :champions)
+  expect ask(state, "champions")
     == "Season 1 went to {"abcdefghijkl".char_list().map(it => "{it}").join(" and ")}, with 8 renown."
 }
 
@@ -169,24 +154,24 @@ test "the latest ten results are listed, newest first" {
     state.settle(season)
   }
 
-  expect run(state, none, :champions)
+  expect ask(state, "champions")
     == List.filled_by(10, i => "Season {12 - i} went to p{12 - i}, with 4 renown.").join("\n")
 }
 
 test "the help and the rules say how to win" {
-  forms = run(State.new(), none, :help).lines().map(line => "{line.cut_text("  ").0}")
+  forms = ask(State.new(), "help").lines().map(line => "{line.cut_text("  ").0}")
   expect forms.has(each("season", "champions", "favors", "favors PLOT GOOD"))
 
-  rules = run(State.new(), none, :rules).replace("\n", " ").words().list().join(" ")
+  rules = ask(State.new(), "rules").replace("\n", " ").words().list().join(" ")
   expect rules.contains("each district favors one shop on another raft")
   expect rules.contains("gains renown equal to what the district pays")
   expect rules.contains("A season is 10 days.") and rules.contains("most renown is champion")
 }
 
 test "the help and the rules say how to reopen a shop" {
-  expect run(State.new(), none, :help).contains("\nreopen PLOT ")
+  expect ask(State.new(), "help").contains("\nreopen PLOT ")
 
-  rules = run(State.new(), none, :rules).replace("\n", " ").words().list().join(" ")
+  rules = ask(State.new(), "rules").replace("\n", " ").words().list().join(" ")
   expect rules.contains(
     "A shop that you closed today can be reopened for nothing, as old as it was, until dusk or until anyone opens another on its plot."
   )
