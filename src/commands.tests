@@ -1,17 +1,11 @@
 import random
 import ./day
 import ./districts { Plot }
-import ./helpers { ask, cheap_refusal, play, reply_to, set_coins }
+import ./helpers { ask, cheap_refusal, new_game, play, reply_to, set_coins }
 import ./plain
 
-fn new_state() -> State {
-  var state = State.new()
-  for name in ["ann", "bo"] { state.join(Name(name), "key") }
-  state
-}
-
 test "a shop needs a free plot, in a district that allows its trade" {
-  var state = new_state()
+  var state = new_game()
   expect reply_to(edit state, "ann", "open A1 fish")
     == "No: Amber Quay only allows tea and silk shops."
   expect reply_to(edit state, "ann", "open B5 rope") == "No: there's a shop there already."
@@ -21,8 +15,7 @@ test "a shop needs a free plot, in a district that allows its trade" {
 }
 
 test "only its owner can close a shop" {
-  var state = new_state()
-  play(edit state, "ann", ["open A1 tea"])
+  var state = new_game(["open A1 tea"])
   expect reply_to(edit state, "bo", "close {each("A1", "B5", "A2")}")
     == "No: you have no shop there."
   expect reply_to(edit state, "ann", "close A1") == "You closed tea at A1."
@@ -30,14 +23,14 @@ test "only its owner can close a shop" {
 }
 
 test "a player who owns nothing can always afford one shop, but not two" {
-  var state = new_state()
+  var state = new_game()
   set_coins(edit state, "ann", 7)
   expect reply_to(edit state, "ann", "open A1 tea").ends_with("for 7 coins, and have 0 left.")
   expect reply_to(edit state, "ann", "open A2 tea") == "No: that costs 60 coins, and you have 0."
 }
 
 test "a player who runs a bridge has no cheap shop until the last is taken down" {
-  var state = new_state()
+  var state = new_game()
   all_ends = ["B8 D1", "B6 G4", "A8 B1"]
   for ends in all_ends { play(edit state, "ann", ["bridge {ends}"]) }
   for ends in all_ends {
@@ -50,14 +43,13 @@ test "a player who runs a bridge has no cheap shop until the last is taken down"
 }
 
 test "a player who runs a bridge can open a shop with their last 60 coins" {
-  var state = new_state()
-  for ends in ["B8 D1", "A8 B1"] { play(edit state, "ann", ["bridge {ends}"]) }
+  var state = new_game(["bridge B8 D1", "bridge A8 B1"])
   expect reply_to(edit state, "ann", "open A1 tea")
     == "You opened tea at A1 for 60 coins, and have 0 left."
 }
 
 test "another player's bridge doesn't stand in the way of a cheap shop" {
-  var state = new_state()
+  var state = new_game()
   play(edit state, "bo", ["bridge A8 B1"])
   play(edit state, "ann", ["open A1 tea", "open A2 silk", "close A1", "close A2"])
 
@@ -69,7 +61,7 @@ test "another player's bridge doesn't stand in the way of a cheap shop" {
 
 test "closing and reopening doesn't get anyone a second shop for less than its price" {
   purse = each(0, 59, 60, 119)
-  var state = new_state()
+  var state = new_game()
   set_coins(edit state, "ann", purse)
   play(edit state, "ann", ["open A1 tea", "close A1"])
   expect reply_to(edit state, "ann", "open A2 silk")
@@ -85,14 +77,14 @@ test "closing and reopening doesn't get anyone a second shop for less than its p
 }
 
 test "a shop that took its keeper's last 60 coins isn't a cheap one" {
-  var state = new_state()
+  var state = new_game()
   set_coins(edit state, "ann", 120)
   play(edit state, "ann", ["open A1 tea", "close A1", "open A2 silk"])
   expect reply_to(edit state, "ann", "reopen A1") == "You reopened tea at A1."
 }
 
 test "a cheap shop can be reopened beside its keeper's later shops, and other players' older ones" {
-  var state = new_state()
+  var state = new_game()
   play(edit state, "bo", ["open A1 tea"])
   set_coins(edit state, "ann", 0)
   play(edit state, "ann", ["open G4 tea"])
@@ -107,7 +99,7 @@ test "a cheap shop can be reopened beside its keeper's later shops, and other pl
 }
 
 test "a player may have four shops and four bridges" {
-  var state = new_state()
+  var state = new_game()
   set_coins(edit state, "ann", 1000)
   for plot in ["A1", "A2", "A3", "A4"] { play(edit state, "ann", ["open {plot} tea"]) }
   for ends in ["A5 E1", "A6 E2", "A7 E7", "A8 E8"] { play(edit state, "ann", ["bridge {ends}"]) }
@@ -118,8 +110,7 @@ test "a player may have four shops and four bridges" {
 }
 
 test "a festival is held at your own shop, once a day, for another district" {
-  var state = new_state()
-  play(edit state, "ann", ["open A1 tea"])
+  var state = new_game(["open A1 tea"])
   expect reply_to(edit state, "bo", "festival {each("A1", "B5", "A2")} H")
     == "No: you have no shop there."
   expect reply_to(edit state, "ann", "festival A1 A").starts_with("No: a raft can't be tugged")
@@ -130,14 +121,13 @@ test "a festival is held at your own shop, once a day, for another district" {
 }
 
 test "a festival goes on if its shop closes, and nothing is refunded" {
-  var state = new_state()
-  play(edit state, "ann", ["open A1 tea", "festival A1 H", "close A1"])
+  state = new_game(["open A1 tea", "festival A1 H", "close A1"])
   expect state.city.festivals == [Festival { plot: 0, guests: 7, host: "ann" }]
   expect state.player("ann").coins == 40
 }
 
 test "a player can't hold a festival where the town has one" {
-  var state = new_state()
+  var state = new_game()
   state.city.festivals.push(Festival { plot: 0, guests: 7 })
   play(edit state, "ann", ["open A1 tea"])
   expect reply_to(edit state, "ann", "festival A1 {each("H", "C")}")
@@ -145,8 +135,7 @@ test "a player can't hold a festival where the town has one" {
 }
 
 test "only an open that succeeds ends the chance to reopen, even if it's the keeper's own" {
-  var state = new_state()
-  play(edit state, "ann", ["open A1 tea", "close A1"])
+  var state = new_game(["open A1 tea", "close A1"])
   play(edit state, "bo", ["bridge A8 B1"])
   set_coins(edit state, "bo", 59)
   expect reply_to(edit state, "bo", "open A1 silk") == "No: that costs 60 coins, and you have 59."
@@ -175,7 +164,7 @@ fn expect_good_advice(state: State, player: Name, line: Str, refusal: Str) {
 // Two players contend for the plots of raft A, each of them rich or poor.
 test "random openings, closings and reopenings agree with a plain model" {
   set_time_limit(120s)
-  var state = new_state(), register = plain.Register.new(), rng = random.new(each(0..12))
+  var state = new_game(), register = plain.Register.new(), rng = random.new(each(0..12))
   for today in 1..=3 {
     for name in ["ann", "bo"] {
       set_coins(edit state, Name(name), [0, 150, 2000][rng.below(3)])

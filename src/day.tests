@@ -1,21 +1,14 @@
 import random
 import ./dawn { Move }
 import ./gazette
-import ./helpers { bridge, play_at_random, plot, set_coins }
+import ./helpers { bridge, names, new_game, play_at_random, plot, set_coins }
 import ./layout
 import ./plain
-import ./players
 import ./takings { Takings }
 
-fn state_with_ann(coins: players.Coins) -> State {
-  var state = State.new()
-  state.join("ann", "key")
-  set_coins(edit state, "ann", coins)
-  state
-}
-
 test "a day pays its sales and tolls once, less the rent, however often it's ended" {
-  var state = state_with_ann(0)
+  var state = new_game()
+  set_coins(edit state, "ann", 0)
   shop = state.city.add_shop("ann", plot("A8"), :silk)
   _ = state.city.add_bridge(bridge("G1", "B8"))
   today = trips.of_day(state.city)
@@ -31,7 +24,8 @@ test "a day pays its sales and tolls once, less the rent, however often it's end
 }
 
 test "a season's last night counts for it, and is settled once, however often it's ended" {
-  var state = state_with_ann(0)
+  var state = new_game()
+  set_coins(edit state, "ann", 0)
   _ = state.city.add_shop("ann", plot("A8"), :silk)
   state.city.day = 30
   for _ in 0..2 {
@@ -44,8 +38,8 @@ test "a season's last night counts for it, and is settled once, however often it
 test "a shop closes if its keeper can't pay the rent" {
   // With rivals on every side, the only customer is the household at D3, which spends 1 coin.
   purse = each(8, 9)
-  var state = state_with_ann(purse)
-  state.join("bo", "key")
+  var state = new_game()
+  set_coins(edit state, "ann", purse)
   for neighbor in ["D1", "D5"] { _ = state.city.add_shop("bo", plot(neighbor), :rope) }
   _ = state.city.add_shop("ann", plot("D3"), :rope)
   end(edit state, 1)
@@ -57,8 +51,8 @@ test "a shop closes if its keeper can't pay the rent" {
 
 test "a shop that was reopened isn't the newest when the rent runs short" {
   // With rivals on every side, Ann's shops take 2 coins between them.
-  var state = state_with_ann(8)
-  state.join("bo", "key")
+  var state = new_game()
+  set_coins(edit state, "ann", 8)
   for site in ["D1", "D5", "D6", "D7"] { _ = state.city.add_shop("bo", plot(site), :rope) }
   older = state.city.add_shop("ann", plot("D3"), :rope)
   _ = state.city.close_shop("ann", older.plot)
@@ -78,7 +72,8 @@ test "the town's stalls stay open, and the rafts move, with no players at all" {
 
 test "a festival tugs a wealthy district closer, and wins its custom" {
   has_festival = each(false, true)
-  var state = state_with_ann(0)
+  var state = new_game()
+  set_coins(edit state, "ann", 0)
   shop = state.city.add_shop("ann", plot("C1"), :fish)
   end(edit state, 1)
   state.city.festivals.clear()  // The town's own would pull too.
@@ -93,7 +88,8 @@ test "a festival tugs a wealthy district closer, and wins its custom" {
 }
 
 test "a festival's guests buy nothing" {
-  var state = state_with_ann(0)
+  var state = new_game()
+  set_coins(edit state, "ann", 0)
   shop = state.city.add_shop("ann", plot("A8"), :silk)
   state.city.add_festival(city.Festival { plot: shop.plot, guests: 7, host: "ann" })
   end(edit state, 1)
@@ -139,7 +135,7 @@ fn expect_honest_night(dusk: city.City, dawn: Dawn, morning: city.City) {
   expect dawn.favors == plain.favorites(position, dusk.shops)
 }
 
-fn expect_honest_takings(dusk: State, dawn: Dawn, morning: State, names: [players.Name]) {
+fn expect_honest_takings(dusk: State, dawn: Dawn, morning: State) {
   walks = plain.walks_of_day(dusk.city)
   routes = plain.checked_routes(dusk.city, trips.of_day(dusk.city))
   for owner in names {
@@ -182,8 +178,7 @@ fn expect_honest_takings(dusk: State, dawn: Dawn, morning: State, names: [player
 
 test "random games agree with a plain model" {
   set_time_limit(120s)
-  var state = State.new(), rng = random.new(each(0..8))
-  for i in 0..3 { state.join(players.Name("p{i}"), "key") }
+  var state = new_game(), rng = random.new(each(0..8))
   var won = List<favors.Favor>(), results = List<(seasons.Season, seasons.Result)>()
   for today in 1..=11 {
     play_at_random(edit state, edit rng)
@@ -192,33 +187,31 @@ test "random games agree with a plain model" {
 
     dawn = state.dawn else panic("no dawn")
     expect state.city.festivals == city.town_festivals(today + 1)
-    expect not gazette.report(state, "p0").contains("\n\n")
+    expect not gazette.report(state, "ann").contains("\n\n")
     expect_honest_night(dusk.city, dawn, state.city)
-    expect_honest_takings(dusk, dawn, state, ["p0", "p1", "p2"])
+    expect_honest_takings(dusk, dawn, state)
 
     won.extend(dawn.favors)
     if today == 10 {
-      results.push((1, plain.result(won, ["p0", "p1", "p2"])))
+      results.push((1, plain.result(won, names)))
       won.clear()
     }
 
     expect state.results.all().to_list() == results
-    for name in ["p0", "p1", "p2"] {
-      expect state.standings.of(Name(name)) == plain.renown(won, Name(name))
-    }
+    for name in names { expect state.standings.of(name) == plain.renown(won, name) }
   }
 }
 
 test "where two bridges are as short a way as each other, a trip pays at just one" {
-  var state = state_with_ann(0)
-  state.join("bo", "key")
+  var state = new_game()
+  set_coins(edit state, "ann", 0)
   for built in [bridge("A5", "E1", "ann"), bridge("A6", "E2", "bo")] {
     _ = state.city.add_bridge(built)
   }
 
   dusk = copy state
   end(edit state, 1)
-  expect_honest_takings(dusk, state.dawn else panic("no dawn"), state, ["ann", "bo"])
+  expect_honest_takings(dusk, state.dawn else panic("no dawn"), state)
 
   // The only other way between A and E is a climb, so every trip between them takes a bridge.
   across = trips.of_day(dusk.city)
@@ -229,12 +222,12 @@ test "where two bridges are as short a way as each other, a trip pays at just on
 
 test "tolls and every shop's sales come in before any rent, and the newest shops close" {
   // With rivals on every side, each of Ann's shops sells only to its own household.
-  var state = state_with_ann(each(0, 7, 8, 18))
-  state.join("bo", "key")
+  var state = new_game()
+  set_coins(edit state, "ann", each(0, 7, 8, 18))
   for site in ["D3", "D8"] { _ = state.city.add_shop("ann", plot(site), :rope) }
   for site in ["D1", "D5", "D6", "D7"] { _ = state.city.add_shop("bo", plot(site), :rope) }
   if each(false, true) { _ = state.city.add_bridge(bridge("A5", "E1")) }
   dusk = copy state
   end(edit state, 1)
-  expect_honest_takings(dusk, state.dawn else panic("no dawn"), state, ["ann", "bo"])
+  expect_honest_takings(dusk, state.dawn else panic("no dawn"), state)
 }

@@ -1,9 +1,8 @@
 import random
 import ./bridges { Bridge }
 import ./commands
-import ./day
 import ./districts { District, Good, Plot }
-import ./helpers { ask, play, play_at_random, plot, set_coins }
+import ./helpers { ask, names, new_game, next_morning, play, play_at_random, plot, set_coins }
 import ./plain
 import ./players { Name }
 import ./state { State }
@@ -27,9 +26,7 @@ test "a forecast for an empty plot counts the shop, and so depends on its good" 
 }
 
 test "once the shop is open, the same forecast is asked for without its good" {
-  var state = State.new()
-  state.join("ann", "key")
-  _ = commands.run(edit state, "ann", :open(plot("A7"), :tea))
+  state = new_game(["open A7 tea"])
   expect ask(state, "forecast A7 C") == coral_row_at_a7
   expect ask(state, "forecast A7 C tea") == "No: there's a shop there already."
 }
@@ -85,12 +82,8 @@ test "favors can count a new shop, and are the same once it's open" {
   expected[0] = "A Amber Quay would favor bread at B5, 7.0 steps away."
   expected[1] = "B Bellmoor would favor tea at A7, 6.5 steps away."
   expected[4] = "E Eel Corner would favor tea at A7, 6.3 steps away."
-  var state = State.new()
-  expect ask(state, "favors A7 tea") == expected.join("\n")
-
-  state.join("ann", "key")
-  _ = commands.run(edit state, "ann", :open(plot("A7"), :tea))
-  expect ask(state, "favors") == expected.join("\n")
+  expect ask(State.new(), "favors A7 tea") == expected.join("\n")
+  expect ask(new_game(["open A7 tea"]), "favors") == expected.join("\n")
 }
 
 test "favors for a new shop are refused as a scout is" {
@@ -106,12 +99,6 @@ test "favors for a new shop are refused as a scout is" {
 fn average_text(city: City, festival: Festival) -> Text {
   steps = plain.Distances(city.layout, city.bridges).to(festival.plot)
   (F64(steps[8 * festival.guests..8 * festival.guests + 8].sum()) / 8.0).to_fixed(1)
-}
-
-fn next_morning(dusk: State) -> State {
-  var state = copy dusk
-  day.end(edit state, dusk.city.day)
-  state
 }
 
 // Has the host pay for a festival, and tells of the night with it and the night without.
@@ -167,9 +154,7 @@ fn foretold(morning: State) -> List<Text> {
 test "a forecast has what the night does with the festival and without, and why a raft would stay" {
   set_time_limit(120s)
   festival = Festival { plot: plot("A1"), guests: each(1..8) }
-  var state = State.new()
-  state.join("ann", "key")
-  _ = state.city.add_shop("ann", festival.plot, :tea)
+  state = new_game(["open A1 tea"])
   expect describe(state.city, festival) == what_happens(state, "ann", festival)
 }
 
@@ -207,8 +192,7 @@ test "in any city, a forecast, a scout and favors say what opening the shop woul
   seed: Int,
 ) {
   set_time_limit(120s)
-  var state = State.new(), rng = random.new(seed)
-  for i in 0..3 { state.join(Name("p{i}"), "key") }
+  var state = new_game(), rng = random.new(seed)
   play_at_random(edit state, edit rng)
   for _ in 0..rng.below(3) {
     state = next_morning(state)
@@ -226,13 +210,11 @@ test "in any city, a forecast, a scout and favors say what opening the shop woul
 
 // A new city, in which each of three players runs up to four bridges.
 fn city_of_bridges(edit rng: random.Rng) -> State {
-  var state = State.new()
+  var state = new_game()
   sites = List
-    .filled_by(64 * 64, i => Bridge { from: i / 64, to: i % 64, owner: "p0" })
+    .filled_by(64 * 64, i => Bridge { from: i / 64, to: i % 64, owner: "ann" })
     .filter(bridge => bridge.span(state.city.layout) is not none)
-  for i in 0..3 {
-    owner = Name("p{i}")
-    state.join(owner, "key")
+  for owner in names {
     for site in rng.sample(sites, 4) {
       _ = state.city.add_bridge(Bridge { ..site, owner }) catch :bridged_already { continue }
     }
@@ -253,8 +235,8 @@ test "in cities with many bridges, a festival breaks and spares just those that 
     question = "forecast {districts.plot_name(site)} {districts.letter(festival.guests)}"
     promise = ask(state, "{question} {good.name}")
 
-    _ = commands.run(edit state, "p0", :open(site, good))
-    expect promise == what_happens(state, "p0", festival) and ask(state, question) == promise
+    _ = commands.run(edit state, "ann", :open(site, good))
+    expect promise == what_happens(state, "ann", festival) and ask(state, question) == promise
     told.add(promise)
   }
 
@@ -267,18 +249,15 @@ test "in cities with many bridges, a festival breaks and spares just those that 
 // Three players fill a raft with shops of one good, so that their ages decide some ties. Then they
 // close some, in any order.
 fn city_of_rivals(edit rng: random.Rng) -> State {
-  var state = State.new()
-  for i in 0..3 {
-    state.join(Name("p{i}"), "key")
-    state.earn(Name("p{i}"), 1000)
-  }
+  var state = new_game()
+  for name in names { state.earn(name, 1000) }
 
   raft = District(rng.below(8))
   good = districts.charters[raft].trades[rng.below(2)]
   sites = districts.plots_of(raft).filter(site => state.city.shop_at(site) is none)
   opened = rng.sample(sites, 7)
   for i, site in opened {
-    _ = commands.run(edit state, Name("p{i % 3}"), :open(site, good))
+    _ = commands.run(edit state, names[i % 3], :open(site, good))
   }
 
   for site in rng.sample(opened, 3) {
@@ -331,8 +310,7 @@ test "in cities with ties, a keeper is told of a closed shop just what reopening
 }
 
 test "a keeper is told of a closed shop even while they can't reopen it" {
-  var state = helpers.with_ann(["open G4 tea"])
-  state.join("bo", "key")
+  var state = new_game(["open G4 tea"])
   play(edit state, "bo", ["open G6 tea"])
   (purse, others) = each((0, ["A1"][..]), (240, ["A1", "A2", "A3", "A4"][..]))
   set_coins(edit state, "ann", purse)
@@ -344,5 +322,5 @@ test "a keeper is told of a closed shop even while they can't reopen it" {
     "Today tea at G4 would take 98 coins. Customers: C 6, D 8, E 8, H 16.",
   ]
 
-  expect commands.run(edit state, "ann", :reopen(plot("G4"))) fails _
+  expect ask(state, "reopen G4", "ann").starts_with("No: ")
 }

@@ -1,20 +1,14 @@
 import ./dawn { Pull }
-import ./day
-import ./helpers { bridge, plot, with_ann }
+import ./helpers { new_game, next_morning, plot }
 import ./takings { Takings }
 
-fn second_day() -> State {
-  var state = State.new()
-  state.join("ann", "key")
-  _ = state.city.add_shop("ann", plot("A8"), :silk)
-  _ = state.city.add_bridge(bridge("A8", "E8"))
-  _ = state.city.add_bridge(bridge("D7", "H3"))
-  day.end(edit state, 1)
-  state
+// A morning on which rafts have moved, and one has broken a bridge of Ann's.
+fn after_a_break() -> State {
+  next_morning(new_game(["open A8 silk", "bridge A8 E8", "bridge D7 H3"]))
 }
 
 test "the dawn map shows where a raft was, and which way it went" {
-  lines = report(second_day(), none).lines()
+  lines = report(after_a_break(), none).lines()
   expect lines[0] == "Dawn of day 2. Yesterday residents made 214 trips."
   expect lines[10] == " ~e~ ~e~|E5f E6> E7> E8>| . |D3< D4r|~d~ ~d~  ."
 }
@@ -28,15 +22,15 @@ test "a move's reasons add up to what it saved" {
         It broke ann's bridge A8-E8.
     D Dredgers slid 2 west, which cuts the day's trips from 2077 steps to 1981.
     """
-  expect report(second_day(), none).contains(expected)
+  expect report(after_a_break(), none).contains(expected)
 }
 
 test "every raft is explained, and readers get only their own takings" {
-  text = report(second_day(), "ann")
+  text = report(after_a_break(), "ann")
   for district in 0..8 { expect text.count("\n{districts.title(district)} s") == 1 }
 
   expect text.ends_with("Your silk shop at A8 took 80 coins from 32 trips, and paid 10 in rent.\n")
-  expect not report(second_day(), each(none, some("bo"))).contains("Your")
+  expect not report(after_a_break(), each(none, some("bo"))).contains("Your")
 }
 
 fn describe_slide(east: Int, south: Int, pulls: [Pull] = []) -> Text {
@@ -105,7 +99,7 @@ test "a receipt says whether rent was due, and whether it was paid" {
 }
 
 test "the dawn lists the moves in order, the rafts that stayed, the favors and the festivals" {
-  state = second_day()
+  state = after_a_break()
   rafts = state.dawn?.rafts else panic("no dawn")
   moved = rafts.filter(raft => raft.outcome is :moved(_))
   stayed = rafts.filter(raft => raft.outcome is :stayed(_))
@@ -129,7 +123,7 @@ test "festivals are listed with their hosts" {
 }
 
 test "arrows and wakes are shown and explained only if a raft moved" {
-  var state = second_day()
+  var state = after_a_break()
   expect report(state, none).contains("Arrows mark")
 
   edit news = state.dawn else panic("no dawn")
@@ -141,9 +135,7 @@ test "arrows and wakes are shown and explained only if a raft moved" {
 
 // The first dawn, in a new city where Ann has typed these lines.
 fn first_dawn(lines: [Str], reader: Name? = none) -> Text {
-  var state = with_ann(lines)
-  day.end(edit state, 1)
-  report(state, reader)
+  report(next_morning(new_game(lines)), reader)
 }
 
 test "every reader sees each district's favor" {

@@ -3,12 +3,16 @@ import random
 import ./bridges { Bridge }
 import ./clock { Hall, Presence }
 import ./commands
+import ./day
 import ./districts { Plot }
 import ./players { Coins, Name }
 import ./protocol
 import ./queries
 import ./refusal { Refusal }
 import ./state { State }
+
+// The players of a `new_game`.
+pub const names: List<Name> = ["ann", "bo", "cy"]
 
 pub const cheap_refusal =
   "No: a shop that cost less than 60 coins can't be kept together with an older one."
@@ -57,18 +61,27 @@ pub fn play(edit state: State, player: Name, lines: [Str]) {
   }
 }
 
-// A new city, in which Ann has joined and given these commands.
-pub fn with_ann(lines: [Str]) -> State {
+// A new city, which three players have joined, and in which Ann has given these commands.
+pub fn new_game(anns_lines: [Str] = [], anns_key: Str = "key") -> State {
   var state = State.new()
-  state.join("ann", "key")
-  play(edit state, "ann", lines)
+  for name in names {
+    state.join(name, if name == "ann" { anns_key } else { "key" })
+  }
+
+  play(edit state, "ann", anns_lines)
   state
 }
 
-// Has three players try things at random, many of which are refused.
+pub fn next_morning(dusk: State) -> State {
+  var state = copy dusk
+  day.end(edit state, dusk.city.day)
+  state
+}
+
+// Has the players try things at random, many of which are refused.
 pub fn play_at_random(edit state: State, edit rng: random.Rng) {
   for _ in 0..rng.below(12) {
-    player = Name("p{rng.below(3)}")
+    player = names[rng.below(3)]
     site = Plot(rng.below(64))
     own_site = rng.choice(state.city.shops.filter(shop => shop.owner == player))?.plot else site
     command: protocol.Command = match rng.below(8) {

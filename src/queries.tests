@@ -1,17 +1,12 @@
 import ./day
 import ./favors { Favor }
-import ./helpers { ask, bridge, play, plot, with_ann }
+import ./helpers { ask, new_game, next_morning, play, plot }
 
-// The second day, in a city where Ann has a shop and a bridge, and Bo has a shop.
-fn second_day(anns_key: Str) -> State {
-  var state = State.new()
-  state.join("ann", anns_key)
-  state.join("bo", "key")
-  _ = state.city.add_shop("ann", plot("A8"), :silk)
-  _ = state.city.add_bridge(bridge("G1", "B8"))
-  _ = state.city.add_shop("bo", plot("C1"), :fish)
-  day.end(edit state, 1)
-  state
+// A morning on which Ann has receipts for a shop and a bridge, and Bo has one for a shop.
+fn with_receipts(anns_key: Str) -> State {
+  var state = new_game(["open A8 silk", "bridge G1 B8"], anns_key)
+  play(edit state, "bo", ["open C1 fish"])
+  next_morning(state)
 }
 
 // Returns all that someone is told if they try every kind of request, including the refusals.
@@ -28,8 +23,8 @@ fn replies(state: State, reader: Name?) -> List<Text> {
 
 test "nothing that others are told depends on a player's key, or on the receipts in their dawn" {
   set_time_limit(120s)
-  state = second_day("one key")
-  var other = second_day("another")
+  state = with_receipts("one key")
+  var other = with_receipts("another")
   edit news = other.dawn else panic("no dawn")
   news.receipts.retain(receipt => receipt.owner != "ann")
 
@@ -38,7 +33,7 @@ test "nothing that others are told depends on a player's key, or on the receipts
 }
 
 test "the list of bridges has the tolls that they go on to take" {
-  var state = second_day("key")
+  var state = with_receipts("key")
   listed = ask(state, "bridges").lines()[1].words().list().map(word => "{word}")
   day.end(edit state, 2)
   receipt = state.dawn?.receipts.first() else panic("Ann's bridge has a receipt")
@@ -90,20 +85,18 @@ test "a season is ten days" {
 }
 
 test "a keeper gains what each district that favors their shop pays, and the town gains nothing" {
-  var state = with_ann(["open A7 tea", "festival A7 C"])
-  day.end(edit state, 1)
+  state = next_morning(new_game(["open A7 tea", "festival A7 C"]))
   expect ask(state, "me", "ann") == "ann has 94 coins, and keeps tea at A7.\nRenown this season: 6."
   expect season_lines(state) == ["Season 1, day 2 of 10.", "ann  6"]
 }
 
 test "a favor that's lost in a tie brings no renown" {
-  var state = with_ann(["open A7 silk"])
-  day.end(edit state, 1)
+  state = next_morning(new_game(["open A7 silk"]))
   expect season_lines(state) == ["Season 1, day 2 of 10.", "ann  2"]
 }
 
 test "renown outlasts the shop that won it" {
-  var state = with_ann(["open A1 tea", "open A2 silk", "close A1", "close A2", "open G1 tea"])
+  var state = new_game(["open A1 tea", "open A2 silk", "close A1", "close A2", "open G1 tea"])
   for today in 1..=2 {
     day.end(edit state, today)
     expect season_lines(state) == ["Season 1, day {today + 1} of 10.", "ann  1"]
@@ -125,8 +118,7 @@ test "the ten with the most renown are ranked, and in a tie by their names" {
 
 test "those who tie share a season, and nobody wins one without renown" {
   set_time_limit(120s)
-  var state = State.new()
-  for name in ["bo", "ann"] { state.join(Name(name), "key") }
+  var state = new_game()
   expect ask(state, "champions") == "No season has ended yet."
   for today in 1..=19 { day.end(edit state, today) }
   play(edit state, "bo", ["open B2 bread"])
