@@ -1,6 +1,6 @@
 import random
 import ./day
-import ./districts { Plot }
+import ./districts { Plot, plot_name }
 import ./helpers { ask, cheap_refusal, new_game, play, reply_to, set_coins }
 import ./plain
 
@@ -161,9 +161,11 @@ fn expect_good_advice(state: State, player: Name, line: Str, refusal: Str) {
   }
 }
 
-// Two players contend for the plots of raft A, each of them rich or poor.
+// Two players contend for eight plots, each of them rich or poor.
 test "random openings, closings and reopenings agree with a plain model" {
   set_time_limit(120s)
+  (one_raft, every_raft) = (districts.plots_of(0), List.filled_by(8, raft => Plot(8 * raft)))
+  sites = each(one_raft, every_raft)
   var state = new_game(), register = plain.Register.new(), rng = random.new(each(0..12))
   for today in 1..=3 {
     for name in ["ann", "bo"] {
@@ -172,22 +174,22 @@ test "random openings, closings and reopenings agree with a plain model" {
 
     for _ in 0..400 {
       player = Name(["ann", "bo"][rng.below(2)])
-      site = Plot(rng.below(8))
+      site = sites[rng.below(8)]
       purse = state.player(player).coins
       match rng.below(5) {
         0 => {
           good = districts.charter_of(site).trades[rng.below(2)]
-          reply = reply_to(edit state, player, "open A{site + 1} {good.name}")
+          reply = reply_to(edit state, player, "open {plot_name(site)} {good.name}")
           if reply.starts_with("You") {
             paid = purse - state.player(player).coins
             expect reply.lines()[1..].map(it => "{it}") == register.open(site, good, player, paid)
           }
         }
-        1 => if reply_to(edit state, player, "close A{site + 1}").starts_with("You") {
+        1 => if reply_to(edit state, player, "close {plot_name(site)}").starts_with("You") {
           register.close(site)
         }
         else => {
-          line = "reopen A{site + 1}"
+          line = "reopen {plot_name(site)}"
           reply = reply_to(edit state, player, line)
           if reply.starts_with(cheap_refusal) { expect_good_advice(state, player, line, reply) }
           expect reply == register.reopen(site, player)
@@ -196,8 +198,7 @@ test "random openings, closings and reopenings agree with a plain model" {
       }
 
       expect state.city.shops[..5] == shops.town_stalls
-      expect state.city.shops[5..].map(it => (it.plot, it.good, it.owner else panic("no keeper")))
-        == register.open_shops()
+      register.expect_open(state.city.shops[5..])
     }
 
     at_dusk = state.city.shops.map(shop => shop.plot)

@@ -3,7 +3,7 @@
 import ./bridges { Bridge }
 import ./city { City }
 import ./dawn { Move, Outcome, Pull }
-import ./districts { Good, Plot, Square }
+import ./districts { Good, Plot, Square, plot_name }
 import ./favors { Favor }
 import ./layout { Layout }
 import ./players { Name }
@@ -326,54 +326,65 @@ pub fn result(won: [Favor], names: [Name]) -> Result {
 
 // A shop that's open or may be reopened. `closed_when_cheap` has the ids of those that its keeper
 // had closed when they bought this one, if they paid less than 60 coins.
-data Entry { id: Int, shop: (Plot, Good, Name), is_open: Bool, closed_when_cheap: List<Int> }
+data Entry {
+  id: Int,
+  plot: Plot,
+  good: Good,
+  keeper: Name,
+  is_open: Bool = true,
+  closed_when_cheap: List<Int>,
+}
+
+fn Entry.name(self) -> Text { "{@good.name} at {plot_name(@plot)}" }
 
 // The players' shops, oldest first. Closing one only marks it, so it never leaves its place.
 pub type Register { entries: List<Entry> = [], opened: Int = 0 }
 
 pub fn Register.new() -> Register { Register {} }
 
-pub fn Register.open_shops(self) -> List<(Plot, Good, Name)> {
-  @entries.filter(entry => entry.is_open).map(entry => entry.shop)
+// The players' open shops have to be just these, in the same order.
+pub fn Register.expect_open(self, shops: [Shop]) {
+  expect shops.map(shop => (shop.plot, shop.good, shop.owner))
+    == @entries.filter(it => it.is_open).map(it => (it.plot, it.good, some(it.keeper)))
 }
 
-// Returns the reply's lines after the first, for a plot on raft A.
+// Returns the reply's lines after the first.
 pub fn Register.open(edit self, plot: Plot, good: Good, keeper: Name, paid: Int) -> List<Text> {
-  @entries.retain(entry => entry.shop.0 != plot)
-  shut_out = @entries.filter(entry => paid < 60 and entry.shop.2 == keeper)
+  @entries.retain(entry => entry.plot != plot)
+  shut_out = @entries.filter(entry => paid < 60 and entry.keeper == keeper)
   closed_when_cheap = shut_out.map(entry => entry.id)
-  @entries.push(Entry { id: @opened, shop: (plot, good, keeper), is_open: true, closed_when_cheap })
+  @entries.push(Entry { id: @opened, plot, good, keeper, closed_when_cheap })
   @opened += 1
 
-  names = shut_out.map(entry => "{entry.shop.1.name} at A{entry.shop.0 + 1}")
+  names = shut_out.map(entry => entry.name())
   if names.is_empty() { [] } else { ["While it's open, you can't reopen {names.join(", ")}."] }
 }
 
 pub fn Register.close(edit self, plot: Plot) {
   for edit entry in @entries {
-    if entry.shop.0 == plot { entry.is_open = false }
+    if entry.plot == plot { entry.is_open = false }
   }
 }
 
-// Returns the reply, for a plot on raft A.
+// Returns the reply.
 pub fn Register.reopen(edit self, plot: Plot, keeper: Name) -> Text {
-  kept = @entries.filter(entry => entry.is_open and entry.shop.2 == keeper)
+  kept = @entries.filter(entry => entry.is_open and entry.keeper == keeper)
   edit entry = @entries.first_where(
-    it => it.shop.0 == plot and it.shop.2 == keeper and not it.is_open
+    it => it.plot == plot and it.keeper == keeper and not it.is_open
   ) else return "No: you have no shop to reopen there."
   if kept.size == 4 { return "No: a player may keep 4 shops at most." }
   to_close = kept
     .filter(it => it.closed_when_cheap.has(entry.id) or entry.closed_when_cheap.has(it.id))
-    .map(it => "A{it.shop.0 + 1}")
+    .map(it => plot_name(it.plot))
   if not to_close.is_empty() {
     return "No: a shop that cost less than 60 coins can't be kept together with an older one. "
       + "Close {to_close.join(", ")} first."
   }
 
   entry.is_open = true
-  "You reopened {entry.shop.1.name} at A{plot + 1}."
+  "You reopened {entry.name()}."
 }
 
 pub fn Register.end_day(edit self, closed_for_rent: [Plot]) {
-  @entries.retain(entry => entry.is_open and not closed_for_rent.has(entry.shop.0))
+  @entries.retain(entry => entry.is_open and not closed_for_rent.has(entry.plot))
 }
