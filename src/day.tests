@@ -1,7 +1,9 @@
 import random
 import ./dawn { Move }
 import ./gazette
-import ./helpers { bridge, names, new_game, play_at_random, plot, set_coins }
+import ./helpers {
+  ask, bridge, names, new_game, nothing_to_reopen, play_at_random, plot, set_coins,
+}
 import ./layout
 import ./plain
 import ./takings { Takings }
@@ -61,6 +63,15 @@ test "a shop that was reopened isn't the newest when the rent runs short" {
   end(edit state, 1)
 
   expect state.city.shops.filter(shop => shop.owner == "ann") == [older]
+}
+
+test "a shop that's still closed at dusk takes nothing, pays nothing and can't be reopened" {
+  var state = new_game(["open A7 tea", "close A7"])
+  end(edit state, 1)
+  expect ask(state, "dawn").starts_with("Dawn of day 2.")
+  expect ask(state, "reopen A7", "ann") == nothing_to_reopen
+  expect ask(state, "me", "ann")
+    == "ann has 90 coins, and keeps nothing yet.\nRenown this season: 0."
 }
 
 test "the town's stalls stay open, and the rafts move, with no players at all" {

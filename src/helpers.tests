@@ -14,6 +14,8 @@ import ./state { State }
 // The players of a `new_game`.
 pub const names: List<Name> = ["ann", "bo", "cy"]
 
+pub const nothing_to_reopen = "No: you have no shop to reopen there."
+
 pub const cheap_refusal =
   "No: a shop that cost less than 60 coins can't be kept together with an older one."
 
@@ -23,6 +25,12 @@ pub fn plot(name: Str) -> Plot {
 
 pub fn bridge(from: Str, to: Str, owner: Name = "ann") -> Bridge {
   Bridge { from: plot(from), to: plot(to), owner }
+}
+
+// The coins that a reply to `shops` gives for the shop on a plot, if it lists one.
+pub fn listed_coins(listing: Str, site: Str) -> Int? {
+  line = try listing.lines().first_where(it => it.contains(" at {site} "))
+  line.words().get(4)?.to_int()
 }
 
 pub fn set_coins(edit state: State, name: Name, coins: Coins) {
@@ -45,7 +53,7 @@ pub fn reply_to(edit state: State, sender: Name?, line: Str) -> Text {
   }
 
   state = draft
-  reply
+  reply.trim_end()
 }
 
 // Returns the reply that a line would get, and leaves the city as it is.

@@ -4,7 +4,7 @@ import server/rules
 import server/scenarios {
   checkpoint, close, kill, power_loss, send_sigterm, set_disk_fault, start, wait, write_bytes,
 }
-import ./helpers { cheap_refusal }
+import ./helpers { listed_coins, nothing_to_reopen }
 
 with scenarios
 
@@ -128,18 +128,12 @@ test "a visitor can look around without joining" {
   })
 }
 
-test "a bridge shortens walks, and only its owner can take it down" {
+test "a visitor can't give commands" {
   with_server(() => {
-    for name in ["ann", "bo"] { _ = join(name) }
     connect("visitor")
-    expect send("visitor", "bridge A8 E8") == "No: join or log in first."
-    expect send("ann", "bridge A8 E8")
-      == "You built the bridge A8-E8 for 50 coins, and have 100 left."
-    expect send("bo", "bridge E8 A8") == "No: there's a bridge there already."
-    expect send("bo", "unbridge A8 E8") == "No: you have no bridge there."
-    expect send("bo", "walk E8 A8") == "3 steps: E8 A8"
-    expect send("ann", "unbridge E8 A8") == "You took down the bridge A8-E8."
-    expect send("bo", "walk E8 A8").starts_with("10 steps")
+    for line in ["bridge A8 E8", "reopen A7"] {
+      expect send("visitor", line) == "No: join or log in first."
+    }
   })
 }
 
@@ -286,20 +280,6 @@ test "a shop that's opened takes what the scout said it would" {
     expect send("ann", "scout A8 rope").starts_with("No: Amber Quay only allows")
     _ = send("ann", "open A8 silk")
     expect send("ann", "shops").contains("silk at A8   ann        60  A 8, F 8, G 6")
-  })
-}
-
-test "players can see what they own, and who's richest" {
-  with_server(() => {
-    for name in ["ann", "bo", "cy"] { _ = join(name) }
-    expect send("cy", "top") == "Nobody keeps a shop or a bridge yet."
-    for line in ["open C1 fish", "bridge B8 G1"] { _ = send("ann", line) }
-    _ = send("bo", "bridge A8 B1")
-
-    expect send("ann", "me")
-      == "ann has 50 coins, and keeps fish at C1, bridge B8-G1.\nRenown this season: 0."
-    expect send("cy", "me") == "cy has 150 coins, and keeps nothing yet.\nRenown this season: 0."
-    expect send("cy", "top") == "bo   120\nann   50"
   })
 }
 
@@ -709,40 +689,16 @@ test "a city that was saved before there were seasons carries on, with no renown
 
 // ## Reopening
 
-// The coins that `shops` gives for the shop on a plot, if it lists one.
-fn listed_coins(connection: Str, site: Str) -> Int? {
-  listing = send(connection, "shops")
-  line = try listing.lines().first_where(it => it.contains(" at {site} "))
-  line.words().get(4)?.to_int()
-}
-
-const nothing_to_reopen = "No: you have no shop to reopen there."
-
-test "a shop that's reopened costs nothing, and goes on to earn as any other does" {
-  with_server(() => {
-    _ = join("ann")
-    _ = send("ann", "open A7 tea")
-    expect send("ann", "close A7") == "You closed tea at A7."
-    expect listed_coins("ann", "A7") is none
-    expect send("ann", "reopen A7") == "You reopened tea at A7."
-    expect send("ann", "me").starts_with("ann has 90 coins, and keeps tea at A7.")
-    expect send("ann", "reopen A7") == nothing_to_reopen
-
-    _ = send("ann", "festival A7 C")
-    _ = sleep("ann")
-    expect send("ann", "me") == "ann has 94 coins, and keeps tea at A7.\nRenown this season: 6."
-  })
-}
-
 test "a shop that's reopened wins its ties again, even after a kill" {
   with_server(() => {
     logins = [join("ann"), join("bo")]
     _ = send("ann", "open G4 tea")
     _ = send("bo", "open G6 tea")
-    expect listed_coins("ann", "G4") == 98 and listed_coins("ann", "G6") == 0
+    expect listed_coins(send("ann", "shops"), "G4") == 98
+      and listed_coins(send("ann", "shops"), "G6") == 0
     views = [send("ann", "shops"), send("ann", "favors")]
     _ = send("ann", "close G4")
-    expect listed_coins("ann", "G6") == 98
+    expect listed_coins(send("ann", "shops"), "G6") == 98
 
     kill()
     start([])
@@ -760,74 +716,6 @@ test "a shop that's reopened wins its ties again, even after a kill" {
     expect send("ann again", "me")
       == "ann has 178 coins, and keeps tea at G4.\nRenown this season: 5."
     expect send("bo again", "me") == "bo has 80 coins, and keeps tea at G6.\nRenown this season: 0."
-  })
-}
-
-test "shops keep their ages, in whatever order they're closed and reopened" {
-  with_server(() => {
-    _ = join("ann")
-    for line in ["open A7 tea", "open A1 silk"] { _ = send("ann", line) }
-    for (first, second) in [("A7", "A1"), ("A1", "A7")] {
-      for line in ["close {first}", "close {second}", "reopen {first}", "reopen {second}"] {
-        expect send("ann", line).starts_with("You ")
-      }
-
-      expect send("ann", "me").starts_with("ann has 30 coins, and keeps tea at A7, silk at A1.")
-    }
-  })
-}
-
-test "reopening takes a player, a plot and a shop that they closed there" {
-  with_server(() => {
-    connect("visitor")
-    expect send("visitor", "reopen A7") == "No: join or log in first."
-    _ = join("ann")
-    for site in ["A7", "B5"] { expect send("ann", "reopen {site}") == nothing_to_reopen }
-    expect send("ann", "reopen") == "No: it's written like this: reopen PLOT"
-    expect send("ann", "reopen Z9") == send("ann", "close Z9")
-    expect send("ann", "me").starts_with("ann has 150 coins, and keeps nothing yet.")
-  })
-}
-
-test "only its keeper can reopen a shop, and only until another opens on its plot" {
-  with_server(() => {
-    for name in ["ann", "bo"] { _ = join(name) }
-    for line in ["open A7 tea", "close A7"] { _ = send("ann", line) }
-    expect send("bo", "reopen A7") == nothing_to_reopen
-    for line in ["open A7 silk", "close A7"] {
-      expect send("bo", line).starts_with("You ")
-      expect send("ann", "reopen A7") == nothing_to_reopen
-    }
-
-    expect send("bo", "reopen A7") == "You reopened silk at A7."
-    for name in ["ann", "bo"] { expect send(name, "me").starts_with("{name} has 90 coins") }
-  })
-}
-
-test "a shop that's still closed at dusk takes nothing, pays nothing and can't be reopened" {
-  with_server(() => {
-    _ = join("ann")
-    for line in ["open A7 tea", "close A7"] { _ = send("ann", line) }
-    expect sleep("ann").starts_with("Dawn of day 2.")
-    expect send("ann", "reopen A7") == nothing_to_reopen
-    expect send("ann", "me") == "ann has 90 coins, and keeps nothing yet.\nRenown this season: 0."
-  })
-}
-
-test "a player who keeps four shops can reopen another once they've closed one" {
-  set_time_limit(120s)
-  with_server(() => {
-    _ = join("ann")
-    for line in ["open A7 tea", "festival A7 C"] { _ = send("ann", line) }
-    for _ in 0..10 { _ = sleep("ann") }
-    for line in ["open A1 tea", "open A2 tea", "open A3 tea", "close A7", "open A4 tea"] {
-      _ = send("ann", line)
-    }
-
-    expect send("ann", "reopen A7") == "No: a player may keep 4 shops at most."
-    for line in ["close A1", "reopen A7"] { _ = send("ann", line) }
-    expect send("ann", "me")
-      .starts_with("ann has 434 coins, and keeps tea at A7, tea at A2, tea at A3, tea at A4.")
   })
 }
 
@@ -909,11 +797,13 @@ test "a city that was saved before there was reopening carries on, with its shop
   with_saved_city(store_before_reopening, () => {
     connect("ann")
     expect send("ann", login_before_reopening) == "Welcome back, ann. You have 30 coins."
-    expect listed_coins("ann", "G4") == 98 and listed_coins("ann", "G6") == 0
+    expect listed_coins(send("ann", "shops"), "G4") == 98
+      and listed_coins(send("ann", "shops"), "G6") == 0
 
     expect send("ann", "reopen A7") == nothing_to_reopen
     for line in ["close G4", "reopen G4"] { expect send("ann", line).starts_with("You ") }
-    expect listed_coins("ann", "G4") == 98 and listed_coins("ann", "G6") == 0
+    expect listed_coins(send("ann", "shops"), "G4") == 98
+      and listed_coins(send("ann", "shops"), "G6") == 0
   })
 }
 
@@ -993,7 +883,7 @@ test "a keeper who asks about their closed shop is answered for that shop, which
     promise = send("ann", "forecast G4 D tea")
     expect promise.starts_with("{for_closed_tea}\nAs things stand, ")
     expect promise.ends_with("\nIt would change no district's favor.")
-    expect listed_coins("ann", "G4") is none
+    expect listed_coins(send("ann", "shops"), "G4") is none
   })
 }
 
@@ -1018,44 +908,6 @@ test "for anyone else, another good or a later day, a closed shop's plot is just
     _ = receive("bo")
     scouted = send("ann", "scout G4 tea")
     expect scouted.lines().size == 1 and scouted == send("bo", "scout G4 tea")
-  })
-}
-
-// ## Cheap shops that shut out older ones
-
-test "a player is warned that a cheap shop shuts out their closed one, and told what to close" {
-  with_server(() => {
-    _ = join("ann")
-    for line in ["open G4 tea", "festival G4 A", "close G4"] { _ = send("ann", line) }
-    warning = "While it's open, you can't reopen tea at G4."
-    expect send("ann", "open A7 tea")
-      == "You opened tea at A7 for 40 coins, and have 0 left.\n{warning}"
-    expect send("ann", "reopen G4") == "{cheap_refusal} Close A7 first."
-    expect send("ann", "scout G4 tea").starts_with("{for_closed_tea}\n")
-
-    _ = send("ann", "close A7")
-    expect send("ann", "open A7 silk")
-      == "You opened silk at A7 for 0 coins, and have 0 left.\n{warning}"
-  })
-}
-
-test "the shops that are shut out, and those to close, are listed oldest first" {
-  with_server(() => {
-    _ = join("ann")
-    for line in ["open G4 tea", "close G4"] { _ = send("ann", line) }
-    expect send("ann", "open A1 silk") == "You opened silk at A1 for 60 coins, and have 30 left."
-    _ = send("ann", "close A1")
-    expect send("ann", "open A7 tea").lines() == [
-      "You opened tea at A7 for 30 coins, and have 0 left.",
-      "While it's open, you can't reopen tea at G4, silk at A1.",
-    ]
-
-    for line in ["close A7", "reopen A1", "reopen G4"] { _ = send("ann", line) }
-    expect send("ann", "reopen A7") == "{cheap_refusal} Close G4, A1 first."
-    _ = send("ann", "close G4")
-    expect send("ann", "reopen A7") == "{cheap_refusal} Close A1 first."
-    _ = send("ann", "close A1")
-    expect send("ann", "reopen A7") == "You reopened tea at A7."
   })
 }
 

@@ -41,6 +41,18 @@ test "the list of bridges has the tolls that they go on to take" {
   expect listed == ["G1-B8", "ann", "{receipt.takings.coins}"]
 }
 
+test "players can see what they own, and who's richest" {
+  expect ask(new_game(), "top", "cy") == "Nobody keeps a shop or a bridge yet."
+  var state = new_game(["open C1 fish", "bridge B8 G1"])
+  play(edit state, "bo", ["bridge A8 B1"])
+
+  expect ask(state, "me", "ann")
+    == "ann has 50 coins, and keeps fish at C1, bridge B8-G1.\nRenown this season: 0."
+  expect ask(state, "me", "cy")
+    == "cy has 150 coins, and keeps nothing yet.\nRenown this season: 0."
+  expect ask(state, "top", "cy") == "bo   120\nann   50"
+}
+
 test "the ten richest keepers are ranked, and in a tie by their names" {
   var state = State.new()
   for i, name in "kjihgfedcba".char_list().map(letter => Name("{letter}")) {
