@@ -2,11 +2,26 @@ import random
 import ./bridges { Bridge }
 import ./commands
 import ./districts { District, Good, Plot }
-import ./helpers { ask, names, new_game, next_morning, play, play_at_random, plot, set_coins }
+import ./helpers {
+  ask, listed_coins, names, new_game, next_morning, play, play_at_random, plot, reply_to, set_coins,
+}
 import ./plain
 import ./players { Name }
 import ./state { State }
 import ./takings
+
+// ## Scouts
+
+test "a shop that's opened takes what the scout said it would" {
+  var state = new_game()
+  expect ask(state, "scout A8 silk", "ann")
+    == "Today silk at A8 would take 60 coins. Customers: A 8, F 8, G 6."
+  expect ask(state, "scout A8 rope", "ann").starts_with("No: Amber Quay only allows")
+  play(edit state, "ann", ["open A8 silk"])
+  expect ask(state, "shops").contains("silk at A8   ann        60  A 8, F 8, G 6")
+}
+
+// ## Festivals
 
 const coral_row_at_a7 = """
   As things stand, C Coral Row would wake 6.6 steps from A7 with the festival, and 13.4 without.
@@ -39,6 +54,14 @@ test "a forecast can be for one of the town's stalls" {
   ]
 }
 
+test "a forecast says why a raft wouldn't move" {
+  expect ask(State.new(), "forecast H8 A rope").lines() == [
+    "As things stand, A Amber Quay would wake 26.0 steps from H8 with the festival, and 26.0 without.",
+    "It wouldn't move: moving would save its residents 8 steps, but cost others 732.",
+    "It would change no district's favor.",
+  ]
+}
+
 test "a forecast is refused for a shop or a festival that couldn't be, and for the shop first" {
   var state = State.new()
   state.city.festivals.push(Festival { plot: plot("C1"), guests: 7 })
@@ -58,6 +81,77 @@ test "the help has an example of each form, which works in a new city" {
   for example in examples {
     expect ask(State.new(), "forecast{example}").starts_with("As things stand")
   }
+}
+
+// Asks how far each of a district's homes is from a plot.
+fn average_walk(state: State, district: Str, site: Str) -> Text {
+  steps = List.filled_by(8, i => {
+    ask(state, "walk {district}{i + 1} {site}").cut(' ').0.to_int() else panic("no walk")
+  })
+
+  (F64(steps.sum()) / 8.0).to_fixed(1)
+}
+
+test "a forecast comes true if nobody else acts" {
+  var state = new_game(["open A1 tea"])
+  expect ask(state, "forecast A1 A", "ann").starts_with("No: a raft can't be tugged toward itself.")
+  expect ask(state, "forecast A1 H", "ann").contains("\nIt wouldn't move: ")
+  promise = ask(state, "forecast A1 C", "ann")
+  play(edit state, "ann", ["festival A1 C"])
+
+  morning = next_morning(state)
+  expect ask(morning, "dawn").contains("its 48 trips for the festival at A1: ")
+  expect promise.contains("would wake {average_walk(morning, "C", "A1")} steps from A1 with")
+}
+
+test "a forecast for an empty plot doesn't promise what the shop and its festival won't do" {
+  (site, guests, good) = each(("H8", "A", "rope"), ("A7", "C", "tea"))
+  expect ask(new_game(), "forecast {site} {guests}", "ann").starts_with("No:")
+  promise = ask(new_game(), "forecast {site} {guests} {good}", "ann")
+
+  morning = next_morning(new_game(["open {site} {good}", "festival {site} {guests}"]))
+  expect promise.contains("wake {average_walk(morning, guests, site)} steps from {site} with")
+}
+
+test "a forecast names the bridge that its festival would break" {
+  var state = new_game(["open A1 tea", "bridge C1 B3"])
+  expect ask(state, "forecast A1 B", "ann").lines() == [
+    "As things stand, B Bellmoor would wake 8.8 steps from A1 with the festival, and 9.8 without.",
+    "The festival would break ann's bridge C1-B3.",
+    "A Amber Quay would favor bread at B5 instead of fish at E5.",
+    "B Bellmoor would favor tea at A1 instead of silk at C5.",
+    "C Coral Row would favor rope at D4 instead of bread at B5.",
+  ]
+
+  harmless = ask(state, "forecast A1 C", "ann")
+  expect harmless.starts_with("As things stand") and not harmless.contains("bridge")
+
+  expect reply_to(edit state, "ann", "festival A1 B")
+    == "You invited Bellmoor to a festival at A1 on day 1 for 50 coins, and have 10 left."
+  expect ask(next_morning(state), "bridges") == "There are no bridges."
+}
+
+test "a forecast names anyone's bridge that would be spared or broken, but not one that breaks anyway" {
+  var state = new_game()
+  play(edit state, "bo", ["bridge E1 A5"])
+  play(edit state, "ann", ["bridge H3 D7", "bridge C1 B3"])
+
+  harmless = ask(state, "forecast A1 C tea")
+  expect harmless.starts_with("As things stand") and not harmless.contains("bridge")
+  promise = ask(state, "forecast A1 E tea")
+  lines = promise.lines()
+  expect lines[..4] == [
+    "As things stand, E Eel Corner would wake 4.3 steps from A1 with the festival, and 9.3 without.",
+    "It wouldn't move: nowhere that it can reach is better for its residents.",
+    "The festival would spare bo's bridge E1-A5.",
+    "The festival would break ann's bridge H3-D7.",
+  ]
+
+  expect lines.size == 8 and lines[4..].all(line => line.contains(" would favor "))
+
+  play(edit state, "bo", ["open A1 tea", "festival A1 E"])
+  expect ask(next_morning(state), "bridges").lines()[1..].map(line => line.first_bytes(5))
+    == ["E1-A5", "C1-B3"]
 }
 
 // ## Favors
@@ -92,6 +186,65 @@ test "favors for a new shop are refused as a scout is" {
   shop = each("A1 bread", "B5 rope", "B5 tea", "A9 tea", "A1 gold", "A9 gold")
   expect ask(state, "favors {shop}").starts_with("No: ")
   expect ask(state, "favors {shop}") == ask(state, "scout {shop}")
+}
+
+// ## Closed shops
+
+const for_closed_tea = "This is for your closed tea at G4, if you reopen it."
+
+// Ann's tea at G4 would win its ties with Bo's at G6, but she has closed it.
+fn with_older_tea_closed() -> State {
+  var state = new_game(["open G4 tea"])
+  play(edit state, "bo", ["open G6 tea"])
+  play(edit state, "ann", ["close G4"])
+  state
+}
+
+test "a keeper who asks about their closed shop is answered for that shop, which stays closed" {
+  var state = with_older_tea_closed()
+  expect reply_to(edit state, "ann", "scout G4 tea")
+    == "{for_closed_tea}\nToday tea at G4 would take 98 coins. Customers: C 6, D 8, E 8, H 16."
+
+  favored = reply_to(edit state, "ann", "favors G4 tea")
+  expect favored.starts_with("{for_closed_tea}\nA Amber Quay would favor ")
+  expect favored.ends_with("\nH High Tide would favor tea at G4, 7.5 steps away.")
+
+  promise = reply_to(edit state, "ann", "forecast G4 D tea")
+  expect promise.starts_with("{for_closed_tea}\nAs things stand, ")
+  expect promise.ends_with("\nIt would change no district's favor.")
+  expect listed_coins(ask(state, "shops"), "G4") is none
+}
+
+test "for anyone else, another good or a later day, a closed shop's plot is just an empty one" {
+  state = with_older_tea_closed()
+  for asker in [some(Name("bo")), none] {
+    expect ask(state, "scout G4 tea", asker)
+      == "Today tea at G4 would take 0 coins. Customers: nobody."
+    promise = ask(state, "forecast G4 D tea", asker)
+    expect promise.starts_with("As things stand, ")
+    expect promise.ends_with("\nH High Tide would favor tea at G8 instead of tea at G6.")
+  }
+
+  expect ask(state, "scout G4 bread", "ann")
+    == "Today bread at G4 would take 56 coins. Customers: E 8, F 8, H 8."
+  expect ask(state, "forecast G4 G tea", "ann")
+    == "No: a raft can't be tugged toward itself. Invite another district."
+
+  morning = next_morning(state)
+  scouted = ask(morning, "scout G4 tea", "ann")
+  expect scouted.lines().size == 1 and scouted == ask(morning, "scout G4 tea", "bo")
+}
+
+test "a keeper is told of a closed shop even while they can't reopen it" {
+  var state = with_older_tea_closed()
+  (purse, others) = each((0, ["A1"][..]), (240, ["A1", "A2", "A3", "A4"][..]))
+  set_coins(edit state, "ann", purse)
+  for site in others { play(edit state, "ann", ["open {site} silk"]) }
+
+  expect ask(state, "scout G4 tea", "ann").lines()
+    == [for_closed_tea, "Today tea at G4 would take 98 coins. Customers: C 6, D 8, E 8, H 16."]
+
+  expect ask(state, "reopen G4", "ann").starts_with("No: ")
 }
 
 // ## Against what a player's commands really do
@@ -244,8 +397,6 @@ test "in cities with many bridges, a festival breaks and spares just those that 
   expect told.count("would break") >= 5 and told.count("would spare") >= 5
 }
 
-// ## Closed shops
-
 // Three players fill a raft with shops of one good, so that their ages decide some ties. Then they
 // close some, in any order.
 fn city_of_rivals(edit rng: random.Rng) -> State {
@@ -307,20 +458,4 @@ test "in cities with ties, a keeper is told of a closed shop just what reopening
   }
 
   expect times_age_mattered >= 3
-}
-
-test "a keeper is told of a closed shop even while they can't reopen it" {
-  var state = new_game(["open G4 tea"])
-  play(edit state, "bo", ["open G6 tea"])
-  (purse, others) = each((0, ["A1"][..]), (240, ["A1", "A2", "A3", "A4"][..]))
-  set_coins(edit state, "ann", purse)
-  play(edit state, "ann", ["close G4"])
-  for site in others { play(edit state, "ann", ["open {site} silk"]) }
-
-  expect ask(state, "scout G4 tea", "ann").lines() == [
-    "This is for your closed tea at G4, if you reopen it.",
-    "Today tea at G4 would take 98 coins. Customers: C 6, D 8, E 8, H 16.",
-  ]
-
-  expect ask(state, "reopen G4", "ann").starts_with("No: ")
 }

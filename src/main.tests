@@ -272,17 +272,6 @@ test "a reply doesn't wait for the lines that were sent after its own" {
   })
 }
 
-test "a shop that's opened takes what the scout said it would" {
-  with_server(() => {
-    _ = join("ann")
-    expect send("ann", "scout A8 silk")
-      == "Today silk at A8 would take 60 coins. Customers: A 8, F 8, G 6."
-    expect send("ann", "scout A8 rope").starts_with("No: Amber Quay only allows")
-    _ = send("ann", "open A8 silk")
-    expect send("ann", "shops").contains("silk at A8   ann        60  A 8, F 8, G 6")
-  })
-}
-
 test "a shutdown doesn't wait for an idle player" {
   with_server(() => {
     _ = join("ann")
@@ -513,56 +502,11 @@ test "everyone can see the time and today's festivals" {
   })
 }
 
-// Asks how far each of a district's homes is from a plot.
-fn average_walk(connection: Str, district: Str, site: Str) -> Text {
-  steps = List.filled_by(8, i => {
-    send(connection, "walk {district}{i + 1} {site}").cut(' ').0.to_int() else panic("no walk")
-  })
-
-  (F64(steps.sum()) / 8.0).to_fixed(1)
-}
-
-test "a forecast comes true if nobody else acts" {
-  with_server(() => {
-    _ = join("ann")
-    _ = send("ann", "open A1 tea")
-    expect send("ann", "forecast A1 A").starts_with("No: a raft can't be tugged toward itself.")
-    expect send("ann", "forecast A1 H").contains("\nIt wouldn't move: ")
-    promise = send("ann", "forecast A1 C")
-    _ = send("ann", "festival A1 C")
-    news = send("ann", "sleep") + receive("ann")
-    expect news.contains("its 48 trips for the festival at A1: ")
-
-    expect promise.contains("would wake {average_walk("ann", "C", "A1")} steps from A1 with")
-  })
-}
-
-test "a forecast for an empty plot doesn't promise what the shop and its festival won't do" {
-  (site, guests, good) = each(("H8", "A", "rope"), ("A7", "C", "tea"))
-  with_server(() => {
-    _ = join("ann")
-    promises = ["forecast {site} {guests}", "forecast {site} {guests} {good}"]
-      .map(line => send("ann", line))
-      .filter(reply => not reply.starts_with("No:"))
-    for line in ["open {site} {good}", "festival {site} {guests}"] { _ = send("ann", line) }
-    expect (send("ann", "sleep") + receive("ann")).contains("Dawn of day 2.")
-
-    [promise] = promises else panic("just one form should be answered")
-    expect promise.contains("wake {average_walk("ann", guests, site)} steps from {site} with")
-  })
-}
-
 test "anyone can have a forecast for an empty plot, which builds nothing and costs nothing" {
   with_server(() => {
     connect("visitor")
     stalls = send("visitor", "shops")
-    promise = send("visitor", "forecast H8 A rope")
-    expect promise.lines() == [
-      "As things stand, A Amber Quay would wake 26.0 steps from H8 with the festival, and 26.0 without.",
-      "It wouldn't move: moving would save its residents 8 steps, but cost others 732.",
-      "It would change no district's favor.",
-    ]
-
+    expect send("visitor", "forecast H8 A rope").starts_with("As things stand")
     expect send("visitor", "shops") == stalls and stalls.count("(town)") == 5
 
     // Ann is left without enough for the shop or for its festival.
@@ -807,107 +751,18 @@ test "a city that was saved before there was reopening carries on, with its shop
   })
 }
 
-// ## Bridges in a forecast
-
-test "a forecast names the bridge that its festival would break" {
-  with_server(() => {
-    _ = join("ann")
-    for line in ["open A1 tea", "bridge C1 B3"] { _ = send("ann", line) }
-    expect send("ann", "forecast A1 B").lines() == [
-      "As things stand, B Bellmoor would wake 8.8 steps from A1 with the festival, and 9.8 without.",
-      "The festival would break ann's bridge C1-B3.",
-      "A Amber Quay would favor bread at B5 instead of fish at E5.",
-      "B Bellmoor would favor tea at A1 instead of silk at C5.",
-      "C Coral Row would favor rope at D4 instead of bread at B5.",
-    ]
-
-    harmless = send("ann", "forecast A1 C")
-    expect harmless.starts_with("As things stand") and not harmless.contains("bridge")
-
-    expect send("ann", "festival A1 B")
-      == "You invited Bellmoor to a festival at A1 on day 1 for 50 coins, and have 10 left."
-    _ = sleep("ann")
-    expect send("ann", "bridges") == "There are no bridges."
-  })
-}
-
-test "a forecast names anyone's bridge that would be spared or broken, but not one that breaks anyway" {
+test "a question is answered for whoever is signed in on its connection" {
   with_server(() => {
     for name in ["ann", "bo"] { _ = join(name) }
-    _ = send("bo", "bridge E1 A5")
-    for ends in ["H3 D7", "C1 B3"] { _ = send("ann", "bridge {ends}") }
-
+    for line in ["open G4 tea", "close G4"] { _ = send("ann", line) }
     connect("visitor")
-    harmless = send("visitor", "forecast A1 C tea")
-    expect harmless.starts_with("As things stand") and not harmless.contains("bridge")
-    promise = send("visitor", "forecast A1 E tea")
-    lines = promise.lines()
-    expect lines[..4] == [
-      "As things stand, E Eel Corner would wake 4.3 steps from A1 with the festival, and 9.3 without.",
-      "It wouldn't move: nowhere that it can reach is better for its residents.",
-      "The festival would spare bo's bridge E1-A5.",
-      "The festival would break ann's bridge H3-D7.",
-    ]
-
-    expect lines.size == 8 and lines[4..].all(line => line.contains(" would favor "))
-
-    for line in ["open A1 tea", "festival A1 E", "sleep"] { _ = send("bo", line) }
-    _ = sleep("ann")
-    expect send("ann", "bridges").lines()[1..].map(line => line.first_bytes(5))
-      == ["E1-A5", "C1-B3"]
-  })
-}
-
-// ## Asking about a closed shop
-
-const for_closed_tea = "This is for your closed tea at G4, if you reopen it."
-
-// Ann's tea at G4 would win its ties with Bo's at G6, but she has closed it.
-fn close_older_tea() {
-  for name in ["ann", "bo"] { _ = join(name) }
-  for (name, line) in [("ann", "open G4 tea"), ("bo", "open G6 tea"), ("ann", "close G4")] {
-    expect send(name, line).starts_with("You ")
-  }
-}
-
-test "a keeper who asks about their closed shop is answered for that shop, which stays closed" {
-  with_server(() => {
-    close_older_tea()
-    expect send("ann", "scout G4 tea")
-      == "{for_closed_tea}\nToday tea at G4 would take 98 coins. Customers: C 6, D 8, E 8, H 16."
-
-    favored = send("ann", "favors G4 tea")
-    expect favored.starts_with("{for_closed_tea}\nA Amber Quay would favor ")
-    expect favored.ends_with("\nH High Tide would favor tea at G4, 7.5 steps away.")
-
-    promise = send("ann", "forecast G4 D tea")
-    expect promise.starts_with("{for_closed_tea}\nAs things stand, ")
-    expect promise.ends_with("\nIt would change no district's favor.")
-    expect listed_coins(send("ann", "shops"), "G4") is none
-  })
-}
-
-test "for anyone else, another good or a later day, a closed shop's plot is just an empty one" {
-  with_server(() => {
-    close_older_tea()
-    connect("visitor")
-    for asker in ["bo", "visitor"] {
-      expect send(asker, "scout G4 tea") == "Today tea at G4 would take 0 coins. Customers: nobody."
-      promise = send(asker, "forecast G4 D tea")
-      expect promise.starts_with("As things stand, ")
-      expect promise.ends_with("\nH High Tide would favor tea at G8 instead of tea at G6.")
+    for asker in ["ann", "bo", "visitor"] {
+      for line in ["scout G4 tea", "favors G4 tea", "forecast G4 D tea"] {
+        expect send(asker, line).starts_with("This is for your closed tea") == (asker == "ann")
+      }
     }
 
-    expect send("ann", "scout G4 bread")
-      == "Today bread at G4 would take 56 coins. Customers: E 8, F 8, H 8."
-    expect send("ann", "forecast G4 G tea")
-      == "No: a raft can't be tugged toward itself. Invite another district."
-
-    _ = send("bo", "sleep")
-    _ = sleep("ann")
-    _ = receive("bo")
-    scouted = send("ann", "scout G4 tea")
-    expect scouted.lines().size == 1 and scouted == send("bo", "scout G4 tea")
+    expect listed_coins(send("ann", "shops"), "G4") is none
   })
 }
 
