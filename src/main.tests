@@ -32,11 +32,50 @@ fn connect(connection: Str) {
 
 fn login_line(reply: Str) -> Text? { reply.cut_text("to come back with: ").1?.cut('\n').0 }
 
-// Connects as a new player, and returns the line that signs them in again.
+// Joins on a connection that's named after the player, and returns the line that signs them in
+// again.
 fn join(name: Str) -> Text {
   connect(name)
   reply = send(name, "join {name}")
-  login_line(reply) else panic("{name} didn't join")
+  expect reply.starts_with("Welcome, {name}.")
+  login_line(reply) else panic("{name} has no key")
+}
+
+// Signs in on a new connection, and returns the welcome.
+fn log_in(connection: Str, login: Str) -> Text {
+  connect(connection)
+  welcome = send(connection, login)
+  expect welcome.starts_with("Welcome back, ")
+  welcome
+}
+
+// Has a player give commands, or go to sleep. None of the lines may be refused.
+fn act(connection: Str, lines: [Str]) {
+  for line in lines { expect send(connection, line).starts_with("You ") }
+}
+
+// Has the last player who's awake sleep, and returns the dawn.
+fn sleep(connection: Str) -> Text {
+  seen = send(connection, "sleep") + receive(connection)
+  expect seen.starts_with("You turn in.") and seen.contains("Dawn of day ")
+  send(connection, "dawn")
+}
+
+// Sends lines on their connections at once, in each order that the server could see them.
+fn race(orders: [(Str, Str)]) -> List<Text> {
+  simulate(only: [], () => tasks.map(orders, ((connection, line)) => send(connection, line)))
+}
+
+// Stops the server in the given way, and starts it again. Each of these players then logs in, on a
+// connection that's named after them.
+fn restart(stop: fn(), logins: [Text] = []) {
+  stop()
+  start([])
+  for login in logins {
+    name = login.words().get(1) else panic("a login has a name")
+    close(name)
+    _ = log_in(name, login)
+  }
 }
 
 test "a name belongs to whoever joins with it first, even after a power failure" {
@@ -44,8 +83,7 @@ test "a name belongs to whoever joins with it first, even after a power failure"
     _ = join("ann")
     expect send("ann", "join bo") == "No: you're signed in already."
 
-    power_loss()
-    start([])
+    restart(power_loss)
     connect("other")
     expect send("other", "JOIN Ann") == "No: that name is taken."
   })
@@ -55,8 +93,7 @@ test "only a player's own key signs them in, and a wrong one ends the connection
   with_server(() => {
     login = join("ann")
     bos_key = join("bo").cut_last(' ').1 else panic("a login ends with its key")
-    power_loss()
-    start([])
+    restart(power_loss)
 
     for attempt in ["login ann {bos_key}", "login ann 0", "login nobody {bos_key}"] {
       connect(attempt)
@@ -65,8 +102,7 @@ test "only a player's own key signs them in, and a wrong one ends the connection
       expect reply.is_closed()
     }
 
-    connect("again")
-    expect send("again", login) == "Welcome back, ann. You have 150 coins."
+    expect log_in("again", login) == "Welcome back, ann. You have 150 coins."
   })
 }
 
@@ -82,8 +118,8 @@ test "a key is 16 random bytes, and a player who's signed in can't become anothe
 
 test "when several players ask for one name at once, one gets it" {
   with_server(() => {
-    for i in 0..3 { connect("client-{i}") }
-    replies = simulate(only: [], () => tasks.map_index(3, i => send("client-{i}", "join ann")))
+    for connection in ["first", "second", "third"] { connect(connection) }
+    replies = race([("first", "join ann"), ("second", "join ann"), ("third", "join ann")])
     expect replies.count(reply => reply.starts_with("Welcome, ann.")) == 1
     expect replies.count(reply => reply == "No: that name is taken.") == 2
   })
@@ -140,7 +176,7 @@ test "a visitor can't give commands" {
 test "what a player can't pay for isn't built" {
   with_server(() => {
     _ = join("ann")
-    for ends in ["B8 D1", "A8 E8"] { expect send("ann", "bridge {ends}").starts_with("You built") }
+    act("ann", ["bridge B8 D1", "bridge A8 E8"])
     expect send("ann", "bridge A7 E7") == "No: that costs 50 coins, and you have 40."
     expect send("ann", "unbridge A7 E7") == "No: you have no bridge there."
     expect send("ann", "bridge F3 G1").ends_with("and have 0 left.")
@@ -149,9 +185,8 @@ test "what a player can't pay for isn't built" {
 
 test "when two players want one plot at once, one gets it, and only that one pays" {
   with_server(() => {
-    names = ["ann", "bo"]
-    for name in names { _ = join(name) }
-    replies = simulate(only: [], () => tasks.map(names, name => send(name, "open A1 tea")))
+    for name in ["ann", "bo"] { _ = join(name) }
+    replies = race([("ann", "open A1 tea"), ("bo", "open A1 tea")])
     expect replies.sorted() == [
       "No: there's a shop there already.",
       "You opened tea at A1 for 60 coins, and have 90 left.",
@@ -165,12 +200,10 @@ test "when two players want one plot at once, one gets it, and only that one pay
 test "a player with two connections can't spend the same coins on both at once" {
   with_server(() => {
     login = join("ann")
-    _ = send("ann", "open A1 tea")
-    connect("second")
-    _ = send("second", login)
+    act("ann", ["open A1 tea"])
+    _ = log_in("second", login)
 
-    orders = [("ann", "open A2 tea"), ("second", "open A3 tea")]
-    replies = simulate(only: [], () => tasks.map(orders, ((from, line)) => send(from, line)))
+    replies = race([("ann", "open A2 tea"), ("second", "open A3 tea")])
     expect replies.count(reply => reply == "No: that costs 60 coins, and you have 30.") == 1
     bought = if replies[0].starts_with("No") { "A3" } else { "A2" }
     expect send("ann", "me")
@@ -183,12 +216,9 @@ test "whatever fails, a shop is opened and paid for or neither, and the reply is
   with_server(() => {
     login = join("ann")
     reply = simulate(() => send("ann", "open A8 silk"))
-    power_loss()
-    start([])
+    restart(power_loss, [login])
 
-    connect("again")
-    _ = send("again", login)
-    owned = send("again", "me")
+    owned = send("ann", "me")
     is_open = owned == "ann has 90 coins, and keeps silk at A8.\nRenown this season: 0."
     expect is_open or owned == "ann has 150 coins, and keeps nothing yet.\nRenown this season: 0."
     if reply.starts_with("You opened") { expect is_open }
@@ -287,7 +317,7 @@ test "a shutdown doesn't wait for an idle player" {
 test "night falls on time, and everyone who's connected gets the dawn map once" {
   with_server(() => {
     _ = join("ann")
-    _ = send("ann", "open A8 silk")
+    act("ann", ["open A8 silk"])
     connect("visitor")
     wait(290s)
     expect receive("ann") == ""
@@ -317,9 +347,9 @@ test "a day ends early once everyone sleeps or leaves, and they're all awake for
 
 test "players who sleep at once end just one day" {
   with_server(() => {
-    names = ["ann", "bo", "cy"]
-    for name in names { _ = join(name) }
-    _ = simulate(only: [], () => tasks.map(names, name => send(name, "sleep")))
+    for name in ["ann", "bo", "cy"] { _ = join(name) }
+    replies = race([("ann", "sleep"), ("bo", "sleep"), ("cy", "sleep")])
+    expect replies.all(reply => reply.starts_with("You turn in."))
     wait(10s)
     connect("visitor")
     expect send("visitor", "dawn").starts_with("Dawn of day 2.")
@@ -329,10 +359,10 @@ test "players who sleep at once end just one day" {
 test "a shop that opens as night falls is paid for the whole of that day, or for none of it" {
   with_server(() => {
     for name in ["ann", "bo"] { _ = join(name) }
-    _ = send("ann", "sleep")
+    act("ann", ["sleep"])
     wait(2s)
-    orders = [("bo", "sleep"), ("ann", "open A8 silk")]
-    _ = simulate(only: [], () => tasks.map(orders, ((from, line)) => send(from, line)))
+    replies = race([("bo", "sleep"), ("ann", "open A8 silk")])
+    expect replies[1].contains("You opened")
     _ = receive("ann")
 
     news = send("ann", "dawn")
@@ -352,8 +382,7 @@ test "a player with two connections stays in the game until both have closed" {
   with_server(() => {
     login = join("ann")
     _ = join("bo")
-    connect("second")
-    _ = send("second", login)
+    _ = log_in("second", login)
     close("ann")
     expect send("bo", "sleep").ends_with("or when 1 more player sleeps.")
   })
@@ -381,7 +410,7 @@ test "night isn't falling when the only player has come and gone" {
   with_server(() => {
     connect("visitor")
     _ = join("ann")
-    _ = send("ann", "quit")
+    expect send("ann", "quit") == "Fair winds."
     expect send("visitor", "today") == "Day 1. The day's clock starts when a player signs in."
   })
 }
@@ -394,7 +423,8 @@ test "whoever signs in to an empty city gets a whole day, whenever the last play
     close("ann")
     wait(each(10ms, 300ms, 3s))
 
-    _ = send("bo", "join bo")  // This returns 100 ms after the reply.
+    // This returns 100 ms after the reply.
+    expect send("bo", "join bo").starts_with("Welcome, bo.")
     expect write_bytes("bo", "", 1850ms).bytes().is_empty()
     expect write_bytes("bo", "", 100ms).bytes().starts_with("Dawn of day 2.")
   })
@@ -425,7 +455,7 @@ fn today() -> Text {
 test "a shutdown doesn't end the day for a player who's still awake" {
   with_server(() => {
     for name in ["ann", "bo"] { _ = join(name) }
-    _ = send("ann", "sleep")
+    act("ann", ["sleep"])
     expect send_during_shutdown("bo", "open A1 tea").starts_with("You opened")
 
     start([])
@@ -437,7 +467,7 @@ test "a shutdown doesn't end the day for a player who's still awake" {
 test "whatever the players are doing, stopping the server leaves the day as it was" {
   with_server(() => {
     for name in ["sleeper", "awake"] { _ = join(name) }
-    _ = send("sleeper", "sleep")
+    act("sleeper", ["sleep"])
     (first, second) = each(("sleeper", "awake"), ("awake", "sleeper"))
     _ = write_bytes(first, each("", "half a li", "bridge A8 E8\n"), 100ms)
     _ = send_during_shutdown(second, each("me", "open A1 tea", "sleep", "quit"))
@@ -469,14 +499,12 @@ test "whatever fails, a day is paid once or is still going on, and a dawn that w
   set_time_limit(300s)
   with_server(() => {
     login = join("ann")
-    _ = send("ann", "open A8 silk")
+    act("ann", ["open A8 silk"])
     wait(2s)
     seen = simulate(() => send("ann", "sleep") + receive("ann"))
-    power_loss()
-    start([])
+    restart(power_loss)
 
-    connect("again")
-    welcome = send("again", login)
+    welcome = log_in("again", login)
     news = send("again", "dawn")
     season = send("again", "season")
     has_ended = news.starts_with("Dawn of day 2.")
@@ -494,7 +522,7 @@ test "everyone can see the time and today's festivals" {
     connect("visitor")
     expect send("visitor", "today") == "Day 1. The day's clock starts when a player signs in."
     _ = join("ann")
-    for line in ["open C1 fish", "festival C1 A"] { _ = send("ann", line) }
+    act("ann", ["open C1 fish", "festival C1 A"])
 
     [time, festival] = send("visitor", "today").lines() else panic("there should be two lines")
     expect time.starts_with("Day 1. Night falls in 29")
@@ -511,19 +539,13 @@ test "anyone can have a forecast for an empty plot, which builds nothing and cos
 
     // Ann is left without enough for the shop or for its festival.
     _ = join("ann")
-    for line in ["open A1 tea", "open A2 tea", "close A2"] { _ = send("ann", line) }
+    act("ann", ["open A1 tea", "open A2 tea", "close A2"])
     expect send("ann", "forecast H8 A rope") == send("visitor", "forecast H8 A rope")
     expect send("ann", "me") == "ann has 30 coins, and keeps tea at A1.\nRenown this season: 0."
   })
 }
 
 // ## Seasons
-
-// Has the only player sleep, and returns the dawn.
-fn sleep(name: Str) -> Text {
-  _ = send(name, "sleep") + receive(name)
-  send(name, "dawn")
-}
 
 test "a season goes to its champion, and the next begins with no renown, even after a kill" {
   set_time_limit(120s)
@@ -534,7 +556,7 @@ test "a season goes to its champion, and the next begins with no renown, even af
     expect send("visitor", "favors").starts_with("A Amber Quay would favor fish at E5, 7.5 steps")
 
     login = join("ann")
-    for line in ["open A7 tea", "festival A7 C"] { _ = send("ann", line) }
+    act("ann", ["open A7 tea", "festival A7 C"])
     for _ in 1..=9 { expect not sleep("ann").contains("Season") }
     expect send("ann", "season") == "Season 1, day 10 of 10.\nann  48"
 
@@ -545,24 +567,22 @@ test "a season goes to its champion, and the next begins with no renown, even af
       .map(line => line.first_bytes(1))
     expect won == ["B", "H"] and news.contains(" steps away: 4 renown.\n{result}\nToday ")
 
-    kill()
-    start([])
-    connect("again")
-    _ = send("again", login)
-    expect send("again", "champions") == result and send("again", "dawn") == news
-    expect send("again", "season") == "Season 2, day 1 of 10.\nNobody has any renown yet."
-    expect send("again", "me") == "ann has 674 coins, and keeps tea at A7.\nRenown this season: 0."
+    restart(kill, [login])
+    expect send("ann", "champions") == result and send("ann", "dawn") == news
+    expect send("ann", "season") == "Season 2, day 1 of 10.\nNobody has any renown yet."
+    expect send("ann", "me") == "ann has 674 coins, and keeps tea at A7.\nRenown this season: 0."
 
-    expect not sleep("again").contains("Season")
-    expect send("again", "me").ends_with("\nRenown this season: 6.")
-    expect send("again", "champions") == result
+    expect not sleep("ann").contains("Season")
+    expect send("ann", "me").ends_with("\nRenown this season: 6.")
+    expect send("ann", "champions") == result
   })
 }
 
 test "a keeper who's away still gains renown" {
   with_server(() => {
     _ = join("ann")
-    for line in ["open A7 silk", "quit"] { _ = send("ann", line) }
+    act("ann", ["open A7 silk"])
+    expect send("ann", "quit") == "Fair winds."
     _ = join("bo")
     expect sleep("bo").contains("\nB Bellmoor favors ann's silk at A7")
     expect send("bo", "season") == "Season 1, day 2 of 10.\nann  2"
@@ -588,46 +608,39 @@ test "whatever fails, a season is settled once or is still going on, and a resul
   set_time_limit(300s)
   scenarios.run(main_on_last_day, settings: ["--listen", "127.0.0.1:8090"], () => {
     login = join("ann")
-    _ = send("ann", "open A8 silk")
+    act("ann", ["open A8 silk"])
     wait(2s)
     seen = simulate(() => send("ann", "sleep") + receive("ann"))
-    power_loss()
-    start([])
+    restart(power_loss, [login])
 
-    connect("again")
-    _ = send("again", login)
-    if send("again", "season") == "Season 1, day 10 of 10.\nNobody has any renown yet." {
-      expect not seen.contains("Dawn") and send("again", "champions") == "No season has ended yet."
-      _ = sleep("again")
+    if send("ann", "season") == "Season 1, day 10 of 10.\nNobody has any renown yet." {
+      expect not seen.contains("Dawn") and send("ann", "champions") == "No season has ended yet."
+      _ = sleep("ann")
     }
 
-    expect send("again", "season") == "Season 2, day 1 of 10.\nNobody has any renown yet."
-    expect send("again", "champions") == "Season 1 went to ann, with 3 renown."
-    expect send("again", "dawn").count("\nSeason 1 went to ann, with 3 renown.\n") == 1
+    expect send("ann", "season") == "Season 2, day 1 of 10.\nNobody has any renown yet."
+    expect send("ann", "champions") == "Season 1 went to ann, with 3 renown."
+    expect send("ann", "dawn").count("\nSeason 1 went to ann, with 3 renown.\n") == 1
   })
 }
 
 // The last build without seasons wrote these. Ann joined, typed `open A7 tea` and `festival A7 C`,
 // and slept ten times.
-const old_store = embed "../test/before_seasons/data/"
-const old_dawn: [u8] = embed "../test/before_seasons/dawn.txt"
-const old_login = "login ann 905dcf6700c9359943b7e23b806a05e7"
+const store_before_seasons = embed "../test/before_seasons/data/"
+const dawn_before_seasons: [u8] = embed "../test/before_seasons/dawn.txt"
+const login_before_seasons = "login ann 905dcf6700c9359943b7e23b806a05e7"
 
 test "a city that was saved before there were seasons carries on, with no renown and no results" {
-  with_saved_city(old_store, () => {
-    connect("ann")
-    expect send("ann", old_login) == "Welcome back, ann. You have 674 coins."
+  with_saved_city(store_before_seasons, () => {
+    expect log_in("ann", login_before_seasons) == "Welcome back, ann. You have 674 coins."
     expect send("ann", "me") == "ann has 674 coins, and keeps tea at A7.\nRenown this season: 0."
-    expect send("ann", "dawn") == old_dawn.utf8_lossy().trim_end()
+    expect send("ann", "dawn") == dawn_before_seasons.utf8_lossy().trim_end()
     expect send("ann", "champions") == "No season has ended yet."
     expect send("ann", "season") == "Season 2, day 1 of 10.\nNobody has any renown yet."
 
     _ = sleep("ann")
-    kill()
-    start([])
-    connect("again")
-    _ = send("again", old_login)
-    expect send("again", "me").ends_with("\nRenown this season: 6.")
+    restart(kill, [login_before_seasons])
+    expect send("ann", "me").ends_with("\nRenown this season: 6.")
   })
 }
 
@@ -636,30 +649,23 @@ test "a city that was saved before there were seasons carries on, with no renown
 test "a shop that's reopened wins its ties again, even after a kill" {
   with_server(() => {
     logins = [join("ann"), join("bo")]
-    _ = send("ann", "open G4 tea")
-    _ = send("bo", "open G6 tea")
+    act("ann", ["open G4 tea"])
+    act("bo", ["open G6 tea"])
     expect listed_coins(send("ann", "shops"), "G4") == 98
       and listed_coins(send("ann", "shops"), "G6") == 0
     views = [send("ann", "shops"), send("ann", "favors")]
-    _ = send("ann", "close G4")
+    act("ann", ["close G4"])
     expect listed_coins(send("ann", "shops"), "G6") == 98
 
-    kill()
-    start([])
-    for i, connection in ["ann again", "bo again"] {
-      connect(connection)
-      _ = send(connection, logins[i])
-    }
+    restart(kill, logins)
+    expect send("ann", "reopen G4") == "You reopened tea at G4."
+    expect [send("ann", "shops"), send("ann", "favors")] == views
 
-    expect send("ann again", "reopen G4") == "You reopened tea at G4."
-    expect [send("ann again", "shops"), send("ann again", "favors")] == views
-
-    _ = send("bo again", "sleep")
-    _ = sleep("ann again")
-    _ = receive("bo again")
-    expect send("ann again", "me")
-      == "ann has 178 coins, and keeps tea at G4.\nRenown this season: 5."
-    expect send("bo again", "me") == "bo has 80 coins, and keeps tea at G6.\nRenown this season: 0."
+    act("bo", ["sleep"])
+    _ = sleep("ann")
+    _ = receive("bo")
+    expect send("ann", "me") == "ann has 178 coins, and keeps tea at G4.\nRenown this season: 5."
+    expect send("bo", "me") == "bo has 80 coins, and keeps tea at G6.\nRenown this season: 0."
   })
 }
 
@@ -667,16 +673,14 @@ test "when a shop is reopened from two connections as a rival opens there, just 
   with_server(() => {
     login = join("ann")
     _ = join("bo")
-    connect("second")
-    _ = send("second", login)
-    for line in ["open A7 tea", "close A7"] { _ = send("ann", line) }
+    _ = log_in("second", login)
+    act("ann", ["open A7 tea", "close A7"])
 
     orders = each(
       [("second", "reopen A7"), ("ann", "reopen A7"), ("bo", "open A7 silk")],
       [("bo", "open A7 silk"), ("ann", "reopen A7"), ("second", "reopen A7")],
     )
-    replies =
-      simulate(only: [], () => tasks.map(orders, ((from, line)) => send(from, line))).sorted()
+    replies = race(orders).sorted()
     if send("ann", "me").starts_with("ann has 90 coins, and keeps tea at A7.") {
       expect replies
         == ["No: there's a shop there already.", nothing_to_reopen, "You reopened tea at A7."]
@@ -695,10 +699,10 @@ test "when a shop is reopened from two connections as a rival opens there, just 
 test "a shop that's reopened as night falls is open for that day, or stays closed for good" {
   with_server(() => {
     for name in ["ann", "bo"] { _ = join(name) }
-    for line in ["open A8 silk", "close A8", "sleep"] { _ = send("ann", line) }
+    act("ann", ["open A8 silk", "close A8", "sleep"])
     wait(2s)
     orders = each([("bo", "sleep"), ("ann", "reopen A8")], [("ann", "reopen A8"), ("bo", "sleep")])
-    replies = simulate(only: [], () => tasks.map(orders, ((from, line)) => send(from, line)))
+    replies = race(orders)
     _ = receive("ann")
 
     expect send("ann", "dawn").starts_with("Dawn of day 2.")
@@ -717,16 +721,13 @@ test "whatever fails as a shop is closed or reopened, it isn't lost, and the rep
   is_closing = each(true, false)
   with_server(() => {
     login = join("ann")
-    for line in ["open A7 tea", "open A1 silk"] { _ = send("ann", line) }
-    if not is_closing { _ = send("ann", "close A7") }
+    act("ann", ["open A7 tea", "open A1 silk"])
+    if not is_closing { act("ann", ["close A7"]) }
     reply = simulate(() => send("ann", if is_closing { "close A7" } else { "reopen A7" }))
-    power_loss()
-    start([])
+    restart(power_loss, [login])
 
-    connect("again")
-    _ = send("again", login)
-    was_closed = send("again", "reopen A7") == "You reopened tea at A7."
-    expect send("again", "me").starts_with("ann has 30 coins, and keeps tea at A7, silk at A1.")
+    was_closed = send("ann", "reopen A7") == "You reopened tea at A7."
+    expect send("ann", "me").starts_with("ann has 30 coins, and keeps tea at A7, silk at A1.")
     if reply.starts_with("You ") { expect was_closed == is_closing }
     if reply.ends_with("nothing has changed.") { expect was_closed != is_closing }
   })
@@ -739,13 +740,12 @@ const login_before_reopening = "login ann 76271a971e0b7cedf8b8d3f490952400"
 
 test "a city that was saved before there was reopening carries on, with its shops as old as they were" {
   with_saved_city(store_before_reopening, () => {
-    connect("ann")
-    expect send("ann", login_before_reopening) == "Welcome back, ann. You have 30 coins."
+    expect log_in("ann", login_before_reopening) == "Welcome back, ann. You have 30 coins."
     expect listed_coins(send("ann", "shops"), "G4") == 98
       and listed_coins(send("ann", "shops"), "G6") == 0
 
     expect send("ann", "reopen A7") == nothing_to_reopen
-    for line in ["close G4", "reopen G4"] { expect send("ann", line).starts_with("You ") }
+    act("ann", ["close G4", "reopen G4"])
     expect listed_coins(send("ann", "shops"), "G4") == 98
       and listed_coins(send("ann", "shops"), "G6") == 0
   })
@@ -754,7 +754,7 @@ test "a city that was saved before there was reopening carries on, with its shop
 test "a question is answered for whoever is signed in on its connection" {
   with_server(() => {
     for name in ["ann", "bo"] { _ = join(name) }
-    for line in ["open G4 tea", "close G4"] { _ = send("ann", line) }
+    act("ann", ["open G4 tea", "close G4"])
     connect("visitor")
     for asker in ["ann", "bo", "visitor"] {
       for line in ["scout G4 tea", "favors G4 tea", "forecast G4 D tea"] {
@@ -773,7 +773,7 @@ const anns_festival = "Today A Amber Quay goes to ann's festival at G4."
 test "a festival that's sent as night falls is held the next day, and its reply says so" {
   with_server(() => {
     _ = join("ann")
-    _ = send("ann", "open G4 tea")
+    act("ann", ["open G4 tea"])
     wait(2s)
     is_night_slow = each(true, false)
     if is_night_slow { set_disk_fault(:slow(300ms)) }
@@ -796,13 +796,12 @@ test "whatever fails as a festival races the night, it's held on just the day th
   set_time_limit(300s)
   with_server(() => {
     for name in ["ann", "bo"] { _ = join(name) }
-    for line in ["open A1 tea", "sleep"] { _ = send("ann", line) }
+    act("ann", ["open A1 tea", "sleep"])
     wait(2s)
     orders =
       each([("bo", "sleep"), ("ann", "festival A1 C")], [("ann", "festival A1 C"), ("bo", "sleep")])
     seen = simulate(() => tasks.map(orders, ((from, line)) => send(from, line) + receive(from)))
-    power_loss()
-    start([])
+    restart(power_loss)
 
     connect("visitor")
     (now, news) = (send("visitor", "today"), send("visitor", "dawn"))
