@@ -32,7 +32,7 @@ fn serve(address: net.Address, day_length: Duration) {
   if not has_listened { tasks.quit(1) }
 }
 
-fn main() {
+pub fn main() {
   system.private_file_modes()  // so that this machine's other users can't read what it saves
   options = cli.read<Options>("districts")
   folder: Path = options.data?.path() else "data"

@@ -44,12 +44,12 @@ pub fn handle_connection(edit connection: listener.Connection) {
   claim never uses Hall.enter except [Session.join, Session.login]
 
   var session = Session {}, day_shown = database.state().city.day
-  send(edit connection, greeting)
+  send_message(edit connection, greeting)
   while not session.is_over {
     // A client that reads too slowly for the days skips to the latest dawn, so it needs no queue.
     if database.state().city.day != day_shown {
       day_shown = database.state().city.day
-      send(edit connection, gazette.report(database.state(), session.player()))
+      send_message(edit connection, gazette.report(database.state(), session.player()))
     }
 
     connection.mark_idle()  // A shutdown doesn't wait for a connection that is between requests.
@@ -60,13 +60,13 @@ pub fn handle_connection(edit connection: listener.Connection) {
     ) else continue
     line = bytes.utf8_lossy()
     if line.is_blank() { continue }
-    send(edit connection, session.reply_to(line, connection.source()))
+    send_message(edit connection, session.reply_to(line, connection.source()))
   }
 }
 
 // The next line may take a while, so this doesn't wait for it. Sending is also how the server finds
 // out that a client with lines still waiting has gone.
-fn send(edit connection: listener.Connection, message: Str) {
+fn send_message(edit connection: listener.Connection, message: Str) {
   connection.send("{message.trim_end()}\n\n")
   connection.flush()
 }
