@@ -37,6 +37,16 @@ test "a bridge shortens walks, and only its owner can take it down" {
   expect ask(state, "walk E8 A8").starts_with("10 steps")
 }
 
+test "a bridge has to be able to stand, and nothing is refunded when it's taken down" {
+  var state = new_game()
+  expect reply_to(edit state, "ann", "bridge A1 {each("H8", "A1")}")
+    == "No: a bridge runs straight between two rafts, over at most 3 squares of water."
+  expect reply_to(edit state, "ann", "bridge B8 D1")
+    == "You built the bridge B8-D1 for 60 coins, and have 90 left."
+  expect reply_to(edit state, "ann", "unbridge D1 B8") == "You took down the bridge B8-D1."
+  expect ask(state, "me", "ann").starts_with("ann has 90 coins, and keeps nothing yet.")
+}
+
 test "a player may have four shops and four bridges" {
   var state = new_game()
   set_coins(edit state, "ann", 1000)
@@ -255,6 +265,23 @@ test "the shops that are shut out, and those to close, are listed oldest first" 
   expect reply_to(edit state, "ann", "reopen A7") == "{cheap_refusal} Close A1 first."
   play(edit state, "ann", ["close A1"])
   expect reply_to(edit state, "ann", "reopen A7") == "You reopened tea at A7."
+}
+
+test "a cheap shop can shut out four, and the limit of four is the first reason not to reopen it" {
+  var state = new_game(["open G4 tea", "open A8 silk"])
+  day.end(edit state, 1)
+  expect state.player("ann").coins == 168
+  play(edit state, "ann", ["open A1 tea", "open A2 tea"])
+  play(edit state, "ann", ["close G4", "close A8", "close A1", "close A2"])
+  expect reply_to(edit state, "ann", "open A3 tea").lines() == [
+    "You opened tea at A3 for 48 coins, and have 0 left.",
+    "While it's open, you can't reopen tea at G4, silk at A8, tea at A1, tea at A2.",
+  ]
+
+  play(edit state, "ann", ["close A3", "reopen A2", "reopen A1", "reopen A8", "reopen G4"])
+  expect reply_to(edit state, "ann", "reopen A3") == "No: a player may keep 4 shops at most."
+  play(edit state, "ann", ["close A8"])
+  expect reply_to(edit state, "ann", "reopen A3") == "{cheap_refusal} Close G4, A1, A2 first."
 }
 
 // ## Against the plain model

@@ -247,6 +247,23 @@ test "a keeper is told of a closed shop even while they can't reopen it" {
   expect ask(state, "reopen G4", "ann").starts_with("No: ")
 }
 
+test "an answer about a closed shop counts even the shop that keeps it from reopening" {
+  var state = new_game(["open G4 tea", "festival G4 A", "close G4", "open A7 tea"])
+  expect ask(state, "scout G4 tea", "ann")
+    == "{for_closed_tea}\nToday tea at G4 would take 72 coins. Customers: D 8, H 16."
+
+  play(edit state, "ann", ["close A7"])
+  expect ask(state, "scout G4 tea", "ann")
+    == "{for_closed_tea}\nToday tea at G4 would take 98 coins. Customers: C 6, D 8, E 8, H 16."
+}
+
+test "a forecast that's refused says nothing of the closed shop on its plot" {
+  state = new_game(["open G4 tea", "festival G4 A", "close G4"])
+  expect ask(state, "forecast G4 D", "ann")
+    == "No: there's no shop there, so say what yours would sell: forecast PLOT DISTRICT GOOD"
+  expect ask(state, "forecast G4 D tea", "ann") == "No: there's a festival there today already."
+}
+
 // ## Against what a player's commands really do
 
 fn average_text(city: City, festival: Festival) -> Text {

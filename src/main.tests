@@ -4,7 +4,7 @@ import server/rules
 import server/scenarios {
   checkpoint, close, kill, power_loss, send_sigterm, set_disk_fault, start, wait, write_bytes,
 }
-import ./helpers { listed_coins, nothing_to_reopen }
+import ./helpers { cheap_refusal, listed_coins, nothing_to_reopen }
 import ./scenes {
   act, connect, join, log_in, login_line, receive, restart, send, sleep, with_server,
 }
@@ -375,5 +375,22 @@ test "a city that was saved before there was reopening carries on, with its shop
     act("ann", ["close G4", "reopen G4"])
     expect listed_coins(send("ann", "shops"), "G4") == 98
       and listed_coins(send("ann", "shops"), "G6") == 0
+  })
+}
+
+// The last build whose City had no Position wrote this. Ann typed `open G4 tea`, `festival G4 A`,
+// `close G4` and `open A7 tea`.
+const store_before_position = embed "../test/before_position/"
+const login_before_position = "login ann f1f239c454a3cce619a03603d195174e"
+
+test "a city that was saved before it had a position keeps its festival, and its closed and cheap shops" {
+  with_saved_city(store_before_position, () => {
+    expect log_in("ann", login_before_position) == "Welcome back, ann. You have 0 coins."
+    expect send("ann", "today").ends_with("\nToday A Amber Quay goes to ann's festival at G4.")
+    expect send("ann", "reopen G4") == "{cheap_refusal} Close A7 first."
+    act("ann", ["close A7"])
+
+    if each(false, true) { restart(kill, [login_before_position]) }
+    expect send("ann", "reopen G4") == "You reopened tea at G4."
   })
 }

@@ -103,14 +103,19 @@ test "a visitor can look around without joining" {
     connect("visitor")
     expect send("visitor", "map").contains("|A5  A6  A7  A8 |B1  B2  B3 |C1")
     expect send("visitor", "walk a7 B2") == "6 steps: A7 A8 B1 B2"
+    expect send("visitor", "walk A1 A1") == "0 steps: A1"
+    expect send("visitor", "HELP me") == send("visitor", "help")
+
     expect send("visitor", "walk A7 B9").starts_with("No: a plot is")
+    expect send("visitor", "forecast B5 Z") == "No: a district is a letter from A to H."
+    expect send("visitor", "scout A1 gold") == "No: the goods are bread, fish, tea, rope, silk."
   })
 }
 
-test "a visitor can't give commands" {
+test "a visitor can't give commands, sleep or ask about themselves" {
   with_server(() => {
     connect("visitor")
-    for line in ["bridge A8 E8", "reopen A7"] {
+    for line in ["bridge A8 E8", "reopen A7", "sleep", "me"] {
       expect send("visitor", line) == "No: join or log in first."
     }
   })

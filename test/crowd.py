@@ -2,7 +2,7 @@
 """Plays the built server at its largest for over a season: a shop on every plot, bridges and
 festivals, and hundreds of onlookers. Every shop is closed and reopened first. Then it checks a
 kill, that no key is on the disk, a client that leaves work behind, a web page's POST, a clean stop,
-a backup, and more visitors than a small machine has room for."""
+a backup, a day that's too short, and more visitors than a small machine has room for."""
 import os
 import re
 import resource
@@ -19,8 +19,8 @@ PLOTS = [f"{district}{number}" for district in "ABCDEFGH" for number in range(1,
 servers = []
 
 
-def command(data):
-    return [PROGRAM, "--listen", f"127.0.0.1:{PORT}", "--data", data, "--day", "1h"]
+def command(data, day="1h"):
+    return [PROGRAM, "--listen", f"127.0.0.1:{PORT}", "--data", data, "--day", day]
 
 
 def start(data="data", **settings):
@@ -163,6 +163,14 @@ def check_backup(name, login):
     assert subprocess.run(command("cut"), timeout=30).returncode == 4
 
 
+def check_short_day():
+    """A server that refuses its settings leaves no data folder behind."""
+    refused = subprocess.run(command("unused", day="500ms"), capture_output=True, timeout=30)
+    message = refused.stderr.splitlines()[0]  # A development build follows it with a trace.
+    assert (refused.returncode, message) == (2, b"error: --day: has to be at least 1s"), refused
+    assert not Path("unused").exists()
+
+
 def check_full_harbor():
     """Visitors are turned away before they use up the memory that the players need."""
     server = start(STET_MEMORY="64M")
@@ -187,6 +195,7 @@ def main():
     most_files = resource.getrlimit(resource.RLIMIT_NOFILE)[1]
     resource.setrlimit(resource.RLIMIT_NOFILE, (min(most_files, 4096), most_files))
 
+    check_short_day()
     server = start()
     players = [Client() for _ in range(59)]
     logins = [p.send(f"join p{i}").split("with: ")[1].strip() for i, p in enumerate(players)]

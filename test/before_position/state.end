@@ -1,0 +1,2 @@
+
+2711790461 3808 9 2 2901
