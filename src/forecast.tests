@@ -1,14 +1,10 @@
 import random
-import ./bridges { Bridge }
 import ./commands
-import ./districts { District, Good, Plot }
+import ./districts { District }
 import ./helpers {
   ask, listed_coins, names, new_game, next_morning, play, play_at_random, plot, reply_to, set_coins,
 }
 import ./plain
-import ./players { Name }
-import ./state { State }
-import ./takings
 
 // ## Scouts
 
@@ -325,7 +321,7 @@ test "a forecast has what the night does with the festival and without, and why 
   set_time_limit(120s)
   festival = Festival { plot: plot("A1"), guests: each(1..8) }
   state = new_game(["open A1 tea"])
-  expect describe(state.city, festival) == what_happens(state, "ann", festival)
+  expect of_festival(state.city, none, none, festival) == what_happens(state, "ann", festival)
 }
 
 // Asks about a plot in every way, and then has a newcomer open the shop and hold the festival.

@@ -1,5 +1,7 @@
 // Parses a line that a player typed. Case doesn't matter.
+import ./city { Festival }
 import ./districts { District, Good, Plot }
+import ./forecast { SupposedShop }
 import ./help
 import ./players { Name }
 import ./refusal { Refusal }
@@ -17,9 +19,9 @@ pub type Query =
   | districts
   | shops
   | bridges
-  | scout(Plot, Good)
-  | forecast(Plot, guests: District, new_good: Good?)  // An empty plot needs a good, for its shop.
-  | favors(new_shop: (Plot, Good)?)
+  | scout(SupposedShop)
+  | favors(SupposedShop?)
+  | forecast(Festival, SupposedShop?)  // A festival on an empty plot needs a shop there.
   | walk(from: Plot, to: Plot)
 
 pub type Command =
@@ -57,12 +59,12 @@ pub fn parse(line: Str) -> Request fails Refusal {
     ["dawn"] => :query(:dawn)
     ["shops"] => :query(:shops)
     ["bridges"] => :query(:bridges)
-    ["scout", plot, good] => :query(:scout(parse_plot(plot), parse_good(good)))
-    ["forecast", plot, guests] => :query(:forecast(parse_plot(plot), parse_district(guests), none))
-    ["forecast", plot, guests, good] =>
-      :query(:forecast(parse_plot(plot), parse_district(guests), parse_good(good)))
+    ["scout", plot, good] => :query(:scout(parse_shop(plot, good)))
     ["favors"] => :query(:favors(none))
-    ["favors", plot, good] => :query(:favors((parse_plot(plot), parse_good(good))))
+    ["favors", plot, good] => :query(:favors(parse_shop(plot, good)))
+    ["forecast", plot, guests] => :query(:forecast(parse_festival(plot, guests), none))
+    ["forecast", plot, guests, good] =>
+      :query(:forecast(parse_festival(plot, guests), parse_shop(plot, good)))
     ["walk", from, to] => :query(:walk(parse_plot(from), parse_plot(to)))
     ["open", plot, good] => :command(:open(parse_plot(plot), parse_good(good)))
     ["close", plot] => :command(:close(parse_plot(plot)))
@@ -73,6 +75,14 @@ pub fn parse(line: Str) -> Request fails Refusal {
     [word, ..] if help.usage(word) is some(form) => fail Refusal.usage(form)
     else => fail Refusal.unknown_command
   }
+}
+
+fn parse_shop(plot: Str, good: Str) -> SupposedShop {
+  SupposedShop { plot: parse_plot(plot), good: parse_good(good) }
+}
+
+fn parse_festival(plot: Str, guests: Str) -> Festival {
+  Festival { plot: parse_plot(plot), guests: parse_district(guests) }
 }
 
 fn parse_name(word: Str) -> Name { Name.of(word) else fail Refusal.bad_name }

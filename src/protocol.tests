@@ -8,6 +8,11 @@ test "a command with the wrong number of words gets its usage" {
   expect parse("ope a1") fails :unknown_command
 }
 
+test "a mistake is reported in the first word that has one" {
+  expect parse(each("scout z9 gold", "favors z9 gold", "forecast z9 z gold")) fails :bad_plot
+  expect parse("forecast a1 z gold") fails :bad_district
+}
+
 fn is_understood(line: Str) -> Bool {
   _ = parse(line) catch _ { return false }
   true

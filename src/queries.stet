@@ -1,8 +1,7 @@
 // The commands that only look. Anyone may use them.
-import cores
 import unicode
 import ./chart
-import ./city { City, Festival }
+import ./city { City }
 import ./clock
 import ./districts { Good, Plot, plot_name }
 import ./forecast
@@ -12,7 +11,6 @@ import ./players { Name }
 import ./protocol { Query }
 import ./refusal { Refusal }
 import ./seasons
-import ./shops { Shop }
 import ./state { State }
 import ./takings
 import ./trips
@@ -35,14 +33,9 @@ pub fn run(state: State, reader: Name?, query: Query) -> Text {
     :districts => list_districts()
     :shops => list_shops(state.city)
     :bridges => list_bridges(state.city)
-    :scout(plot, good) => suppose(state.city, reader, plot, good, scout)
-    :forecast(plot, guests, none) => forecast_festival(state.city, Festival { plot, guests })
-    :forecast(plot, guests, some(good)) => suppose(state.city, reader, plot, good, (city, _) => {
-      forecast_festival(city, Festival { plot, guests })
-    })
-    :favors(none) => foresee_favors(state.city)
-    :favors(some((plot, good))) =>
-      suppose(state.city, reader, plot, good, (city, _) => foresee_favors(city))
+    :scout(shop) => forecast.of_takings(state.city, reader, shop)
+    :favors(shop) => forecast.of_favors(state.city, reader, shop)
+    :forecast(festival, shop) => forecast.of_festival(state.city, reader, shop, festival)
     :walk(from, to) => describe_walk(state.city, from, to)
   }
 }
@@ -125,37 +118,4 @@ fn list_bridges(city: City) -> Text {
   }
 
   unicode.format_table(rows, [:left, :left, :right])
-}
-
-// Answers for the city as it would be with one more shop. That's the one that the reader could
-// reopen, if they've named its plot and its good, and otherwise a new one.
-fn suppose(
-  city: City,
-  reader: Name?,
-  plot: Plot,
-  good: Good,
-  answer: fn(City, Shop) -> Text fails Refusal,
-) -> Text {
-  closed =
-    city.closed_shops.first_where(it => it.plot == plot and it.good == good and it.owner == reader)
-  shop = closed else Shop { plot, good, number: city.next_shop_number() }
-  text = answer(city.with_shop(shop), shop)
-  if closed is none { return text }
-  "This is for your closed {shop.name()}, if you reopen it.\n{text}"
-}
-
-// Says what one of the city's shops would take.
-fn scout(city: City, shop: Shop) -> Text {
-  today = trips.of_day(city)
-  coins = players.coins_text(takings.of_shop(today, shop).coins)
-  "Today {shop.name()} would take {coins}. Customers: {takings.describe_customers(today, shop)}."
-}
-
-// This plays out two nights, so it mustn't hold up the other players.
-fn forecast_festival(city: City, festival: Festival) -> Text {
-  cores.compute(() => forecast.describe(city, festival)) else fail Refusal.busy
-}
-
-fn foresee_favors(city: City) -> Text {
-  cores.compute(() => forecast.describe_favors(city)) else fail Refusal.busy
 }

@@ -1,5 +1,6 @@
 import ./day
 import ./favors { Favor }
+import ./shops { Shop }
 import ./helpers { ask, new_game, next_morning, play, plot }
 
 // A morning on which Ann has receipts for a shop and a bridge, and Bo has one for a shop.
