@@ -5,6 +5,7 @@ import ./bridges { Bridge }
 import ./districts { District, Good, Plot, district_of }
 import ./layout { Layout }
 import ./players { Coins, Name }
+import ./position { Position }
 import ./refusal { Refusal }
 import ./shops { Shop }
 import ./walking { Paths }
@@ -57,7 +58,7 @@ pub proof fn an_upgrade_keeps_ages(saved: CityV1) {
   claim every at, shop in saved.shops { city.shops[at] == Shop { ..shop, number: at } }
 }
 
-pub fn City.paths(self) -> Paths { Paths(@layout, @bridges) }
+pub fn City.paths(self) -> Paths { Paths(Position { layout: @layout, bridges: @bridges }) }
 
 // Nothing is listed twice. A second shop on a plot, or a second bridge between two, would be paid
 // for the same trips, and a second invitation would repeat them.

@@ -5,7 +5,7 @@ import ./drift { Hindrance, Turn }
 import ./favors { Favor }
 import ./layout { Layout }
 import ./players { Name }
-import ./sliding { Position }
+import ./position { Position }
 import ./takings { Takings }
 import ./trips { Purpose, Trip }
 

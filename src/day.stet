@@ -8,9 +8,9 @@ import ./districts
 import ./drift
 import ./favors { Favor }
 import ./players { Name }
+import ./position { Position }
 import ./seasons { Result, Season, Standings }
 import ./shops { Shop }
-import ./sliding { Position }
 import ./state { State }
 import ./takings
 import ./trips { Trip }

@@ -6,6 +6,7 @@ import ./helpers {
 }
 import ./layout
 import ./plain
+import ./sliding
 import ./takings { Takings }
 
 test "a day pays its sales and tolls once, less the rent, however often it's ended" {

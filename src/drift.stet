@@ -1,9 +1,9 @@
 // The night. Each raft gets one turn, in which it may slide to where the day's trips would have
 // been shorter.
-import ./bridges { Bridge }
-import ./districts { District, Plot, district_count, district_of, plot_count }
+import ./districts { District, district_count, district_of, plot_count }
 import ./layout { moves_only }
-import ./sliding { Position, keeps_sound_bridges }
+import ./position { Position }
+import ./sliding { keeps_sound_bridges }
 import ./trips { Trip }
 import ./walking { Paths }
 
@@ -11,12 +11,7 @@ import ./walking { Paths }
 
 // One trip's part in the total: its length, times how often it was made.
 spec fn weight(position: Position, trip: Trip) -> Int {
-  trip.times * (length(position, trip.home, trip.place) else 0)
-}
-
-// A claim can only add up calls that return. To a proof, this is none for one that would panic.
-fn length(position: Position, home: Plot, place: Plot) -> Int? {
-  Paths(position.layout, position.bridges).walks_to(place).steps_from(home)
+  trip.times * walking.distance(position, trip.home, trip.place)
 }
 
 // Returns the steps that these trips would take in a position, counting each as often as it was
@@ -24,7 +19,7 @@ fn length(position: Position, home: Plot, place: Plot) -> Int? {
 pub fn total_steps(position: Position, trips: [Trip]) -> Int {
   claim result == trips.sum(trip => weight(position, trip))
 
-  paths = Paths(position.layout, position.bridges)
+  paths = Paths(position)
   var total = 0
   for place in 0..plot_count {
     invariant total

@@ -1,5 +1,6 @@
-import ./layout
+import ./bridges { Bridge }
 import ./helpers { bridge, plot }
+import ./layout
 
 fn trip(home: Str, place: Str, times: trips.Times) -> Trip {
   Trip { home: plot(home), place: plot(place), purpose: :errand(:tea), times, route: [] }

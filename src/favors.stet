@@ -1,8 +1,8 @@
 // Which shop each district favors, once the rafts have moved.
 import ./districts { District, Plot, Wealth, district_count, district_of, plots_per_district }
+import ./position { Position }
 import ./shops { Shop }
-import ./sliding { Position }
-import ./walking { Paths, Walks }
+import ./walking { Paths }
 
 // `steps` is the sum of the walks to the shop from each of the district's households.
 pub data Favor { district: District, shop: Shop, steps: Int }
@@ -10,13 +10,8 @@ pub data Favor { district: District, shop: Shop, steps: Int }
 // What the favor is worth to the shop's keeper.
 pub fn Favor.renown(self) -> Wealth { districts.charters[@district].wealth }
 
-// A claim can only add up calls that return. To a proof, this is none for one that would panic.
-fn length(morning: Position, home: Plot, place: Plot) -> Int? {
-  Paths(morning.layout, morning.bridges).walks_to(place).steps_from(home)
-}
-
 spec fn total_walk(morning: Position, district: District, place: Plot) -> Int {
-  range_list(0, 8).sum(number => length(morning, 8 * district + number, place) else 0)
+  range_list(0, 8).sum(number => walking.distance(morning, 8 * district + number, place))
 }
 
 // The shop is on another raft. No other that is has a shorter walk, and no older one has as short.
@@ -41,10 +36,10 @@ pub fn award(morning: Position, open_shops: [Shop]) -> List<Favor> {
     favor.district == district and is_right(favor, morning, open_shops)
   }
 
-  paths = Paths(morning.layout, morning.bridges)
+  paths = Paths(morning)
   walks = open_shops.map(shop => paths.walks_to(shop.plot))
   List.filled_by(district_count, district => {
-    totals = walks.map(to_shop => steps_from(District(district), to_shop))
+    totals = walks.map(to_shop => to_shop.total_from(District(district)))
     prove every at, shop in open_shops { totals[at] == total_walk(morning, district, shop.plot) }
     at = choose(district, open_shops, totals)
     Favor { district, shop: open_shops[at], steps: totals[at] }
@@ -81,10 +76,5 @@ fn choose(district: District, open_shops: [Shop], steps: [Int]) -> Size {
   best else panic("the town's stalls are on several rafts, and never close")
 }
 
-// Adds up the walks from each of a district's households.
-pub fn steps_from(district: District, walks: Walks) -> Int {
-  districts.plots_of(district).sum(home => walks.steps_from(home))
-}
-
-// Gives such a sum as the average for one household.
+// Gives the total of a district's walks as the average for one household.
 pub fn average_text(steps: Int) -> Text { (F64(steps) / F64(plots_per_district)).to_fixed(1) }

@@ -9,9 +9,9 @@ import ./drift { Turn }
 import ./favors { Favor }
 import ./gazette
 import ./players { Name }
+import ./position { Position }
 import ./refusal { Refusal }
 import ./shops { Shop }
-import ./sliding { Position }
 import ./state { State }
 import ./takings
 import ./trips
@@ -147,6 +147,6 @@ fn would_favor(favor: Favor) -> Text {
 
 // How far the guests' homes are from the festival's plot.
 fn average_steps(position: Position, festival: Festival) -> Text {
-  walks = Paths(position.layout, position.bridges).walks_to(festival.plot)
-  favors.average_text(favors.steps_from(festival.guests, walks))
+  walks = Paths(position).walks_to(festival.plot)
+  favors.average_text(walks.total_from(festival.guests))
 }

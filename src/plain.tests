@@ -7,9 +7,9 @@ import ./districts { Good, Plot, Square, plot_name }
 import ./favors { Favor }
 import ./layout { Layout }
 import ./players { Name }
+import ./position { Position }
 import ./seasons { Result }
 import ./shops { Shop }
-import ./sliding { Position }
 import ./trips { Purpose, Trip }
 
 const unreachable = 1_000_000

@@ -1,7 +1,7 @@
 import ./day
 import ./favors { Favor }
-import ./shops { Shop }
 import ./helpers { ask, new_game, next_morning, play, plot }
+import ./shops { Shop }
 
 // A morning on which Ann has receipts for a shop and a bridge, and Bo has one for a shop.
 fn with_receipts(anns_key: Str) -> State {

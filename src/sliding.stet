@@ -1,9 +1,9 @@
 // The places that one raft can slide to in a night. It goes a square at a time, and the city is
 // whole after every one of them.
-import ./bridges { Bridge }
 import ./city
 import ./districts { District }
-import ./layout { Layout, moves_only }
+import ./layout { moves_only }
+import ./position { Position }
 
 // The squares that a raft may go in a night. With much less, it can't get around its neighbors, and
 // the city jams.
@@ -11,9 +11,6 @@ pub const reach = 12
 
 // The straight ones come first, so that a raft only goes diagonally where that's shorter.
 const headings = [(0, -1), (1, 0), (0, 1), (-1, 0), (1, -1), (1, 1), (-1, 1), (-1, -1)]
-
-// Where the rafts are, and the bridges that are still standing.
-pub data Position { layout: Layout, bridges: List<Bridge> }
 
 // No bridge appears or is doubled, and every one that's left reaches both of its ends.
 pub spec fn keeps_sound_bridges(start: Position, end: Position) -> Bool {

@@ -1,6 +1,8 @@
 import random
+import ./bridges { Bridge }
 import ./districts { Square }
 import ./helpers { bridge }
+import ./layout { Layout }
 import ./plain
 
 // Returns the position in which a raft's corner is on that square, if it can get there.

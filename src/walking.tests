@@ -1,7 +1,9 @@
+import ./bridges { Bridge }
 import ./helpers { bridge, plot }
+import ./layout
 
 fn steps(from: Str, to: Str, bridges: [Bridge] = []) -> Int {
-  Paths(layout.first(), bridges).walks_to(plot(to)).steps_from(plot(from))
+  Paths(Position { layout: layout.first(), bridges }).walks_to(plot(to)).steps_from(plot(from))
 }
 
 test "a plot is one step, and a climb between rafts is four" {
