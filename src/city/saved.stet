@@ -1,0 +1,30 @@
+// How the city is saved, and how one that an older build saved is read.
+part of city
+
+pub City is store.Row {
+  version = 2
+
+  fn upgrade(take old: CityV1) -> City {
+    CityV1 { day, layout, shops, bridges, festivals } = take old
+    numbered = List.filled_by(shops.size, number => Shop { ..shops[number], number })
+    City { day, layout, shops: numbered, bridges, festivals }
+  }
+}
+
+// The city as it was saved before shops had numbers, when only their order gave their ages.
+data CityV1 {
+  day: Day = 1,
+  layout: Layout = layout.first(),
+  shops: List<Shop> = shops.town_stalls,
+  bridges: List<Bridge> = [],
+  festivals: List<Festival> = [],
+}
+
+pub CityV1 is store.Row
+
+// An older city has the same shops in the same order, and nothing to reopen.
+pub proof fn an_upgrade_keeps_ages(saved: CityV1) {
+  spec city = City.upgrade(saved)
+  claim city.is_in_order() and city.closed_shops.is_empty() and city.shops.size == saved.shops.size
+  claim every at, shop in saved.shops { city.shops[at] == Shop { ..shop, number: at } }
+}
