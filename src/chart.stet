@@ -32,8 +32,9 @@ fn Canvas.text(self) -> Text {
 
 // Given the layout at dusk, it also shows how the rafts have moved since.
 pub fn draw(city: City, at_dusk: Layout? = none) -> Text {
-  earlier = at_dusk else city.layout
-  squares = List.filled_by(plot_count, plot => city.layout.square(plot))
+  now = city.position.layout
+  earlier = at_dusk else now
+  squares = List.filled_by(plot_count, plot => now.square(plot))
   wakes = List.filled_by(plot_count, plot => earlier.square(plot))
   var canvas = Canvas(squares + wakes)
   draw_water(edit canvas)
@@ -41,8 +42,8 @@ pub fn draw(city: City, at_dusk: Layout? = none) -> Text {
     canvas.write(wakes[plot], -1, 0, "~{districts.letter(district_of(plot)).lower_ascii()}~")
   }
 
-  draw_edges(edit canvas, city)
-  for bridge in city.bridges { draw_bridge(edit canvas, city, bridge) }
+  draw_edges(edit canvas, now)
+  for bridge in city.position.bridges { draw_bridge(edit canvas, now, bridge) }
   for plot in 0..plot_count {
     sign = city.shop_at(plot)?.good.name.first_bytes(1) else arrow(wakes[plot], squares[plot])
     canvas.write(squares[plot], -1, 0, "{districts.plot_name(plot)}{sign}")
@@ -68,15 +69,15 @@ fn draw_water(edit canvas: Canvas) {
   }
 }
 
-fn draw_edges(edit canvas: Canvas, city: City) {
+fn draw_edges(edit canvas: Canvas, layout: Layout) {
   for plot in 0..plot_count {
-    square = city.layout.square(plot)
+    square = layout.square(plot)
     for side in [-1, 1] {
-      if district_at(city, square.plus(0, side)) != district_of(plot) {
+      if district_at(layout, square.plus(0, side)) != district_of(plot) {
         canvas.write(square, -2, side, "+---+")
       }
 
-      if district_at(city, square.plus(side, 0)) != district_of(plot) {
+      if district_at(layout, square.plus(side, 0)) != district_of(plot) {
         for south, mark in ["+", "|", "+"] { canvas.write(square, 2 * side, south - 1, mark) }
       }
     }
@@ -84,15 +85,15 @@ fn draw_edges(edit canvas: Canvas, city: City) {
 }
 
 // This draws from the middle of one plot to the middle of the other, so the plots are drawn later.
-fn draw_bridge(edit canvas: Canvas, city: City, bridge: Bridge) {
-  start = city.layout.square(bridge.from)
-  end = city.layout.square(bridge.to)
+fn draw_bridge(edit canvas: Canvas, layout: Layout, bridge: Bridge) {
+  start = layout.square(bridge.from)
+  end = layout.square(bridge.to)
   east = end.x - start.x
   south = end.y - start.y
   for i in 1..4 * east.abs() { canvas.write(start, i * east.sign(), 0, "=") }
   for i in 1..2 * south.abs() { canvas.write(start, 0, i * south.sign(), "#") }
 }
 
-fn district_at(city: City, square: Square) -> District? {
-  district_of(try city.layout.plot_at(square))
+fn district_at(layout: Layout, square: Square) -> District? {
+  district_of(try layout.plot_at(square))
 }

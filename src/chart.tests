@@ -1,4 +1,5 @@
 import ./helpers { bridge }
+import ./position { Position }
 
 test "the first day's map" {
   expected = """
@@ -26,8 +27,8 @@ test "the first day's map" {
 }
 
 test "bridges are drawn over the water and through the rafts' edges" {
-  lines =
-    draw(City { bridges: [bridge("D1", "B8"), bridge("A8", "E8"), bridge("A8", "B1")] }).lines()
+  bridges = [bridge("D1", "B8"), bridge("A8", "E8"), bridge("A8", "B1")]
+  lines = draw(City { position: Position { layout: layout.first(), bridges } }).lines()
   expect lines[3].starts_with("|A5  A6  A7  A8 =B1 ")
   expect lines[4].starts_with("+---+---+---+-#-+")
   expect lines[7] == "|E3  E4 | .   # |B7  B8 =============D1  D2 | ."
@@ -58,7 +59,8 @@ test arrow_for {
 
 test "a raft that went down the page points down, and one that went up points up" {
   lowered = layout.first().shifted(5, 0, 1) else panic("F still touches G")
-  going_down = draw(City { layout: lowered }, layout.first()).lines()
+  going_down =
+    draw(City { position: Position { layout: lowered, bridges: [] } }, layout.first()).lines()
   expect going_down[11].starts_with("  .  ~f~ ~f~ ~f~")
   expect going_down[13].starts_with("  . |F1v F2v F3v|")
 

@@ -11,21 +11,18 @@ import ./players { Coins, Name }
 import ./position { Position }
 import ./refusal { Refusal }
 import ./shops { Shop }
-import ./walking { Paths }
 
 pub type Day = Int where 1 <= it
 
 pub data City {
   day: Day = 1,
-  layout: Layout = layout.first(),
+  position: Position = position.first(),
   shops: List<Shop> = shops.town_stalls,  // oldest first
   closed_shops: List<Shop> = [],          // those that their keepers closed today, and may reopen
-  bridges: List<Bridge> = [],
   festivals: List<Festival> = [],
 }
 
-pub fn City.paths(self) -> Paths { Paths(Position { layout: @layout, bridges: @bridges }) }
-
 pub fn City.has_anything_of(self, player: Name) -> Bool {
-  @shops.any(shop => shop.owner == player) or @bridges.any(bridge => bridge.owner == player)
+  @shops.any(shop => shop.owner == player)
+    or @position.bridges.any(bridge => bridge.owner == player)
 }

@@ -11,13 +11,14 @@ import ./state { State }
 // Whatever belongs to another player or to the town is as it was, and in the same order.
 spec fn spares_others(was: City, now: City, player: Name) -> Bool {
   now.shops.filter(it => it.owner != player) == was.shops.filter(it => it.owner != player)
-    and now.bridges.filter(it => it.owner != player) == was.bridges.filter(it => it.owner != player)
+    and now.position.bridges.filter(it => it.owner != player)
+      == was.position.bridges.filter(it => it.owner != player)
     and now.festivals.filter(it => it.host != player)
       == was.festivals.filter(it => it.host != player)
 }
 
 spec fn owns_nothing(city: City, player: Name) -> Bool {
-  city.shops.all(it => it.owner != player) and city.bridges.all(it => it.owner != player)
+  city.shops.all(it => it.owner != player) and city.position.bridges.all(it => it.owner != player)
 }
 
 // The shop is open, or closed and waiting to be reopened.
@@ -41,7 +42,8 @@ spec fn price_of(command: Command, state: State, player: Name) -> Int {
   match command {
     :open(_, _) => if owns_nothing(state.city, player) { min(state.purse(player), 60) } else { 60 }
     :bridge(from, to) => {
-      (start, end) = (state.city.layout.square(from), state.city.layout.square(to))
+      (start, end) =
+        (state.city.position.layout.square(from), state.city.position.layout.square(to))
       30 + 10 * ((end.x - start.x).abs() + (end.y - start.y).abs() - 1)
     }
     :festival(_, _) => 50
@@ -59,7 +61,7 @@ pub fn run(edit state: State, player: Name, command: Command) -> Text {
   claim spares_others(was.city, state.city, player)
   claim players.is_key_kept(was.players.row(player), state.players.row(player))
   claim if was.city.is_sound() { state.city.is_sound() }
-  claim state.city.day == was.city.day and state.city.layout == was.city.layout
+  claim state.city.day == was.city.day and state.city.position.layout == was.city.position.layout
   claim identical(state.dawn, was.dawn) and state.keeps_seasons(was)
   claim state.purse(player)
     == was.purse(player) - if succeeds { price_of(command, was, player) } else { 0 }

@@ -8,7 +8,6 @@ import ./districts
 import ./drift
 import ./favors { Favor }
 import ./players { Name }
-import ./position { Position }
 import ./seasons { Result, Season, Standings }
 import ./shops { Shop }
 import ./state { State }
@@ -59,7 +58,7 @@ pub fn end(edit state: State, day: Day) {
     every name: Name {
       state.purse(name)
         == was.purse(name)
-          + tolls_of(name, was.city.bridges, made)
+          + tolls_of(name, was.city.position.bridges, made)
           + sales_of(name, was.city.shops, made)
           - shops.rent * state.city.shop_count(name)
     }
@@ -68,12 +67,11 @@ pub fn end(edit state: State, day: Day) {
   // The night is given the day's own trips, and what it returns is what's saved and explained.
   claim if was.city.day == day {
     made = trips.of_day(was.city)
-    night = drift.night(Position { layout: was.city.layout, bridges: was.city.bridges }, made)
+    night = drift.night(was.city.position, made)
     state.city.day == day + 1
-      and state.city.layout == drift.morning(night).layout
-      and state.city.bridges == drift.morning(night).bridges
+      and state.city.position == drift.morning(night)
       and state.dawn is some(news)
-      and news.dusk_layout == was.city.layout
+      and news.dusk_layout == was.city.position.layout
       and news.trips == made.sum(trip => trip.times)
       and news.rafts == night.map(turn => dawn.explain(turn, made))
       and news.favors == favors.award(drift.morning(night), was.city.shops)
@@ -82,8 +80,8 @@ pub fn end(edit state: State, day: Day) {
   // The city never wakes up changed and no better off.
   claim if was.city.day == day {
     made = trips.of_day(was.city)
-    before = Position { layout: was.city.layout, bridges: was.city.bridges }
-    after = Position { layout: state.city.layout, bridges: state.city.bridges }
+    before = was.city.position
+    after = state.city.position
     after == before or drift.total_steps(after, made) < drift.total_steps(before, made)
   }
 
@@ -135,15 +133,14 @@ pub fn end(edit state: State, day: Day) {
   var receipts = collect_tolls(edit state, today)
   receipts.append(settle_shops(edit state, today))
 
-  dusk = Position { layout: state.city.layout, bridges: state.city.bridges }
+  dusk = state.city.position
   turns = drift.night(dusk, today)
   morning = drift.morning(turns)
   awarded = favors.award(morning, dusk_shops)
   state.standings.add(awarded)
   if seasons.is_last_day(day) { state.settle(seasons.season_of(day)) }
 
-  state.city.layout = morning.layout
-  state.city.bridges = morning.bridges
+  state.city.position = morning
   state.city.day += 1
   state.city.closed_shops.clear()
   state.city.festivals = city.town_festivals(state.city.day)
@@ -160,10 +157,11 @@ fn collect_tolls(edit state: State, today: [Trip]) -> List<Receipt> {
   claim state.city == (old state).city and keeps_keys(old state, state)
   claim state.keeps_seasons(old state)
   claim every name: Name {
-    state.purse(name) == (old state).purse(name) + tolls_of(name, state.city.bridges, today)
+    state.purse(name)
+      == (old state).purse(name) + tolls_of(name, state.city.position.bridges, today)
   }
 
-  receipts = state.city.bridges.map(bridge => Receipt {
+  receipts = state.city.position.bridges.map(bridge => Receipt {
     owner: bridge.owner,
     source: "bridge {bridge.name()}",
     takings: takings.of_bridge(today, bridge),
@@ -172,7 +170,8 @@ fn collect_tolls(edit state: State, today: [Trip]) -> List<Receipt> {
 
   for at, receipt in receipts {
     invariant every name: Name {
-      state.purse(name) == (old state).purse(name) + tolls_of(name, state.city.bridges[..at], today)
+      state.purse(name)
+        == (old state).purse(name) + tolls_of(name, state.city.position.bridges[..at], today)
     }
 
     state.earn(receipt.owner, receipt.takings.coins)

@@ -79,7 +79,7 @@ test "the town's stalls stay open, and the rafts move, with no players at all" {
   var state = State.new()
   end(edit state, 1)
   expect state.city.shops == shops.town_stalls
-  expect state.city.layout != layout.first()
+  expect state.city.position.layout != layout.first()
 }
 
 test "a festival tugs a wealthy district closer, and wins its custom" {
@@ -111,10 +111,10 @@ test "a festival's guests buy nothing" {
 test "the town's festivals keep the city moving" {
   var state = State.new()
   for today in 1..=10 { end(edit state, today) }
-  settled = state.city.layout
+  settled = state.city.position.layout
   for today in 11..=15 { end(edit state, today) }
 
-  expect state.city.layout != settled
+  expect state.city.position.layout != settled
 }
 
 // ## Against the plain model
@@ -122,11 +122,11 @@ test "the town's festivals keep the city moving" {
 // Plays the night again in the model, and compares each raft's turn with the dawn's account of it.
 fn expect_honest_night(dusk: city.City, dawn: Dawn, morning: city.City) {
   walks = plain.walks_of_day(dusk)
-  expect dawn.trips == walks.size and dawn.dusk_layout == dusk.layout
+  expect dawn.trips == walks.size and dawn.dusk_layout == dusk.position.layout
   expect dawn.rafts.map(raft => Int(raft.district))
     == [0, 1, 2, 3, 4, 5, 6, 7].sorted_by(raft => (-plain.outings(walks, raft).size, raft))
 
-  var position = Position { layout: dusk.layout, bridges: dusk.bridges }
+  var position = dusk.position
   for raft in dawn.rafts {
     options = sliding.options(position, raft.district)
     plain.expect_every_slide(position, raft.district, options)
@@ -143,7 +143,7 @@ fn expect_honest_night(dusk: city.City, dawn: Dawn, morning: city.City) {
     expect plain.is_one_city(position.layout)
   }
 
-  expect position.layout == morning.layout and position.bridges == morning.bridges
+  expect position == morning.position
   expect dawn.favors == plain.favorites(position, dusk.shops)
 }
 
@@ -152,7 +152,7 @@ fn expect_honest_takings(dusk: State, dawn: Dawn, morning: State) {
   routes = plain.checked_routes(dusk.city, trips.of_day(dusk.city))
   for owner in names {
     var receipts = List<Receipt>()
-    for bridge in dusk.city.bridges.filter(bridge => bridge.owner == owner) {
+    for bridge in dusk.city.position.bridges.filter(bridge => bridge.owner == owner) {
       count = plain.crossings(routes, bridge)
       tolls = Takings { trips: count, coins: count }
       receipts.push(Receipt {

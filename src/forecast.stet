@@ -66,19 +66,19 @@ pub fn of_festival(city: City, reader: Name?, supposed: SupposedShop?, festival:
 data Outlook { turns: List<Turn>, morning: Position, favors: List<Favor> }
 
 fn look_ahead(city: City) -> Outlook {
-  turns = drift.night(Position { layout: city.layout, bridges: city.bridges }, trips.of_day(city))
+  turns = drift.night(city.position, trips.of_day(city))
   morning = drift.morning(turns)
   Outlook { turns, morning, favors: favors.award(morning, city.shops) }
 }
 
-// The bridges and favors that are foreseen for a city are those that its night leaves. Nothing
-// calls this, which isn't a `proof fn` only because a claim can't end a day.
+// The rafts, bridges and favors that are foreseen for a city are those that its night leaves.
+// Nothing calls this, which isn't a `proof fn` only because a claim can't end a day.
 pub fn outlook_comes_true(edit state: State) -> Bool {
   claim result
 
   foreseen = look_ahead(state.city)
   day.end(edit state, state.city.day)
-  state.city.bridges == foreseen.morning.bridges and state.dawn?.favors == foreseen.favors
+  state.city.position == foreseen.morning and state.dawn?.favors == foreseen.favors
 }
 
 // ## The words
@@ -103,7 +103,7 @@ fn festival_lines(city: City, festival: Festival) -> List<Text> {
   without = look_ahead(city)
 
   distance_lines(festival, held, without)
-    + changed_bridge_lines(city.bridges, held.morning, without.morning)
+    + changed_bridge_lines(city.position.bridges, held.morning, without.morning)
     + changed_favor_lines(held.favors, without.favors)
 }
 

@@ -263,7 +263,7 @@ test "a forecast that's refused says nothing of the closed shop on its plot" {
 // ## Against what a player's commands really do
 
 fn average_text(city: City, festival: Festival) -> Text {
-  steps = plain.Distances(city.layout, city.bridges).to(festival.plot)
+  steps = plain.Distances(city.position).to(festival.plot)
   (F64(steps[8 * festival.guests..8 * festival.guests + 8].sum()) / 8.0).to_fixed(1)
 }
 
@@ -282,7 +282,7 @@ fn what_happens(state: State, host: Name, festival: Festival) -> Text {
     lines.push("It wouldn't move: {gazette.describe_hindrance(reason)}.")
   }
 
-  for bridge in state.city.bridges {
+  for bridge in state.city.position.bridges {
     name = "{bridge.owner}'s bridge {bridge.name()}"
     match (is_broken(bridge, held), is_broken(bridge, without)) {
       (true, false) => lines.push("The festival would break {name}.")
@@ -379,7 +379,7 @@ fn city_of_bridges(edit rng: random.Rng) -> State {
   var state = new_game()
   sites = List
     .filled_by(64 * 64, i => Bridge { from: i / 64, to: i % 64, owner: "ann" })
-    .filter(bridge => bridge.span(state.city.layout) is not none)
+    .filter(bridge => bridge.span(state.city.position.layout) is not none)
   for owner in names {
     for site in rng.sample(sites, 4) {
       _ = state.city.add_bridge(Bridge { ..site, owner }) catch :bridged_already { continue }

@@ -15,7 +15,7 @@ pub fn report(state: State, reader: Name?) -> Text {
   dawn = state.dawn else return "It's the first day, and no night has passed yet."
   var text = "Dawn of day {state.city.day}. Yesterday residents made {trips_text(dawn.trips)}.\n"
   text.add(chart.draw(state.city, dawn.dusk_layout))
-  if dawn.dusk_layout != state.city.layout {
+  if dawn.dusk_layout != state.city.position.layout {
     text.add("Arrows mark the rafts that moved, and ~a~ is where raft A was.\n")
   }
 

@@ -127,7 +127,7 @@ test "arrows and wakes are shown and explained only if a raft moved" {
   expect report(state, none).contains("Arrows mark")
 
   edit news = state.dawn else panic("no dawn")
-  news.dusk_layout = state.city.layout
+  news.dusk_layout = state.city.position.layout
   expect not report(state, none).contains("~")
 }
 

@@ -102,7 +102,7 @@ pub fn play_at_random(edit state: State, edit rng: random.Rng) {
       else => {
         ends = List
           .filled_by(64, to => Bridge { from: site, to, owner: player })
-          .filter(bridge => bridge.span(state.city.layout) is not none)
+          .filter(bridge => bridge.span(state.city.position.layout) is not none)
         :bridge(site, rng.choice(ends)?.to else site)
       }
     }

@@ -23,8 +23,8 @@ pub type Distances { ways: List<Way> }
 
 fn gap(a: Square, b: Square) -> Int { (a.x - b.x).abs() + (a.y - b.y).abs() }
 
-pub fn Distances.new(layout: Layout, bridges: [Bridge]) -> Distances {
-  squares = squares_of(layout)
+pub fn Distances.new(position: Position) -> Distances {
+  squares = squares_of(position.layout)
   var ways = List<Way>()
   for from in 0..64 {
     for to in 0..64 {
@@ -33,7 +33,7 @@ pub fn Distances.new(layout: Layout, bridges: [Bridge]) -> Distances {
     }
   }
 
-  for bridge in bridges {
+  for bridge in position.bridges {
     steps = gap(squares[bridge.from], squares[bridge.to])
     ways.push(Way { from: bridge.from, to: bridge.to, steps })
     ways.push(Way { from: bridge.to, to: bridge.from, steps })
@@ -65,7 +65,7 @@ pub fn is_one_city(layout: Layout) -> Bool { is_whole(squares_of(layout)) }
 pub data Walk { home: Int, place: Int, purpose: Purpose, spending: Int }
 
 pub fn walks_of_day(city: City) -> List<Walk> {
-  distances = Distances(city.layout, city.bridges)
+  distances = Distances(city.position)
   steps = List.filled_by(64, plot => distances.to(plot))
   var walks = List<Walk>()
   for home in 0..64 {
@@ -102,7 +102,7 @@ pub fn Distances.total(self, walks: [Walk]) -> Int {
 // and this checks that each of the day's walks has just one, which is a shortest way from its home
 // to its place. Returns the route of each walk.
 pub fn checked_routes(city: City, trips: [Trip]) -> List<List<Plot>> {
-  distances = Distances(city.layout, city.bridges)
+  distances = Distances(city.position)
   steps = List.filled_by(64, plot => distances.to(plot))
   walks = walks_of_day(city)
   expect trips.sum(trip => trip.times) == walks.size
@@ -188,9 +188,9 @@ data Slide { east: Int, south: Int, length: Int, standing: List<Bridge> }
 
 // Returns every outcome of going to a place by a shortest way. A place comes up more than once if
 // two such ways break different bridges.
-fn slides(layout: Layout, bridges: [Bridge], raft: Int) -> List<Slide> {
-  start = squares_of(layout)
-  var found: List<Slide> = [Slide { east: 0, south: 0, length: 0, standing: bridges }]
+fn slides(position: Position, raft: Int) -> List<Slide> {
+  start = squares_of(position.layout)
+  var found: List<Slide> = [Slide { east: 0, south: 0, length: 0, standing: position.bridges }]
   for length in 1..=12 {
     for from in found.filter(slide => slide.length == length - 1) {
       for east in from.east - 1..=from.east + 1 {
@@ -219,7 +219,7 @@ fn slides(layout: Layout, bridges: [Bridge], raft: Int) -> List<Slide> {
 // against all of them: it has each place once, nearest first, with the bridges that some way
 // spares.
 pub fn expect_every_slide(start: Position, raft: Int, options: [Position]) {
-  possible = slides(start.layout, start.bridges, raft)
+  possible = slides(start, raft)
   corner = start.layout.corners[raft]
   taken = options.map(option => {
     end = option.layout.corners[raft]
@@ -239,9 +239,7 @@ pub fn outings(walks: [Walk], raft: Int) -> List<Walk> {
   walks.filter(walk => walk.home / 8 == raft and walk.place / 8 != raft)
 }
 
-fn total_in(position: Position, walks: [Walk]) -> Int {
-  Distances(position.layout, position.bridges).total(walks)
-}
+fn total_in(position: Position, walks: [Walk]) -> Int { Distances(position).total(walks) }
 
 // Returns what the dawn should say of a raft that has these options, and where that leaves the
 // city.
@@ -291,7 +289,7 @@ pub fn strongest_first(pulls: [Pull]) -> List<Pull> {
 
 // Each district's favorite among the shops of the dusk, which are listed oldest first.
 pub fn favorites(morning: Position, dusk_shops: [Shop]) -> List<Favor> {
-  distances = Distances(morning.layout, morning.bridges)
+  distances = Distances(morning)
   steps = dusk_shops.map(shop => distances.to(shop.plot))
   List.filled_by(8, raft => {
     var ranking = List<(Int, Int)>()

@@ -14,6 +14,7 @@ import ./seasons
 import ./state { State }
 import ./takings
 import ./trips
+import ./walking { Paths }
 
 const top_size = 10
 const results_shown = 10
@@ -42,7 +43,7 @@ pub fn run(state: State, reader: Name?, query: Query) -> Text {
 
 fn describe_player(state: State, name: Name) -> Text {
   owned = state.city.shops.filter(shop => shop.owner == name).map(shop => shop.name())
-    + state.city.bridges.filter(it => it.owner == name).map(it => "bridge {it.name()}")
+    + state.city.position.bridges.filter(it => it.owner == name).map(it => "bridge {it.name()}")
   kept = if owned.is_empty() { "nothing yet" } else { owned.join(", ") }
   "{name} has {players.coins_text(state.player(name).coins)}, and keeps {kept}.\n"
     + "Renown this season: {state.standings.of(name)}."
@@ -51,7 +52,8 @@ fn describe_player(state: State, name: Name) -> Text {
 // Only those who keep a shop or a bridge are ranked.
 fn list_richest(state: State) -> Text {
   keepers = Set.of(
-    state.city.shops.filter_map(shop => shop.owner) + state.city.bridges.map(bridge => bridge.owner)
+    state.city.shops.filter_map(shop => shop.owner)
+      + state.city.position.bridges.map(bridge => bridge.owner)
   )
   if keepers.is_empty() { return "Nobody keeps a shop or a bridge yet." }
   ranked = keepers.keys().sorted_by(name => (-state.player(name).coins, name[..]))
@@ -81,7 +83,7 @@ fn list_champions(state: State) -> Text {
 }
 
 fn describe_walk(city: City, from: Plot, to: Plot) -> Text {
-  walks = city.paths().walks_to(to)
+  walks = Paths(city.position).walks_to(to)
   route = walks.route_from(from).map(plot => plot_name(plot)).join(" ")
   "{walks.steps_from(from).with_noun("step", "steps")}: {route}"
 }
@@ -110,10 +112,10 @@ fn list_shops(city: City) -> Text {
 }
 
 fn list_bridges(city: City) -> Text {
-  if city.bridges.is_empty() { return "There are no bridges." }
+  if city.position.bridges.is_empty() { return "There are no bridges." }
   today = trips.of_day(city)
   var rows: List<List<Text>> = [["bridge", "keeper", "today's tolls"]]
-  for bridge in city.bridges {
+  for bridge in city.position.bridges {
     rows.push([bridge.name(), bridge.owner, "{takings.of_bridge(today, bridge).coins}"])
   }
 

@@ -37,7 +37,7 @@ pub State is saved_state.Stored {
     proved require kept_days
     kept_layout = tx.keeps_rule(
       "rafts only move at night",
-      nights == 1 or after.city.layout == before.city.layout,
+      nights == 1 or after.city.position.layout == before.city.position.layout,
     )
     proved require kept_layout
 
@@ -60,7 +60,8 @@ pub State is saved_state.Stored {
     )
     proved require kept_results
 
-    bridges_stand = after.city.bridges.all(bridge => bridge.span(after.city.layout) is not none)
+    bridges_stand =
+      after.city.position.bridges.all(bridge => bridge.span(after.city.position.layout) is not none)
     tx.guard_rule("every bridge reaches both of its ends", bridges_stand)
 
     // Only tests skip this, to break the rules on purpose.

@@ -18,7 +18,8 @@ fn is_allowed(make_edit: fn(edit State), today: city.Day = 2) -> Bool {
 }
 
 fn move_a_raft(edit state: State) {
-  state.city.layout = state.city.layout.shifted(0, -1, 0) else panic("A still touches E")
+  state.city.position.layout =
+    state.city.position.layout.shifted(0, -1, 0) else panic("A still touches E")
 }
 
 test "a player keeps their name and key" {
@@ -28,8 +29,8 @@ test "a player keeps their name and key" {
 }
 
 test "a bridge has to reach both of its ends" {
-  expect is_allowed(state => state.city.bridges.push(bridge("A8", "B1")))
-  expect not is_allowed(state => state.city.bridges.push(bridge("A8", "H1")))
+  expect is_allowed(state => state.city.position.bridges.push(bridge("A8", "B1")))
+  expect not is_allowed(state => state.city.position.bridges.push(bridge("A8", "H1")))
 }
 
 test "days pass one at a time, and rafts move only between them" {

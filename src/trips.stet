@@ -2,7 +2,7 @@
 // one list.
 import ./city { City, Festival }
 import ./districts { Good, Plot, district_of, plot_count }
-import ./walking { Walks }
+import ./walking { Paths, Walks }
 
 // A household goes without a good if its nearest shop is more steps away than this.
 pub const patience = 20
@@ -74,7 +74,7 @@ spec fn need(home: Plot, good: Good) -> Int {
 }
 
 spec fn steps(city: City, home: Plot, place: Plot) -> Int {
-  city.paths().walks_to(place).steps_from(home)
+  Paths(city.position).walks_to(place).steps_from(home)
 }
 
 // The household goes for everything that it wants and can get.
@@ -99,10 +99,11 @@ spec fn is_to_nearest(city: City, trip: Trip, good: Good) -> Bool {
 
 // The trip is made as often as the rules say, and by the way that was found to its place.
 spec fn is_right(city: City, trip: Trip) -> Bool {
-  trip.route == city.paths().walks_to(trip.place).route_from(trip.home) and match trip.purpose {
-    :errand(good) => trip.times == need(trip.home, good) and is_to_nearest(city, trip, good)
-    :festival => trip.times == festival_visits
-  }
+  trip.route == Paths(city.position).walks_to(trip.place).route_from(trip.home)
+    and match trip.purpose {
+      :errand(good) => trip.times == need(trip.home, good) and is_to_nearest(city, trip, good)
+      :festival => trip.times == festival_visits
+    }
 }
 
 spec fn visit_count(trips: [Trip], home: Plot, place: Plot) -> Int {
@@ -129,7 +130,7 @@ pub fn of_day(city: City) -> List<Trip> {
   claim has_each_visit_once(city.festivals, result)
   claim every trip in result { is_right(city, trip) }
 
-  paths = city.paths()
+  paths = Paths(city.position)
   walks = city.shops.map(shop => paths.walks_to(shop.plot))
   var trips = List<Trip>()
   for home in 0..plot_count {
@@ -156,7 +157,7 @@ pub fn of_day(city: City) -> List<Trip> {
 fn errands(city: City, walks: [Walks], home: Plot) -> List<Trip> {
   proved require walks.size == city.shops.size
   proved require every at, shop in city.shops {
-    identical(walks[at], city.paths().walks_to(shop.plot))
+    identical(walks[at], Paths(city.position).walks_to(shop.plot))
   }
 
   claim every trip in result { trip.home == home and trip.purpose is :errand(_) }

@@ -16,7 +16,7 @@ test "a household goes to the nearest shop, and to the older of two that are as 
 
 test "a household goes without what's over twenty steps away, until a bridge brings it near" {
   var city = City {}
-  walks = city.paths().walks_to(plot("C5"))
+  walks = Paths(city.position).walks_to(plot("C5"))
   expect walks.steps_from(plot("A2")) == 17 and walks.steps_from(plot("G3")) == 22
   expect destination(city, "A2", :silk) == "C5"
   expect destination(city, "G3", :silk) is none

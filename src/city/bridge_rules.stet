@@ -5,21 +5,27 @@ pub const max_bridges_each = 4
 
 // Returns what the bridge costs.
 pub fn City.add_bridge(edit self, bridge: Bridge) -> Coins {
-  span = bridge.span(@layout) else fail Refusal.cannot_span
-  if @bridges.any(other => other.joins(bridge.from, bridge.to)) { fail Refusal.bridged_already }
-  if @bridges.count(other => other.owner == bridge.owner) >= max_bridges_each {
+  span = bridge.span(@position.layout) else fail Refusal.cannot_span
+  if @position.bridges.any(other => other.joins(bridge.from, bridge.to)) {
+    fail Refusal.bridged_already
+  }
+
+  if @position.bridges.count(other => other.owner == bridge.owner) >= max_bridges_each {
     fail Refusal.too_many_bridges
   }
 
-  @bridges.push(bridge)
+  @position.bridges.push(bridge)
   bridges.price(span.size)
 }
 
 pub fn City.remove_bridge(edit self, player: Name, from: Plot, to: Plot) -> Bridge {
-  claim succeeds == (old @bridges).any(bridge => bridge.joins(from, to) and bridge.owner == player)
-  claim every bridge in old @bridges { bridge.owner == player or @bridges.has(bridge) }
+  claim succeeds
+    == (old @position.bridges).any(bridge => bridge.joins(from, to) and bridge.owner == player)
+  claim every bridge in old @position.bridges {
+    bridge.owner == player or @position.bridges.has(bridge)
+  }
 
-  at = @bridges.find_where(bridge => bridge.joins(from, to) and bridge.owner == player)
+  at = @position.bridges.find_where(bridge => bridge.joins(from, to) and bridge.owner == player)
     else fail Refusal.not_your_bridge
-  @bridges.remove(at)
+  @position.bridges.remove(at)
 }

@@ -5,7 +5,7 @@ part of city
 // for the same trips, and a second invitation would repeat them.
 pub spec fn City.is_sound(self) -> Bool {
   has_one_shop_per_plot(@shops)
-    and has_no_twin_bridges(@bridges)
+    and has_no_twin_bridges(@position.bridges)
     and has_no_twin_festivals(@festivals)
 }
 
