@@ -33,7 +33,7 @@ spec fn has_room_for(shop: Shop, city: City) -> Bool {
     and districts.charter_of(shop.plot).trades.has(shop.good)
     and own.size < 4
     and every it in own {
-      not (if it.number < shop.number { shop.is_cheap } else { it.is_cheap })
+      not (if it.age_rank < shop.age_rank { shop.is_cheap } else { it.is_cheap })
     }
 }
 
@@ -60,7 +60,7 @@ pub fn run(edit state: State, player: Name, command: Command) -> Text {
 
   claim spares_others(was.city, state.city, player)
   claim players.is_key_kept(was.players.row(player), state.players.row(player))
-  claim if was.city.is_sound() { state.city.is_sound() }
+  claim if was.city.has_no_duplicates() { state.city.has_no_duplicates() }
   claim state.city.day == was.city.day and state.city.position.layout == was.city.position.layout
   claim identical(state.dawn, was.dawn) and state.keeps_seasons(was)
   claim state.purse(player)
@@ -74,7 +74,7 @@ pub fn run(edit state: State, player: Name, command: Command) -> Text {
 
   // No command alters a shop or its age. One is only added by `open`, and only lost to an `open` on
   // its plot.
-  claim if was.city.is_in_order() { state.city.is_in_order() }
+  claim if was.city.has_shops_in_age_order() { state.city.has_shops_in_age_order() }
   claim every shop: Shop {
     is_known(shop, state.city) == is_known(shop, was.city)
       or (command is :open(plot, _) and shop.plot == plot)
@@ -89,7 +89,7 @@ pub fn run(edit state: State, player: Name, command: Command) -> Text {
       and newest.owner == player
       and newest.is_cheap == (state.purse(player) > was.purse(player) - 60)
       and every shop: Shop {
-        if is_known(shop, was.city) { shop.number < newest.number }
+        if is_known(shop, was.city) { shop.age_rank < newest.age_rank }
       }
       and every shop in state.city.closed_shops { shop.plot != plot }
   }

@@ -118,10 +118,10 @@ pub fn end(edit state: State, day: Day) {
   // No shop can be reopened on a later day, even one that closed tonight.
   claim if was.city.day == day { state.city.closed_shops.is_empty() }
   claim every shop in state.city.shops { was.city.shops.has(shop) }
-  claim if was.city.is_in_order() { state.city.is_in_order() }
+  claim if was.city.has_shops_in_age_order() { state.city.has_shops_in_age_order() }
 
   claim keeps_keys(was, state)
-  claim if was.city.is_sound() { state.city.is_sound() }
+  claim if was.city.has_no_duplicates() { state.city.has_no_duplicates() }
 
   if state.city.day != day { return }
   today = trips.of_day(state.city)
@@ -131,14 +131,14 @@ pub fn end(edit state: State, day: Day) {
 
   // Tolls come first, since they may pay the rent.
   var receipts = collect_tolls(edit state, today)
-  receipts.append(settle_shops(edit state, today))
+  receipts.append(collect_sales_and_rent(edit state, today))
 
   dusk = state.city.position
   turns = drift.night(dusk, today)
   morning = drift.morning(turns)
   awarded = favors.award(morning, dusk_shops)
   state.standings.add(awarded)
-  if seasons.is_last_day(day) { state.settle(seasons.season_of(day)) }
+  if seasons.is_last_day(day) { state.end_season(seasons.season_of(day)) }
 
   state.city.position = morning
   state.city.day += 1
@@ -181,7 +181,7 @@ fn collect_tolls(edit state: State, today: [Trip]) -> List<Receipt> {
 }
 
 // Every shop's takings come in before any rent is due, so a good shop can carry a poor one.
-fn settle_shops(edit state: State, today: [Trip]) -> List<Receipt> {
+fn collect_sales_and_rent(edit state: State, today: [Trip]) -> List<Receipt> {
   claim state.city == City { ..(old state).city, shops: state.city.shops }
   claim every name: Name {
     state.purse(name)
@@ -192,9 +192,9 @@ fn settle_shops(edit state: State, today: [Trip]) -> List<Receipt> {
 
   claim closes_only_unpaid((old state).city.shops, state)
   claim keeps_keys(old state, state) and state.keeps_seasons(old state)
-  claim if (old state).city.is_sound() { state.city.is_sound() }
+  claim if (old state).city.has_no_duplicates() { state.city.has_no_duplicates() }
   claim every shop in state.city.shops { (old state).city.shops.has(shop) }
-  claim if (old state).city.is_in_order() { state.city.is_in_order() }
+  claim if (old state).city.has_shops_in_age_order() { state.city.has_shops_in_age_order() }
 
   open_shops = copy state.city.shops
   for at, shop in open_shops {

@@ -30,7 +30,7 @@ fn suppose(city: City, reader: Name?, supposed: SupposedShop?) -> Premise {
   SupposedShop { plot, good } = supposed else return Premise { city }
   reopened =
     city.closed_shops.first_where(it => it.plot == plot and it.good == good and it.owner == reader)
-  shop = reopened else Shop { plot, good, number: city.next_shop_number() }
+  shop = reopened else Shop { plot, good, age_rank: city.next_age_rank() }
   Premise { city: city.with_shop(shop), reopened }
 }
 

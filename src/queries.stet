@@ -105,7 +105,8 @@ fn list_shops(city: City) -> Text {
   var rows: List<List<Text>> = [["shop", "keeper", "coins", "today's customers, as things stand"]]
   for shop in city.shops.sorted_by(shop => (Int(shop.good), shop.plot)) {
     coins = takings.of_shop(today, shop).coins
-    rows.push([shop.name(), shop.keeper(), "{coins}", takings.describe_customers(today, shop)])
+    keeper = shop.owner else "(town)"
+    rows.push([shop.name(), keeper, "{coins}", takings.describe_customers(today, shop)])
   }
 
   unicode.format_table(rows, [:left, :left, :right])

@@ -138,7 +138,7 @@ test "those who tie share a season, and nobody wins one without renown" {
   play(edit state, "ann", ["open C3 fish"])
   day.end(edit state, 20)
 
-  keepers = state.dawn?.favors.map(favor => favor.shop.keeper()) else panic("no dawn")
+  keepers = state.dawn?.favors.map(favor => favor.shop.owner else "(town)") else panic("no dawn")
   expect keepers == ["bo", "ann", "(town)", "(town)", "(town)", "bo", "(town)", "ann"]
   expect ask(state, "champions")
     == "Season 2 went to ann and bo, with 6 renown.\nSeason 1 went to nobody."
@@ -147,7 +147,7 @@ test "those who tie share a season, and nobody wins one without renown" {
 test "everyone with the most renown is champion, however many they are, and nobody else is" {
   var state = State.new()
   state.standings.add("lkjihgfedcbazlkjihgfedcba".char_list().map(it => amber_favor(Name("{it}"))))
-  state.settle(1)
+  state.end_season(1)
   expect ask(state, "champions")
     == "Season 1 went to {"abcdefghijkl".char_list().map(it => "{it}").join(" and ")}, with 8 renown."
 }
@@ -156,7 +156,7 @@ test "the latest ten results are listed, newest first" {
   var state = State.new()
   for season in 1..=12 {
     state.standings.add([amber_favor(Name("p{season}"))])
-    state.settle(season)
+    state.end_season(season)
   }
 
   expect ask(state, "champions")

@@ -1,4 +1,5 @@
 // Shops, and what they cost to open and to keep.
+import server/store
 import ./districts { Good, Plot }
 import ./players { Coins, Name }
 
@@ -10,21 +11,21 @@ pub data Shop {
   plot: Plot,
   good: Good,
   owner: Name? = none,
-  number: Int = 0,         // An older shop has a lower one.
+  age_rank: Int = 0,       // An older shop has a lower rank.
   is_cheap: Bool = false,  // Its keeper paid less than the full price.
 }
 
-pub fn Shop.name(self) -> Text { "{@good.name} at {districts.plot_name(@plot)}" }
+pub Shop is store.Row { age_rank as "number" }
 
-pub fn Shop.keeper(self) -> Text { @owner else "(town)" }
+pub fn Shop.name(self) -> Text { "{@good.name} at {districts.plot_name(@plot)}" }
 
 // One for each good, so that residents have somewhere to go before any player arrives.
 pub const town_stalls: List<Shop> = [
-  Shop { plot: 12, good: :bread, number: 0 },  // B5
-  Shop { plot: 36, good: :fish, number: 1 },   // E5
-  Shop { plot: 55, good: :tea, number: 2 },    // G8
-  Shop { plot: 27, good: :rope, number: 3 },   // D4
-  Shop { plot: 20, good: :silk, number: 4 },   // C5
+  Shop { plot: 12, good: :bread, age_rank: 0 },  // B5
+  Shop { plot: 36, good: :fish, age_rank: 1 },   // E5
+  Shop { plot: 55, good: :tea, age_rank: 2 },    // G8
+  Shop { plot: 27, good: :rope, age_rank: 3 },   // D4
+  Shop { plot: 20, good: :silk, age_rank: 4 },   // C5
 ]
 
 // A player who owns nothing pays what they can, so that nobody is ever out of the game.
@@ -35,7 +36,7 @@ pub fn price(purse: Coins, owns_anything: Bool) -> Coins {
 // A cheap shop is bought while its keeper has no other open. If it could then be kept together with
 // an older one, closing and reopening would get anyone four shops for nothing.
 fn Shop.can_be_kept_with(self, other: Shop) -> Bool {
-  newer = if @number > other.number { self } else { other }
+  newer = if @age_rank > other.age_rank { self } else { other }
   not newer.is_cheap
 }
 
@@ -43,7 +44,7 @@ fn Shop.can_be_kept_with(self, other: Shop) -> Bool {
 pub fn Shop.clashes(self, others: [Shop]) -> List<Shop> {
   others
     .filter(other => other.owner == @owner and not @can_be_kept_with(other))
-    .sorted_by(other => other.number)
+    .sorted_by(other => other.age_rank)
 }
 
 expect town_stalls.map(stall => stall.good) == Good.all

@@ -66,8 +66,8 @@ pub State is saved_state.Stored {
 
     // Only tests skip this, to break the rules on purpose.
     if not tx.skips_proof {
-      proved require if before.city.is_sound() { after.city.is_sound() }
-      proved require if before.city.is_in_order() { after.city.is_in_order() }
+      proved require if before.city.has_no_duplicates() { after.city.has_no_duplicates() }
+      proved require if before.city.has_shops_in_age_order() { after.city.has_shops_in_age_order() }
       proved require if before.city.has_no_extra_cheap_shop() {
         after.city.has_no_extra_cheap_shop()
       }
@@ -75,9 +75,9 @@ pub State is saved_state.Stored {
   }
 }
 
-pub proof fn a_new_city_is_sound() {
-  claim City {}.is_sound()
-  claim City {}.is_in_order() and City {}.has_no_extra_cheap_shop()
+pub proof fn a_new_city_meets_the_invariants() {
+  claim City {}.has_no_duplicates()
+  claim City {}.has_shops_in_age_order() and City {}.has_no_extra_cheap_shop()
 }
 
 pub fn State.join(edit self, name: Name, key: Str) {
@@ -109,7 +109,7 @@ pub spec fn State.keeps_seasons(self, was: State) -> Bool {
 }
 
 // Records how a season ended, and starts the next one with no renown.
-pub fn State.settle(edit self, season: Season) {
+pub fn State.end_season(edit self, season: Season) {
   @results.insert(season, @standings.result())
   @standings = Standings.new()
 }

@@ -58,7 +58,7 @@ test "renown changes only between days" {
 fn may_settle(today: city.Day, tomorrow: city.Day, settled: [Season]) -> Bool {
   is_allowed(today: today, make_edit: state => {
     state.city.day = tomorrow
-    for season in settled { state.settle(season) }
+    for season in settled { state.end_season(season) }
   })
 }
 
@@ -73,7 +73,7 @@ test "a result is never changed or removed, even as another season ends" {
   expect not is_allowed(today: 20, make_edit: state => {
     if each(false, true) {
       state.city.day = 21
-      state.settle(2)
+      state.end_season(2)
     }
 
     state.results.remove(1)

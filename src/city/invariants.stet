@@ -3,7 +3,7 @@ part of city
 
 // Nothing is listed twice. A second shop on a plot, or a second bridge between two, would be paid
 // for the same trips, and a second invitation would repeat them.
-pub spec fn City.is_sound(self) -> Bool {
+pub spec fn City.has_no_duplicates(self) -> Bool {
   has_one_shop_per_plot(@shops)
     and has_no_twin_bridges(@position.bridges)
     and has_no_twin_festivals(@festivals)
@@ -27,17 +27,17 @@ spec fn has_no_twin_festivals(held: [Festival]) -> Bool {
   }
 }
 
-// The open shops are in the order of their numbers, and no closed shop shares its number. So
+// The open shops are in the order of their ages, and no closed shop is as old as another. So
 // there's just one way to list any of them that are open, however they came to be.
-pub spec fn City.is_in_order(self) -> Bool {
+pub spec fn City.has_shops_in_age_order(self) -> Bool {
   every i in 0..@shops.size {
-    every j in 0..i { @shops[j].number < @shops[i].number }
+    every j in 0..i { @shops[j].age_rank < @shops[i].age_rank }
   }
     and every i in 0..@closed_shops.size {
-      every j in 0..i { @closed_shops[j].number != @closed_shops[i].number }
+      every j in 0..i { @closed_shops[j].age_rank != @closed_shops[i].age_rank }
     }
     and every closed in @closed_shops {
-      every shop in @shops { closed.number != shop.number }
+      every shop in @shops { closed.age_rank != shop.age_rank }
     }
 }
 
@@ -45,7 +45,7 @@ pub spec fn City.is_in_order(self) -> Bool {
 pub spec fn City.has_no_extra_cheap_shop(self) -> Bool {
   every cheap in @shops {
     every other in @shops {
-      if cheap.is_cheap and other.owner == cheap.owner { cheap.number <= other.number }
+      if cheap.is_cheap and other.owner == cheap.owner { cheap.age_rank <= other.age_rank }
     }
   }
 }

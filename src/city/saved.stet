@@ -25,12 +25,12 @@ pub CityV2 is store.Row {
 
   fn upgrade(take old: CityV1) -> CityV2 {
     CityV1 { day, layout, shops, bridges, festivals } = take old
-    numbered = List.filled_by(shops.size, number => Shop { ..shops[number], number })
-    CityV2 { day, layout, shops: numbered, bridges, festivals }
+    ranked = List.filled_by(shops.size, age_rank => Shop { ..shops[age_rank], age_rank })
+    CityV2 { day, layout, shops: ranked, bridges, festivals }
   }
 }
 
-// The city as it was saved before shops had numbers, when only their order gave their ages.
+// The city as it was saved before shops had age ranks, when only their order gave their ages.
 data CityV1 {
   day: Day = 1,
   layout: Layout = layout.first(),
@@ -51,6 +51,8 @@ pub proof fn an_upgrade_loses_nothing(saved: CityV2) {
 // The oldest kind of city has the same shops in the same order, and nothing to reopen.
 pub proof fn an_upgrade_keeps_ages(saved: CityV1) {
   spec city = City.upgrade(CityV2.upgrade(saved))
-  claim city.is_in_order() and city.closed_shops.is_empty() and city.shops.size == saved.shops.size
-  claim every at, shop in saved.shops { city.shops[at] == Shop { ..shop, number: at } }
+  claim city.has_shops_in_age_order()
+    and city.closed_shops.is_empty()
+    and city.shops.size == saved.shops.size
+  claim every at, shop in saved.shops { city.shops[at] == Shop { ..shop, age_rank: at } }
 }

@@ -23,7 +23,7 @@ pub fn City.with_shop(self, shop: Shop) -> City {
 }
 
 fn City.insert_by_age(edit self, shop: Shop) {
-  @shops.insert(@shops.find_where(other => other.number > shop.number) else @shops.size, shop)
+  @shops.insert(@shops.find_where(other => other.age_rank > shop.age_rank) else @shops.size, shop)
 }
 
 fn City.check_room(self, player: Name, plot: Plot, good: Good) {
@@ -32,8 +32,8 @@ fn City.check_room(self, player: Name, plot: Plot, good: Good) {
 }
 
 // A new shop is newer than the closed ones too, since they may come back.
-pub fn City.next_shop_number(self) -> Int {
-  ((@shops + @closed_shops).map(shop => shop.number).max() else 0) + 1
+pub fn City.next_age_rank(self) -> Int {
+  ((@shops + @closed_shops).map(shop => shop.age_rank).max() else 0) + 1
 }
 
 pub fn City.add_shop(
@@ -44,7 +44,7 @@ pub fn City.add_shop(
   is_cheap: Bool = false,
 ) -> Shop {
   @check_room(player, plot, good)
-  shop = Shop { plot, good, owner: player, number: @next_shop_number(), is_cheap }
+  shop = Shop { plot, good, owner: player, age_rank: @next_age_rank(), is_cheap }
   @closed_shops.retain(closed => closed.plot != plot)
   @shops.push(shop)
   shop
