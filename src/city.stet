@@ -16,7 +16,7 @@ pub type Day = Int where 1 <= it
 
 pub data City {
   day: Day = 1,
-  position: Position = position.first(),
+  position: Position = Position { layout: layout.first(), bridges: [] },
   shops: List<Shop> = shops.town_stalls,  // oldest first
   closed_shops: List<Shop> = [],          // those that their keepers closed today, and may reopen
   festivals: List<Festival> = [],

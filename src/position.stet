@@ -4,6 +4,3 @@ import ./bridges { Bridge }
 import ./layout { Layout }
 
 pub data Position { layout: Layout, bridges: List<Bridge> }
-
-// Where a new city begins.
-pub fn first() -> Position { Position { layout: layout.first(), bridges: [] } }

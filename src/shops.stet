@@ -42,6 +42,9 @@ fn Shop.can_be_kept_with(self, other: Shop) -> Bool {
 
 // Returns those of its keeper's shops that this one can't be kept with, oldest first.
 pub fn Shop.clashes(self, others: [Shop]) -> List<Shop> {
+  claim result.is_empty()
+    == every other in others { other.owner != @owner or @can_be_kept_with(other) }
+
   others
     .filter(other => other.owner == @owner and not @can_be_kept_with(other))
     .sorted_by(other => other.age_rank)

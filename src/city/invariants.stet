@@ -1,6 +1,13 @@
 // What's true of a new city, and is proved to stay true through every change that's saved.
 part of city
 
+// Each invariant that held before a change still holds.
+pub spec fn City.keeps_invariants(self, was: City) -> Bool {
+  (@has_no_duplicates() or not was.has_no_duplicates())
+    and (@has_shops_in_age_order() or not was.has_shops_in_age_order())
+    and (@has_no_extra_cheap_shop() or not was.has_no_extra_cheap_shop())
+}
+
 // Nothing is listed twice. A second shop on a plot, or a second bridge between two, would be paid
 // for the same trips, and a second invitation would repeat them.
 pub spec fn City.has_no_duplicates(self) -> Bool {
