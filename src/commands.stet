@@ -10,7 +10,7 @@ import ./protocol { Command }
 import ./shops { Shop }
 import ./state { State }
 
-// Returns the reply. The claims are grouped by the rules in NOTES.md, and commands/claims.stet
+// Returns the reply. Each claim is marked with its rule in NOTES.md, and commands/claims.stet
 // spells them out.
 pub fn run(edit state: State, player: Name, command: Command) -> Text {
   spec was = old state
@@ -33,6 +33,7 @@ pub fn run(edit state: State, player: Name, command: Command) -> Text {
   claim leaves_the_rest_to_the_night(was, state)
   claim players.is_key_kept(was.players.row(player), state.players.row(player))
 
+  // Trips, Reopening and Prices
   claim state.city.keeps_invariants(was.city)
 
   match command {

@@ -1,127 +1,52 @@
 // Ends a day. The trips, the money, the night's moves and the favors are all one change to the
 // State, so a crash can't count a trip or a favor twice, or count it for one purpose and not
 // another.
+part day/claims
+
 import ./bridges { Bridge }
 import ./city { City, Day }
 import ./dawn { Dawn, Receipt }
 import ./districts
-import ./drift
+import ./drift { Turn }
 import ./favors { Favor }
 import ./players { Name }
+import ./position { Position }
 import ./seasons { Result, Season, Standings }
 import ./shops { Shop }
 import ./state { State }
 import ./takings
 import ./trips { Trip }
 
-spec fn tolls_of(name: Name, bridges: [Bridge], today: [Trip]) -> Int {
-  bridges.sum(bridge => if bridge.owner == name { takings.tolls(today, bridge) } else { 0 })
-}
-
-spec fn sales_of(name: Name, open_shops: [Shop], today: [Trip]) -> Int {
-  open_shops.sum(shop => if shop.owner == name { takings.sales(today, shop.plot) } else { 0 })
-}
-
-spec fn closes_only_unpaid(open_shops: [Shop], state: State) -> Bool {
-  every shop in open_shops {
-    state.city.shops.has(shop) or (shop.owner is some(name) and state.purse(name) < shops.rent)
-  }
-}
-
-spec fn keeps_keys(was: State, now: State) -> Bool {
-  now.players.has_same_origin(was.players) and every name: Name {
-    players.is_key_kept(was.players.row(name), now.players.row(name))
-  }
-}
-
-spec fn renown_after(name: Name, standings: Standings, awarded: [Favor]) -> Int {
-  standings.of(name) + seasons.won_by(name, awarded)
-}
-
-// The result has the most renown that anyone had, and its champions are all who had that, if it's
-// more than none.
-spec fn crowns_the_best(settled: Result, standings: Standings, awarded: [Favor]) -> Bool {
-  settled.champions.is_empty() == (settled.renown == 0) and every name: Name {
-    renown = renown_after(name, standings, awarded)
-    renown <= settled.renown and settled.champions.has(name) == (0 < renown == settled.renown)
-  }
-}
-
-// Does nothing if that day has ended already, so it's safe to try again after a doubtful save.
+// Does nothing if that day has ended already, so it's safe to try again after a doubtful save. Each
+// claim is marked with its rule in NOTES.md, and day/claims.stet spells them out.
 pub fn end(edit state: State, day: Day) {
   spec was = old state
-  claim if was.city.day != day { identical(state, was) }
 
-  // A purse gains its tolls and sales, and loses a night's rent for each shop that stays open.
-  claim if was.city.day == day {
-    made = trips.of_day(was.city)
-    every name: Name {
-      state.purse(name)
-        == was.purse(name)
-          + tolls_of(name, was.city.position.bridges, made)
-          + sales_of(name, was.city.shops, made)
-          - shops.rent * state.city.shop_count(name)
-    }
-  }
+  // Crashes
+  claim if was.city.day != day { identical(state, was) } else { state.city.day == day + 1 }
 
-  // The night is given the day's own trips, and what it returns is what's saved and explained.
   claim if was.city.day == day {
     made = trips.of_day(was.city)
     night = drift.night(was.city.position, made)
-    state.city.day == day + 1
-      and state.city.position == drift.morning(night)
-      and state.dawn is some(news)
-      and news.dusk_layout == was.city.position.layout
-      and news.trips == made.sum(trip => trip.times)
-      and news.rafts == night.map(turn => dawn.explain(turn, made))
-      and news.favors == favors.award(drift.morning(night), was.city.shops)
+    pays_takings_and_rent(was, state, made)  // Trips
+      and saves_and_explains(was, state, made, night)  // Moves
+      and moves_only_for_the_better(was.city.position, state.city.position, made)  // Moves
+      and adds_renown_or_ends_season(was, state)  // Renown and Seasons
+      and state.city.closed_shops.is_empty()  // Reopening
   }
 
-  // The city never wakes up changed and no better off.
-  claim if was.city.day == day {
-    made = trips.of_day(was.city)
-    before = was.city.position
-    after = state.city.position
-    after == before or drift.total_steps(after, made) < drift.total_steps(before, made)
-  }
+  // Renown and Seasons
+  claim loses_or_invents_no_renown(was, state, day)
+  claim changes_no_other_result(was, state, day)
 
-  // Renown grows by just the favors in the dawn. On every tenth night it then decides the season,
-  // and returns to 0.
-  claim if was.city.day == day {
-    state.dawn is some(news)
-      and if day % 10 == 0 {
-        state.results.row(day / 10) is some(settled)
-          and crowns_the_best(settled, was.standings, news.favors)
-          and every name: Name { state.standings.of(name) == 0 }
-      } else {
-        every name: Name {
-          state.standings.of(name) == renown_after(name, was.standings, news.favors)
-        }
-      }
-  }
+  // Property
+  claim closes_only_unpaid(was.city.shops, state) and opens_no_shop(was.city, state.city)
 
-  // Nobody loses renown during a season, and nobody gains any without a shop.
-  claim every name: Name {
-    (had, has) = (was.standings.of(name), state.standings.of(name))
-    (has >= had or day % 10 == 0) and (has <= had or was.city.shop_count(name) > 0)
-  }
-
-  // No other result is added, and none is changed.
-  claim state.results.has_same_origin(was.results) and every season: Season {
-    state.results.row(season) == was.results.row(season)
-      or (day == 10 * season and was.results.row(season) is none)
-  }
-
-  // A shop closes only if its keeper is left without enough for its rent.
-  claim closes_only_unpaid(was.city.shops, state)
-
-  // No shop can be reopened on a later day, even one that closed tonight.
-  claim if was.city.day == day { state.city.closed_shops.is_empty() }
-  claim every shop in state.city.shops { was.city.shops.has(shop) }
-  claim if was.city.has_shops_in_age_order() { state.city.has_shops_in_age_order() }
-
+  // Keys
   claim keeps_keys(was, state)
-  claim if was.city.has_no_duplicates() { state.city.has_no_duplicates() }
+
+  // Trips, Reopening and Prices
+  claim state.city.keeps_invariants(was.city)
 
   if state.city.day != day { return }
   today = trips.of_day(state.city)
@@ -192,9 +117,8 @@ fn collect_sales_and_rent(edit state: State, today: [Trip]) -> List<Receipt> {
 
   claim closes_only_unpaid((old state).city.shops, state)
   claim keeps_keys(old state, state) and state.keeps_seasons(old state)
-  claim if (old state).city.has_no_duplicates() { state.city.has_no_duplicates() }
-  claim every shop in state.city.shops { (old state).city.shops.has(shop) }
-  claim if (old state).city.has_shops_in_age_order() { state.city.has_shops_in_age_order() }
+  claim opens_no_shop((old state).city, state.city)
+  claim state.city.keeps_invariants((old state).city)
 
   open_shops = copy state.city.shops
   for at, shop in open_shops {
