@@ -16,9 +16,9 @@ None.
    nothing and costs nothing.
 6. **Reopening.** Only I can reopen my shop, and only on the day that I closed it. It's then just as
    it would be if I'd never closed it.
-7. **True answers.** If the city gets the shop and the festival that a question supposed, and nothing
-   else changes before dusk, all goes just as the answer said: the takings, the walks, the bridges
-   that are broken or spared, and the favors. That holds for reopening my closed shop too.
+7. **True answers.** If the city gets the shop and the festival that a question supposed, and
+   nothing else changes before dusk, all goes just as the answer said: the takings, the walks, the
+   bridges that are broken or spared, and the favors. That holds for reopening my closed shop too.
 8. **Festivals.** A festival is held on the day that its reply names.
 9. **Renown.** My renown is exactly the favors that my shops have won this season, each counted
    once. No command changes it.
@@ -35,8 +35,8 @@ None.
 - `sleep` lasts until the next dawn or until the player leaves, and doesn't stop them from acting.
 - A day's trips are all worked out at dusk, in the city as it then stands. So a shop or a bridge
   counts for the whole day however late it opened, and for nothing if it closed before dusk.
-- A command that arrives while the night is being saved counts for the next day, though its reply may
-  come before the dawn.
+- A command that arrives while the night is being saved counts for the next day, though its reply
+  may come before the dawn.
 - A keeper who's away still earns, pays rent and gains renown.
 - The dawn shows a player only their own receipts, but shows everyone all eight favors. Only the
   latest dawn is kept, and a client that falls behind gets only that one.
@@ -59,12 +59,14 @@ None.
 - Whoever closes, takes down or loses all that they own may have a cheap shop. One that's waiting to
   be reopened doesn't count as kept, for that or anything else.
 - An `open` that's refused doesn't end the chance to reopen, and nor does a `reopen` that's refused.
-- `reopen` looks first for a shop to reopen, then at the limit of four, and then at cheap shops. Only
-  the last of those refusals lists plots to close.
+- `reopen` looks first for a shop to reopen, then at the limit of four, and then at cheap shops.
+  Only the last of those refusals lists plots to close. The reply to a cheap `open` lists the shops
+  that it keeps from reopening. Both lists begin with the oldest shop.
+- A shop that closed for rent can't be reopened, and bridges and festivals can't be taken back.
 - The town's five stalls pay no rent, never close and gain no renown. They're the oldest shops, in
   the order B5, E5, G8, D4, C5.
-- A bridge stretches or shrinks with its rafts, up to three squares. It breaks at the first square of
-  a slide where it can't stand. Bridges have no upkeep, and may pass over one another.
+- A bridge stretches or shrinks with its rafts, up to three squares. It breaks at the first square
+  of a slide where it can't stand. Bridges have no upkeep, and may pass over one another.
 - A festival's guests come however far it is, and even if its shop closes. They pay tolls, even if
   that repays the host.
 - A plot has one festival a day at most, though the town may invite two districts to the same one.
@@ -73,11 +75,14 @@ None.
 ### Questions
 - Anyone may ask any number of questions, and only `me` needs them to sign in. They needn't be able
   to pay for the shop or the festival that they ask about, or have room for another shop.
-- The shop that a question supposes is the newest, unless it's the asker's own closed shop. An answer
-  about that one counts the keeper's other shops as they stand, even one that blocks its `reopen`.
-- `favors PLOT GOOD` and `forecast PLOT DISTRICT GOOD` are refused where `scout` is, and the forecast
-  then where one at that shop would be. A forecast for an empty plot that names no good is refused
-  before anything else is looked at, even if the asker has a closed shop there.
+- The shop that a question supposes is the newest, unless it has the plot and the good of the
+  asker's own closed shop. Then the answer is for that shop, and says so in its first line. It
+  counts the keeper's other shops as they stand, even one that blocks its `reopen`.
+- A forecast counts its shop both with the festival and without. It names anyone's bridges, in the
+  order of `bridges`, but leaves out one that would stand or break either way.
+- `favors PLOT GOOD` and `forecast PLOT DISTRICT GOOD` are refused where `scout` is, and the
+  forecast then where one at that shop would be. A forecast for an empty plot that names no good is
+  refused before anything else is looked at, even if the asker has a closed shop there.
 - `top` ranks only those who keep a shop or a bridge. `season` ranks those who have renown, even if
   they own nothing, with ties by name.
 
@@ -88,7 +93,8 @@ None.
   `me` no longer does.
 - The seasons never run out, and every result stays saved.
 - A city that was saved before there were seasons carries on in the season that its day falls in.
-  That season is settled on its usual night, however little of it is left.
+  It has no renown or results yet, and that season is settled on its usual night. One that was saved
+  before there was `reopen` has nothing to reopen.
 
 ### Names and connections
 - A name is 1 to 16 letters or digits, and is never freed. There's room for 100,000.
