@@ -9,6 +9,7 @@ import server/rules
 import server/saved_state
 import ./clock { Hall, Seat }
 import ./commands
+import ./forecast
 import ./gazette
 import ./players { Name }
 import ./protocol
@@ -41,6 +42,9 @@ pub fn handle_connection(edit connection: listener.Connection) {
   // There's no way around the claims that these functions make about who is acting.
   claim never uses commands.run except [Session.run]
   claim never uses queries.run except [Session.run]
+  claim never uses forecast.of_takings except [queries.run]
+  claim never uses forecast.of_favors except [queries.run]
+  claim never uses forecast.of_festival except [queries.run]
   claim never uses Hall.enter except [Session.join, Session.login]
 
   var session = Session {}, day_shown = database.state().city.day
